@@ -1,0 +1,58 @@
+// The developer's map of scenes and choices, and how it's read from its file.
+import json { Json }
+import ./json_file { Problem }
+import ./routes { Routes }
+
+// Something that a player reads. A translation refers to it by its id.
+pub data Line { id: Text, original: Text }
+
+// The labels of a scene's choices are among its lines, since a player has to read those too.
+pub data Scene { name: Text, lines: List<Line> }
+
+// `routes` numbers the scenes by their positions in `scenes`.
+pub data Story { title: Text, scenes: List<Scene>, routes: Routes }
+  where routes.exits.size == scenes.size
+
+data MapFile is Json { title: Text = "", start: Text, scenes: Map<Text, SceneEntry> }
+data SceneEntry is Json { lines: Map<Text, Text> = Map(), choices: List<ChoiceEntry> = [] }
+
+// A choice with no label is a step that the game takes by itself.
+data ChoiceEntry is Json { to: Text, id: Text?, text: Text? }
+  where (id is none) == (text is none), "needs both an id and a text, or neither"
+
+pub fn Story.parse(bytes: [u8]) -> Story {
+  file = json_file.decode<MapFile>(bytes)
+  var numbers = Map<Text, Size>()
+  for name, _ in file.scenes { numbers[name] = numbers.size }
+
+  start = numbers.get(file.start)
+    else fail Problem { message: "it starts at \"{file.start}\", which isn't a scene" }
+
+  var scenes = List<Scene>(), exits = List<List<Size>>()
+  for name, entry in file.scenes {
+    scenes.push(Scene { name, lines: entry.all_lines() })
+    exits.push(entry.choices.map(choice => numbers.get(choice.to)
+      else fail Problem { message: "\"{name}\" leads to \"{choice.to}\", which isn't a scene" }))
+  }
+
+  check_ids_differ(scenes)
+  Story { title: file.title, scenes, routes: Routes { start, exits } }
+}
+
+pub fn Story.line_count(self) -> Size { @scenes.sum(scene => scene.lines.size) }
+
+fn SceneEntry.all_lines(self) -> List<Line> {
+  spoken = @lines.map((id, original) => Line { id, original })
+  spoken + @choices.filter_map(choice => Line { id: try choice.id, original: try choice.text })
+}
+
+fn check_ids_differ(scenes: [Scene]) {
+  var seen = Set<Text>()
+  for scene in scenes {
+    for line in scene.lines {
+      if not seen.add(line.id) {
+        fail Problem { message: "two lines have the id \"{line.id}\"" }
+      }
+    }
+  }
+}

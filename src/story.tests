@@ -1,0 +1,45 @@
+const ferry = """
+  \{"title": "Ferry", "start": "quay", "scenes": \{
+    "deck": \{"lines": \{"deck.1": "Aboard."}, "choices": [\{"to": "quay"}]},
+    "quay": \{
+      "lines": \{"quay.1": "Hello."},
+      "choices": [\{"id": "quay.go", "text": "Board", "to": "deck"}]
+    }
+  }}
+  """
+
+fn problem(map: Str) -> Text {
+  _ = Story.parse(map) catch e { return e.message }
+  "none"
+}
+
+test "a map gives the scenes in its order, with their choices' labels as lines" {
+  story = Story.parse(ferry)
+  expect story.title == "Ferry" and story.line_count() == 3
+  expect story.routes == Routes { start: 1, exits: [[1], [0]] }
+  expect story.scenes[1] == Scene {
+    name: "quay",
+    lines: [Line { id: "quay.1", original: "Hello." }, Line { id: "quay.go", original: "Board" }],
+  }
+}
+
+test "a map that doesn't hold together is refused" {
+  expect problem(ferry.replace(`"start": "quay"`, `"start": "key"`))
+    == `it starts at "key", which isn't a scene`
+  expect problem(ferry.replace(`"to": "deck"`, `"to": "dock"`))
+    == `"quay" leads to "dock", which isn't a scene`
+  expect problem(ferry.replace("quay.go", "deck.1")) == `two lines have the id "deck.1"`
+}
+
+test "a slip that would lose lines is refused, with its place" {
+  expect problem(ferry.replace(`"text": "Board", `, ""))
+    == "line 5: scenes.quay.choices[0]: needs both an id and a text, or neither"
+  expect problem(ferry.replace(`"lines"`, `"line"`))
+    == "scenes.deck.line: line 2: line isn't allowed here. Did you mean lines?"
+  expect problem(ferry.replace(`"deck": `, `"quay": `)) == "line 3: scenes.quay: appears twice"
+  expect problem(ferry[..90]) == "line 2: must be JSON, but ends too soon"
+}
+
+test "no part of a map passes for a whole one" {
+  for size in 0..ferry.size { expect Story.parse(ferry[..size]) fails Problem { .. } }
+}
