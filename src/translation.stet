@@ -1,0 +1,67 @@
+// A translator's file, and the rule for when one of its lines is finished.
+import unicode
+import ./json_file
+
+// The translated text for each line's id. A null stands for a line that's still to do.
+pub data Translation { texts: Map<Text, Text?> }
+
+pub fn Translation.parse(bytes: [u8]) -> Translation {
+  Translation { texts: json_file.decode<Map<Text, Text?>>(bytes) }
+}
+
+// A line that's left out reads as a blank one.
+pub fn Translation.text_of(self, id: Str) -> Str {
+  if @texts.get(id) is some(some(text)) { text } else { "" }
+}
+
+// What keeps a line from being finished.
+pub type Flaw = untranslated | placeholders(Mismatch)
+
+pub data Mismatch { missing: List<Text>, extra: List<Text> }
+
+// Returns none if the line is finished.
+pub fn find_flaw(original: Str, translated: Str) -> Flaw? {
+  // A line is finished exactly when it's written and has each placeholder as often as the original.
+  claim (result is none)
+    == ((is_blank(original) or not is_blank(translated))
+      and is_permutation(placeholders(original), placeholders(translated)))
+
+  if is_blank(translated) and not is_blank(original) { return :untranslated }
+  mismatch = compare(placeholders(original), placeholders(translated))
+  if mismatch.missing.is_empty() and mismatch.extra.is_empty() { return none }
+  :placeholders(mismatch)
+}
+
+fn is_blank(text: Str) -> Bool { unicode.trim(text).is_empty() }
+
+// Order is ignored, since languages put their words in different orders.
+fn compare(wanted: [Text], found: [Text]) -> Mismatch {
+  claim (result.missing.is_empty() and result.extra.is_empty()) == is_permutation(wanted, found)
+
+  var missing = copy wanted, extra = List<Text>()
+  for done, placeholder in found {
+    invariant every other: Text {
+      wanted.count_of(other) + extra.count_of(other)
+        == found[..done].count_of(other) + missing.count_of(other)
+    }
+    invariant every other: Text { extra.count_of(other) == 0 or missing.count_of(other) == 0 }
+
+    if missing.find(placeholder) is some(at) { missing.remove(at) } else { extra.push(placeholder) }
+  }
+
+  Mismatch { missing, extra }
+}
+
+// Returns each piece of text that's in braces, along with all the braces on either side, so that
+// {name} doesn't pass for {{name}}. A brace with no partner is plain text.
+fn placeholders(text: Str) -> List<Text> {
+  var found = List<Text>(), start: Size? = none
+  for at, byte in text.bytes {
+    if byte == '{' and text.get(at - 1) != '{' { start = at }
+    if byte == '}' and text.get(at + 1) != '}' and start.take() is some(from) {
+      found.push(text[from..=at])
+    }
+  }
+
+  found
+}
