@@ -6,3 +6,134 @@ pub data Routes { start: Size, exits: List<List<Size>> }
     every targets in exits {
       every target in targets { target < exits.size }
     }
+
+// A series of scenes, each of which has a choice that leads to the next.
+spec data Walk { scenes: List<Size> }
+
+// The walk goes from `from` to `to`, and only enters scenes that are open.
+spec fn Routes.is_walk(self, walk: [Size], from: Int, to: Int, is_open: [Bool]) -> Bool {
+  walk.size > 0
+    and walk[0] == from
+    and walk[walk.size - 1] == to
+    and every step in 1..walk.size { @can_step(walk[step - 1], walk[step], is_open) }
+}
+
+spec fn Routes.can_step(self, from: Int, to: Size, is_open: [Bool]) -> Bool {
+  0 <= from < @exits.size and @exits[from].has(to) and to < is_open.size and is_open[to]
+}
+
+pub spec fn Routes.can_walk(self, from: Int, to: Int, is_open: [Bool]) -> Bool {
+  any walk: Walk { @is_walk(walk.scenes, from, to, is_open) }
+}
+
+// Returns the scenes that a player can reach and get through without meeting an unfinished line.
+pub fn Routes.playable(self, is_finished: [Bool]) -> List<Size> {
+  require is_finished.size == @exits.size
+  claim every scene: Size {
+    result.has(scene) == (is_finished[@start] and @can_walk(@start, scene, is_finished))
+  }
+
+  // No playable scene has an unfinished line, and none is counted twice.
+  claim every scene in result { scene < is_finished.size and is_finished[scene] }
+  claim result.all_distinct(scene => scene)
+
+  if is_finished[@start] { @explore(@start, is_finished) } else { [] }
+}
+
+// Returns `from`, and each scene that can be reached from it by entering only open ones.
+pub fn Routes.explore(self, from: Size, is_open: [Bool]) -> List<Size> {
+  require from < @exits.size, is_open.size == @exits.size
+  claim every scene: Size { result.has(scene) == @can_walk(from, scene, is_open) }
+  claim every scene in result { scene < is_open.size and (scene == from or is_open[scene]) }
+  claim result.all_distinct(scene => scene)
+
+  var found: List<Size> = [from], is_left = copy is_open, done: Size = 0
+  is_left[from] = false
+  prove @is_walk(Walk { scenes: [from] }.scenes, from, from, is_open)
+  while done < found.size {
+    invariant done <= found.size and found.has(from) and is_left.size == is_open.size
+    invariant @is_partial_search(from, is_open, found, is_left)
+    invariant every earlier in 0..done { @leads_only_to(found[earlier], found, is_open) }
+
+    here = found[done]
+    for tried, target in @exits[here] {
+      invariant done < found.size and found[done] == here
+      invariant found.has(from) and is_left.size == is_open.size
+      invariant @is_partial_search(from, is_open, found, is_left)
+      invariant every earlier in 0..done { @leads_only_to(found[earlier], found, is_open) }
+      invariant every exit in 0..tried { not is_left[@exits[here][exit]] }
+
+      if is_left[target] {
+        proof walk_extends(self, from, here, target, is_open)
+        is_left[target] = false
+        found.push(target)
+      }
+    }
+
+    done += 1
+  }
+
+  prove every scene: Size {
+    if @can_walk(from, scene, is_open) { found.has(scene) }
+  } by {
+    prove every walk: Walk {
+      if @is_walk(walk.scenes, from, scene, is_open) { found.has(scene) }
+    } by {
+      walk_stays_inside(self, walk.scenes, from, scene, is_open, found)
+    }
+  }
+
+  found
+}
+
+// Each scene in `found` can be reached, and `is_left` marks the open ones that aren't there yet.
+spec fn Routes.is_partial_search(
+  self,
+  from: Size,
+  is_open: [Bool],
+  found: [Size],
+  is_left: [Bool],
+) -> Bool {
+  is_left.size == is_open.size
+    and found.all_distinct(scene => scene)
+    and (every scene in found {
+      scene < is_open.size and (scene == from or is_open[scene]) and @can_walk(from, scene, is_open)
+    })
+    and every scene in 0..is_open.size {
+      is_left[scene] == (is_open[scene] and not found.has(scene))
+    }
+}
+
+spec fn Routes.leads_only_to(self, scene: Int, scenes: [Size], is_open: [Bool]) -> Bool {
+  every target: Size {
+    if @can_step(scene, target, is_open) { scenes.has(target) }
+  }
+}
+
+proof fn walk_extends(routes: Routes, from: Size, last: Size, next: Size, is_open: [Bool]) {
+  require routes.can_walk(from, last, is_open), routes.can_step(last, next, is_open)
+  claim routes.can_walk(from, next, is_open)
+
+  prove every walk: Walk {
+    if routes.is_walk(walk.scenes, from, last, is_open) {
+      routes.is_walk(Walk { scenes: walk.scenes + [next] }.scenes, from, next, is_open)
+    }
+  }
+}
+
+// No walk leaves a set of scenes that only lead to each other.
+proof fn walk_stays_inside(
+  routes: Routes,
+  walk: [Size],
+  from: Size,
+  to: Size,
+  is_open: [Bool],
+  scenes: [Size],
+) {
+  require scenes.has(from), every scene in scenes { routes.leads_only_to(scene, scenes, is_open) }
+  claim if routes.is_walk(walk, from, to, is_open) { scenes.has(to) }
+
+  if walk.size > 1 {
+    walk_stays_inside(routes, walk[..walk.size - 1], from, walk[walk.size - 2], is_open, scenes)
+  }
+}

@@ -44,6 +44,7 @@ fn compare(wanted: [Text], found: [Text]) -> Mismatch {
       wanted.count_of(other) + extra.count_of(other)
         == found[..done].count_of(other) + missing.count_of(other)
     }
+
     invariant every other: Text { extra.count_of(other) == 0 or missing.count_of(other) == 0 }
 
     if missing.find(placeholder) is some(at) { missing.remove(at) } else { extra.push(placeholder) }
