@@ -10,7 +10,7 @@ pub data Line { id: Text, original: Text }
 pub data Scene { name: Text, lines: List<Line> }
 
 // `routes` numbers the scenes by their positions in `scenes`.
-pub data Story { title: Text, scenes: List<Scene>, routes: Routes }
+pub data Story { title: Text, scenes: List<Scene>, routes: Routes, line_ids: Set<Text> }
   where routes.exits.size == scenes.size
 
 data MapFile is Json { title: Text = "", start: Text, scenes: Map<Text, SceneEntry> }
@@ -35,18 +35,18 @@ pub fn Story.parse(bytes: [u8]) -> Story {
       else fail Problem { message: "\"{name}\" leads to \"{choice.to}\", which isn't a scene" }))
   }
 
-  check_ids_differ(scenes)
-  Story { title: file.title, scenes, routes: Routes { start, exits } }
+  line_ids = distinct_ids(scenes)
+  Story { title: file.title, scenes, routes: Routes { start, exits }, line_ids }
 }
 
-pub fn Story.line_count(self) -> Size { @scenes.sum(scene => scene.lines.size) }
+pub fn Story.line_count(self) -> Size { @line_ids.size }
 
 fn SceneEntry.all_lines(self) -> List<Line> {
   spoken = @lines.map((id, original) => Line { id, original })
   spoken + @choices.filter_map(choice => Line { id: try choice.id, original: try choice.text })
 }
 
-fn check_ids_differ(scenes: [Scene]) {
+fn distinct_ids(scenes: [Scene]) -> Set<Text> {
   var seen = Set<Text>()
   for scene in scenes {
     for line in scene.lines {
@@ -55,4 +55,6 @@ fn check_ids_differ(scenes: [Scene]) {
       }
     }
   }
+
+  seen
 }
