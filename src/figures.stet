@@ -1,4 +1,5 @@
 // All that the screen says about one language.
+import ./ranking { Job }
 import ./story { Story }
 import ./survey { Survey }
 import ./translation { Translation }
@@ -16,6 +17,8 @@ pub data Figures {
   copied_lines: Size,
   // Ids that the map doesn't have, which are often misspelled ones.
   unknown_ids: List<Text>,
+  // The unfinished scenes, with the one that opens the most first.
+  jobs: List<Job>,
 }
 
 pub fn Figures.of(story: Story, translation: Translation) -> Figures {
@@ -41,6 +44,7 @@ pub fn Figures.of(story: Story, translation: Translation) -> Figures {
     damaged_lines: survey.unfinished.sum(each => each.count(line => line.flaw is :placeholders(_))),
     copied_lines: count_copies(story, translation),
     unknown_ids: unknown_ids(story, translation),
+    jobs: ranking.rank(story, survey),
   }
 }
 

@@ -1,4 +1,5 @@
 // Where a story's choices lead. Scenes are just numbers here.
+import graph { Network }
 
 // `exits[scene]` lists the scenes that its choices lead to.
 pub data Routes { start: Size, exits: List<List<Size>> }
@@ -6,6 +7,18 @@ pub data Routes { start: Size, exits: List<List<Size>> }
     every targets in exits {
       every target in targets { target < exits.size }
     }
+
+// Returns the fewest choices that take a player from the start to each scene, if any do.
+pub fn Routes.distances(self) -> List<Int?> {
+  var edges = List<(Int, Int)>()
+  for scene, targets in @exits {
+    for target in targets { edges.push((scene, target)) }
+  }
+
+  network = Network.from_edges(@exits.size, edges) else panic("a map can't hold 2^30 choices")
+  paths = network.shortest_paths([@start], List.filled(edges.size, u32(1)))
+  List.filled_by(@exits.size, scene => paths.cost(scene))
+}
 
 // A series of scenes, each of which has a choice that leads to the next.
 spec data Walk { scenes: List<Size> }

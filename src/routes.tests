@@ -18,3 +18,8 @@ test "exploring starts from a scene whether or not it's open" {
   routes = Routes { start: 0, exits: [[1], [2], [1, 3], []] }
   expect routes.explore(1, [true, false, true, false]) == [1, 2]
 }
+
+test "a scene's distance is that of the shortest way to it" {
+  routes = Routes { start: 1, exits: [[1], [2, 3], [3], [4, 1], []] }
+  expect routes.distances() == [none, 0, 1, 1, 2]
+}

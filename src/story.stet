@@ -9,9 +9,14 @@ pub data Line { id: Text, original: Text }
 // The labels of a scene's choices are among its lines, since a player has to read those too.
 pub data Scene { name: Text, lines: List<Line> }
 
-// `routes` numbers the scenes by their positions in `scenes`.
-pub data Story { title: Text, scenes: List<Scene>, routes: Routes, line_ids: Set<Text> }
-  where routes.exits.size == scenes.size
+// `routes` and `distances` number the scenes by their positions in `scenes`.
+pub data Story {
+  title: Text,
+  scenes: List<Scene>,
+  routes: Routes,
+  line_ids: Set<Text>,
+  distances: List<Int?>,
+} where routes.exits.size == distances.size == scenes.size
 
 data MapFile is Json { title: Text = "", start: Text, scenes: Map<Text, SceneEntry> }
 data SceneEntry is Json { lines: Map<Text, Text> = Map(), choices: List<ChoiceEntry> = [] }
@@ -36,7 +41,8 @@ pub fn Story.parse(bytes: [u8]) -> Story {
   }
 
   line_ids = distinct_ids(scenes)
-  Story { title: file.title, scenes, routes: Routes { start, exits }, line_ids }
+  routes = Routes { start, exits }
+  Story { title: file.title, scenes, line_ids, distances: routes.distances(), routes }
 }
 
 pub fn Story.line_count(self) -> Size { @line_ids.size }
