@@ -1,0 +1,98 @@
+// The last good copy of each file, and the figures that follow from them.
+import ./figures { Figures, Tally }
+import ./json_file { Problem }
+import ./story { Story }
+import ./translation { Translation }
+
+// What came of reading a file.
+pub type Reading<T: Owned> = good(Frozen<T>) | bad(Problem)
+
+pub data Language {
+  translation: Frozen<Translation>? = none,
+  // This is none until both the map and the translation have been read.
+  figures: Frozen<Figures>? = none,
+  // Why the latest reading of the file was bad.
+  problem: Problem? = none,
+  // The count of lines after each save that changed it, oldest first.
+  history: List<Tally> = [],
+}
+
+// The large parts are frozen, so that the screen can be handed a copy cheaply.
+pub type Board {
+  pub readonly story: Frozen<Story>? = none,
+  pub readonly story_problem: Problem? = none,
+  pub readonly languages: Map<Text, Language> = Map(),
+}
+  // The figures are always those of the last good map and the last good translation.
+  claim every _, language in @languages {
+    language.figures == measure(@story, language.translation)
+  }
+
+pub fn Board.new() -> Board { Board {} }
+
+// A language's figures are old while its own file or the map can't be read.
+pub fn Board.is_old(self, language: Language) -> Bool {
+  language.problem is not none or @story_problem is not none
+}
+
+pub fn Board.update_story(edit self, take reading: Reading<Story>) {
+  claim match reading {
+    :good(story) => identical(@story, story) and @story_problem is none
+    :bad(_) => identical(@story, old @story)
+      and identical(@languages, old @languages)
+      and every _, language in @languages { @is_old(language) }
+  }
+
+  // A new map doesn't lose a translation, or make an old one look fresh.
+  claim every name, was in old @languages {
+    @languages.get(name) is some(now)
+      and identical(now.translation, was.translation)
+      and now.problem == was.problem
+  }
+
+  match reading {
+    :good(story) => {
+      @story = story
+      @story_problem = none
+      for _, edit language in @languages { language.refresh(@story) }
+    }
+    :bad(problem) => @story_problem = problem
+  }
+}
+
+pub fn Board.update_language(edit self, name: Str, take reading: Reading<Translation>) {
+  claim @languages.get(name) is some(now) and match reading {
+    :good(translation) => identical(now.translation, translation) and now.problem is none
+    :bad(_) => @is_old(now)
+      and if (old @languages).get(name) is some(was) {
+        now.figures == was.figures and now.history == was.history
+      }
+  }
+
+  // One translator's file never affects another's figures.
+  claim identical(@story, old @story) and @story_problem == old @story_problem
+  claim every other: Text {
+    if other != name {
+      identical(@languages.get(other), (old @languages).get(other))
+    }
+  }
+
+  edit language = @languages.get_or_insert(name, Language {})
+  match reading {
+    :good(translation) => {
+      language.translation = translation
+      language.problem = none
+      language.refresh(@story)
+    }
+    :bad(problem) => language.problem = problem
+  }
+}
+
+fn Language.refresh(edit self, story: Frozen<Story>?) {
+  @figures = measure(story, @translation)
+  if @figures is some(figures) and @history.last() != figures.lines { @history.push(figures.lines) }
+}
+
+fn measure(story: Frozen<Story>?, translation: Frozen<Translation>?) -> Frozen<Figures>? {
+  Frozen.of(Figures.of(try story, try translation))
+}
