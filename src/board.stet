@@ -21,6 +21,8 @@ pub data Language {
 pub type Board {
   pub readonly story: Frozen<Story>? = none,
   pub readonly story_problem: Problem? = none,
+  // Why the folder can't be listed, so that a new language wouldn't be noticed.
+  pub readonly folder_problem: Problem? = none,
   pub readonly languages: Map<Text, Language> = Map(),
 }
   // The figures are always those of the last good map and the last good translation.
@@ -87,6 +89,10 @@ pub fn Board.update_language(edit self, name: Str, take reading: Reading<Transla
     :bad(problem) => language.problem = problem
   }
 }
+
+pub fn Board.set_folder_problem(edit self, take problem: Problem?) { @folder_problem = problem }
+
+pub fn Board.forget_language(edit self, name: Str) { @languages.swap_remove(name) }
 
 fn Language.refresh(edit self, story: Frozen<Story>?) {
   @figures = measure(story, @translation)

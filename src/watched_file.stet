@@ -14,20 +14,20 @@ data Stamp { inode: Int, size: Int, modified: FileTime, changed: FileTime }
 // `is_settled` means that the file was read once its stamp was more than a tick old.
 data Sighting { stamp: Stamp, first_seen: MonotonicTime, is_settled: Bool }
 
-pub type WatchedFile { pub readonly contents: Contents? = none, sighting: Sighting? = none }
+pub type WatchedFile { contents: Contents? = none, sighting: Sighting? = none }
 
 pub fn WatchedFile.new() -> WatchedFile { WatchedFile {} }
 
-// Returns true if `contents` has changed.
-pub fn WatchedFile.poll(edit self, path: Path) -> Bool {
+// Returns the file's contents if they aren't what they were last time.
+pub fn WatchedFile.poll(edit self, path: Path) -> Contents? {
   contents = @read_if_touched(path) catch e {
     @sighting = none  // So that it's tried again next time.
     Contents.unreadable(describe(e))
   }
 
-  if contents is none or contents == @contents { return false }
+  if contents is none or contents == @contents { return none }
   @contents = contents
-  true
+  contents
 }
 
 fn WatchedFile.read_if_touched(edit self, path: Path) -> Contents? {
