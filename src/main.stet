@@ -1,29 +1,75 @@
-// meter MAP
+// meter MAP FOLDER
 //
 // Shows how far a player can get in each translation of a branching story.
 import cli
 import io
 import screen_io { ScreenIo }
+import tasks
 import terminal
 import extra/term_ui as ui
-import ./story { Story }
+import ./board { Board }
 import ./view
+import ./watcher { Project }
 
-// Shows how far a player can get in each translation.
+// The meter never changes anyone's files.
+claim never uses files except [files.read]
+
+// Shows how far a player can get in each translation, and keeps up as the files are saved.
 data Options {
-  map: cli.File,  // the developer's map of scenes and choices
+  map: cli.File,     // the developer's map of scenes and choices
+  folder: cli.File,  // the folder of translations, such as fr.json and pt-BR.json
 }
 
-Options is cli.Cli { map as "MAP" }
+Options is cli.Cli { map as "MAP", folder as "FOLDER" }
 
 // How long the program has to finish after a signal such as SIGTERM.
 const time_to_stop = 5s
 
-// Takes over the terminal, runs the view until it ends, and then puts the terminal back.
-fn run_on_screen(story: Story) -> ui.Ending {
-  (ending, received) = terminal.full_screen(time_to_stop, screen => with ScreenIo = screen.io() {
-    ui.run_without_undo((edit provider) => with ui.View = edit provider { view.show(story) })
+// The watcher's task leaves the latest board here for the screen's.
+shared port Latest = Handover { get, set }
+
+type Handover { board: Frozen<Board>, changes: tasks.Notify }
+
+fn Handover.get(self) -> Frozen<Board> { @board }
+
+fn Handover.set(edit self, take board: Frozen<Board>) {
+  @board = board
+  @changes.wake_all()
+}
+
+// A mistyped name ends the program. What the files hold doesn't, since they may be being saved.
+fn find_project(options: Options) -> Project {
+  map = options.map.path()
+  folder = options.folder.path()
+  _ = io.list_names(folder)
+  map_stat = io.stat(map) else fail io.error(map, :missing)
+  if map_stat.kind is not :file { fail io.error(map, :not_file) }
+
+  map_name = options.map.text().split('/').last() else panic("a split has at least one part")
+  is_in_folder = io.is_same_file(map, "{folder}/{map_name}")
+  Project { map, folder, map_in_folder: if is_in_folder { map_name } else { none } }
+}
+
+fn run_screen(changes: tasks.Notify) -> ui.Ending {
+  var choices = view.Choices.new()
+  options = ui.Options { redraw_on: changes }
+  ui.run(edit choices, options, (edit draft, edit provider) => with ui.View = edit provider {
+    view.show(Latest.get(), edit draft)
   })
+}
+
+// Takes over the terminal, runs the screen until it ends, and then puts the terminal back.
+fn run(project: Project) -> ui.Ending {
+  changes = tasks.Notify.new()
+  (ending, received) = with Latest = Handover { board: Frozen.of(Board.new()), changes } {
+    terminal.full_screen(
+      time_to_stop,
+      screen => tasks.cancel_when(
+        () => with ScreenIo = screen.io() { run_screen(changes) },
+        () => watcher.watch(project, board => Latest.set(Frozen.of(board))),
+      ),
+    )
+  }
 
   // If a signal stopped the program, it exits by that signal once main has returned.
   if received is some(signal) { Signals.exit_with_signal(signal) }
@@ -32,11 +78,8 @@ fn run_on_screen(story: Story) -> ui.Ending {
 
 fn main() -> u8 {
   options = cli.read<Options>("meter") catch e { return cli.report(e) }
-  bytes = io.read(options.map.path()) catch e { return io.report(1, "meter: {e}") }
-  story = Story.parse(bytes) catch e { return io.report(1, "meter: {e.message}") }
-  ending = run_on_screen(story) catch e {
-    return io.report(1, "meter: can't use the terminal: {e}")
-  }
+  project = find_project(options) catch e { return io.report(1, "meter: {e}") }
+  ending = run(project) catch e { return io.report(1, "meter: can't use the terminal: {e}") }
 
   match ending {
     :quit => 0

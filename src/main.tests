@@ -1,44 +1,74 @@
-// These tests run the real main on a fake terminal. Time is simulated, so waiting takes no time.
-import sockets { FakeSignals }
-import system { FakeDisk, FakeEnv, FakeLog, FakeStdin, FakeStdout }
-import unix { FakeTerminal }
+// These tests run the real main on a simulated machine.
+import extra/tui
+import server/scenarios {
+  CommandResult, HostProcess, becomes_true, run_command, start_command, write_file,
+}
+import ./samples { ferry_map, file_without }
 
-fn project() -> FakeDisk {
-  var disk = FakeDisk.new()
-  disk.write_file("story.json", `{"title": "Ferry", "start": "a", "scenes": {"a": {}}}`)
-  disk
+fn screen(meter: HostProcess) -> Text {
+  var pane = tui.Pane.new(80, 24, 0)
+  _ = pane.push(meter.terminal_output().bytes)
+  pane.frame(0).text()
 }
 
-with Env = FakeEnv { vars: Map(), arguments: ["story.json"] },
-  Fs, Disk = project(),
-  Log = FakeLog.new(),
-  Signals = FakeSignals.new(),
-  Stdin = FakeStdin { input: [], stays_open: true },
-  Stdout, Console = FakeStdout.new(),
-  Terminal = FakeTerminal.new()
-
-test "q quits, and the terminal is put back" {
-  // If the q were lost, the program would rightly keep running.
-  run_as_written()
-  Stdin.after(2s, "q")
-  expect main() == 0 and Terminal.mode is :normal
-  expect Stdout.out.contains("Ferry")
+fn comes_to_show(meter: HostProcess, text: Str) -> Bool {
+  becomes_true(1s, () => screen(meter).contains(text))
 }
 
-test "Ctrl-C isn't a success" {
-  run_as_written()
-  Stdin.after(1s, "\x03")
-  expect main() == 130
+fn start_meter() -> HostProcess {
+  write_file("story.json", ferry_map)
+  write_file("languages/es.json", file_without(["f1"]))
+  meter = start_command("story.json languages", has_terminal: true)
+  expect comes_to_show(meter, "es: 3 of 7 scenes playable")
+  meter
 }
 
-test "the terminal is put back after SIGTERM" {
-  run_as_written()  // If the signal were lost, the program would rightly keep running.
-  Signals.after(1s, :term)
-  _ = main()
-  expect Terminal.mode is :normal and Signals.exit_signal == :term
+test "the screen follows a slow save with no key pressed, and q quits" with scenarios {
+  scenarios.run(main, autostart: false, () => {
+    meter = start_meter()
+    write_file("languages/es.json", file_without([])[..40])
+    expect comes_to_show(meter, "OLD: can't read es.json")
+    expect screen(meter).contains("es: 3 of 7 scenes playable")
+
+    write_file("languages/es.json", file_without([]))
+    expect comes_to_show(meter, "es: 6 of 7 scenes playable") and not screen(meter).contains("OLD")
+
+    meter.type_text("q")
+    expect meter.wait_for_exit(1s) == 0
+  })
 }
 
-test "it says so if there's no terminal" {
-  Terminal.attached = false
-  expect main() == 1 and Log.lines.any(line => line.contains("can't use the terminal"))
+test "Ctrl-C isn't a success" with scenarios {
+  scenarios.run(main, autostart: false, () => {
+    meter = start_meter()
+    meter.type_text("\x03")
+    expect meter.wait_for_exit(1s) == 130
+  })
+}
+
+test "the map may be among the translations, and half saved at the start" with scenarios {
+  scenarios.run(main, autostart: false, () => {
+    write_file("game/story.json", ferry_map[..40])
+    write_file("game/es.json", file_without(["f1"]))
+    meter = start_command("game/story.json game", has_terminal: true)
+    expect comes_to_show(meter, "Waiting for the map")
+
+    write_file("game/story.json", ferry_map)
+    expect comes_to_show(meter, "es: 3 of 7") and not screen(meter).contains("story")
+  })
+}
+
+test "a mistyped name, or having no terminal, ends it with a message" with scenarios {
+  scenarios.run(main, autostart: false, () => {
+    write_file("story.json", ferry_map)
+    write_file("languages/es.json", file_without([]))
+    expect run_command("tale.json languages", has_terminal: false)
+      == CommandResult { exit_code: 1, stderr: "meter: \"tale.json\": no such file or folder\n" }
+    expect run_command("story.json tongues")
+      == CommandResult { exit_code: 1, stderr: "meter: \"tongues\": no such file or folder\n" }
+
+    without_terminal = run_command("story.json languages")
+    expect without_terminal.exit_code == 1
+    expect without_terminal.stderr.starts_with("meter: can't use the terminal")
+  })
 }

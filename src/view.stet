@@ -1,17 +1,148 @@
 // What the screen shows, and what each key does.
 import extra/term_ui as ui
 import extra/tui { Style }
+import ./board { Board, Language }
+import ./figures { Figures }
+import ./graphs { percent }
 import ./story { Story }
 
-pub fn show(story: Story) {
-  ui.label(heading(story), style: Style { bold: true })
-  ui.spacer()
+// What the user has chosen. It goes by names, since a save can move things up and down their lists.
+pub type Choices { language: Text? = none }
+
+pub fn Choices.new() -> Choices { Choices {} }
+
+const bold = Style { bold: true }
+const warning = Style { color: :yellow }
+const alarm = Style { color: :red, bold: true }
+
+const language_columns = [
+  ui.TableColumn { title: "Language", width: :at_most(20) },
+  ui.TableColumn { title: "Playable", width: :fixed(8), align: :right },
+  ui.TableColumn { title: "Finished", width: :fixed(8), align: :right },
+  ui.TableColumn { title: "", width: :fixed(3) },
+  ui.TableColumn { title: "Lines" },
+]
+
+pub fn show(board: Board, edit choices: Choices) {
+  ui.with_size((_, rows) => {
+    heading(board)
+    if board.languages.is_empty() {
+      ui.text("There are no translations yet. Save one in the folder, with a name such as fr.json.")
+    } else {
+      name = language_table(board, edit choices, max_rows: max(rows / 6, 2))
+      language_report(board, name, board.languages[name])
+    }
+  })
+
   if ui.is_pressed(:char('q'), help: "quit") { ui.quit() }
   ui.key_help()
 }
 
-fn heading(story: Story) -> Text {
+fn heading(board: Board) {
+  ui.row(() => {
+    ui.label(
+      if board.story is some(story) { describe(story) } else { "" },
+      style: bold,
+      width: :fill,
+    )
+    ui.styled_text(graphs.legend(), wraps: false, width: :fit)
+  })
+
+  if board.story is some(story) and story.distances.find(none) is some(first) {
+    count = story.distances.count(distance => distance is none)
+    others = if count > 1 { ", nor to {count - 1} more" } else { "" }
+    ui.label("Even the original has no way to {story.scenes[first].name}{others}.", style: warning)
+  }
+
+  if board.story_problem is some(problem) {
+    prefix = if board.story is none { "Waiting for the map" } else { "OLD: can't read the map" }
+    ui.text("{prefix}: {problem.message}", style: alarm)
+  }
+
+  if board.folder_problem is some(problem) {
+    ui.text("Can't look for translations: {problem.message}", style: alarm)
+  }
+}
+
+fn describe(story: Story) -> Text {
   scenes = story.scenes.size.with_noun("scene", "scenes")
   size = "{scenes}, {story.line_count().with_noun("line", "lines")}"
   if story.title.is_empty() { size } else { "{story.title}: {size}" }
+}
+
+// Returns the name of the selected language.
+fn language_table(board: Board, edit choices: Choices, max_rows: Size) -> Text {
+  names = board.languages.keys().sorted()
+  was = names.find_where(name => name == choices.language) else 0
+  var selected = was
+  ui.panel("Languages", () => {
+    height = ui.Length.fixed(min(names.size, max_rows) + 1)
+    selected = ui.table_list(
+      "languages",
+      language_columns,
+      names.size,
+      was,
+      height: height,
+      (row, column) => { language_cell(board, names[row], column) },
+    )
+  })
+
+  choices.language = names[selected]
+  names[selected]
+}
+
+fn language_cell(board: Board, name: Str, column: Size) {
+  language = board.languages[name]
+  is_old = board.is_old(language)
+  if column == 0 { return ui.label(name) }
+  lines =
+    language.figures?.lines else return ui.label(if column == 4 { "no figures yet" } else { "" })
+  match column {
+    1 => ui.label(percent(lines.playable, lines.total), style: bold, align: :right)
+    2 => ui.label(percent(lines.finished, lines.total), align: :right)
+    3 => ui.label(if is_old { "OLD" } else { "" }, style: alarm)
+    else => ui.canvas(height: :fixed(1), (edit frame) => graphs.draw_bar(edit frame, lines, is_old))
+  }
+}
+
+fn language_report(board: Board, name: Str, language: Language) {
+  if language.problem is some(problem) {
+    prefix = if language.figures is none { "Can't read" } else { "OLD: can't read" }
+    ui.text("{prefix} {name}.json: {problem.message}", style: alarm)
+  }
+
+  story = board.story else return
+  figures = language.figures else return
+  ui.text("{name}: {how_far(story, figures)}", style: bold)
+  remarks = list_remarks(figures)
+  if not remarks.is_empty() { ui.text(remarks.join(" "), style: warning) }
+}
+
+fn how_far(story: Story, figures: Figures) -> Text {
+  playable =
+    "{figures.scenes.playable} of {figures.scenes.total.with_noun("scene", "scenes")} playable."
+  gaps = figures.jobs.filter_map(job => (try story.distances[job.scene], job.name))
+  (choices, scene) = gaps.min_by(gap => gap.0) else return "{playable} No player meets a gap."
+  if choices == 0 { return "{playable} The opening, {scene}, is unfinished." }
+  "{playable} The nearest gap is {choices.with_noun("choice", "choices")} in, at {scene}."
+}
+
+fn list_remarks(figures: Figures) -> List<Text> {
+  var remarks = List<Text>()
+  if figures.damaged_lines > 0 {
+    remarks.push("{figures.damaged_lines.with_noun("line has", "lines have")} wrong placeholders.")
+  }
+
+  if figures.copied_lines > 0 {
+    remarks.push(
+      "{figures.copied_lines.with_noun("line is", "lines are")} the same as the original."
+    )
+  }
+
+  if figures.unknown_ids.first() is some(id) {
+    others = figures.unknown_ids.size - 1
+    remarks.push("The map has no line {id}{if others > 0 { ", nor {others} more" } else { "" }}.")
+  }
+
+  remarks
 }
