@@ -4,10 +4,11 @@ import extra/tui { Style }
 import ./board { Board, Language }
 import ./figures { Figures }
 import ./graphs { percent }
+import ./job_panels
 import ./story { Story }
 
 // What the user has chosen. It goes by names, since a save can move things up and down their lists.
-pub type Choices { language: Text? = none }
+pub type Choices { language: Text? = none, scene: Text? = none }
 
 pub fn Choices.new() -> Choices { Choices {} }
 
@@ -30,12 +31,14 @@ pub fn show(board: Board, edit choices: Choices) {
       ui.text("There are no translations yet. Save one in the folder, with a name such as fr.json.")
     } else {
       name = language_table(board, edit choices, max_rows: max(rows / 6, 2))
-      language_report(board, name, board.languages[name])
+      language = board.languages[name]
+      language_report(board, name, language)
+      if language.figures is some(figures) { job_panels.show(figures.jobs, edit choices.scene) }
     }
   })
 
-  if ui.is_pressed(:char('q'), help: "quit") { ui.quit() }
-  ui.key_help()
+  if ui.is_pressed(:char('q')) { ui.quit() }
+  ui.label("↑↓ move   ←→ language   Tab next panel   q quit", style: Style { dim: true })
 }
 
 fn heading(board: Board) {
@@ -87,6 +90,11 @@ fn language_table(board: Board, edit choices: Choices, max_rows: Size) -> Text {
     )
   })
 
+  // These work from any panel.
+  if ui.is_pressed(:right) { selected = (selected + 1) % names.size }
+  if ui.is_pressed(:left) { selected = (selected + names.size - 1) % names.size }
+
+  if choices.language != names[selected] { choices.scene = none }
   choices.language = names[selected]
   names[selected]
 }

@@ -81,3 +81,60 @@ test "the selection stays with its language when another appears above it" {
   screen.save("de", [])
   expect screen.after().contains("fr: 0 of 7")
 }
+
+test "the best scene is selected, with what's wrong with its lines" {
+  var screen = Screen.new()
+  expect screen.row_with("│ferry").starts_with("ferry 1 6 lines")
+  expect screen.row_with("│market").starts_with("market 1 1 line")
+  expect screen.after().contains("Opens 6 finished lines, and 2 more scenes.")
+  expect screen.after().contains(`f1: missing {fare}, extra {tarifa}`)
+  expect screen.after().contains(`Pay {fare}.`) and screen.after().contains(`→ Paga {tarifa}.`)
+}
+
+test "Tab and the arrows choose a scene, which stays chosen until it's finished" {
+  var screen = Screen.new()
+  expect screen.after("\t{down}").contains("m1: not translated")
+  screen.save("es", ["m1", "f1", "q1"])
+  expect screen.after().contains("m1: not translated")
+  expect screen.row_with("│market").starts_with("market 1 nothing yet")
+  screen.save("es", ["f1", "q1"])
+  expect screen.after().contains("q1: not translated")
+  screen.save("es", [])
+  expect screen.after().contains("Every line is finished.")
+}
+
+test "Left and Right change the language from any panel, and go back to its best scene" {
+  var screen = Screen.new()
+  screen.save("fr", ["q2", "m1"])
+  expect screen.after("\t{down}\x1b[C").contains("q2: not translated")
+  expect screen.after("\t\x1b[D").contains("f1: missing")
+}
+
+test "control characters in a file never reach the terminal" {
+  var screen = Screen.new()
+  screen.save("\x1b[2J", [], [("f1", "\x1b[31m\x07"), ("\x1b]0;x", "x")])
+  expect screen.after().contains("f1: missing") and not screen.after().contains("\x1b")
+}
+
+type Step = input(u8) | save(is_spanish: Bool, without: [Bool; 3]) | resize(u8, u8) | forget(Bool)
+
+test "no mix of keys, clicks, saves and sizes breaks the screen" (steps: List<Step>) {
+  var screen = Screen.new()
+  _ = screen.after()
+  for step in steps.first_items(20) {
+    match step {
+      :input(choice) => {
+        events = screen.session.active_events()
+        screen.session.send_event(events[choice % events.size])
+      }
+      :save(is_spanish, without) => {
+        ids = List.filled_by(3, at => if without[at] { ["q1", "f1", "a1"][at] } else { "" })
+        screen.save(if is_spanish { "es" } else { "fr" }, ids)
+      }
+      :resize(columns, rows) => screen.session.resize((Int(columns), Int(rows) % 50))
+      :forget(is_spanish) => screen.board.forget_language(if is_spanish { "es" } else { "fr" })
+    }
+
+    _ = screen.after()
+  }
+}

@@ -1,0 +1,89 @@
+// The ranking of unfinished scenes, beside the lines that are left to do in the selected one.
+import extra/term_ui as ui
+import extra/tui { Style }
+import ./ranking { Job }
+import ./survey { UnfinishedLine }
+import ./translation { Flaw }
+
+const muted = Style { dim: true }
+
+const columns = [
+  ui.TableColumn { title: "Scene" },
+  ui.TableColumn { title: "To do", width: :fixed(5), align: :right },
+  ui.TableColumn { title: "Opens up", width: :fixed(13), align: :right },
+]
+
+// `scene` names the selected scene. While it's none, the selection stays on the best one.
+pub fn show(jobs: [Job], edit scene: Text?) {
+  if jobs.is_empty() {
+    ui.panel("Finish next", height: :fill, () => ui.text("Every line is finished."))
+    return
+  }
+
+  was = jobs.find_where(job => job.name == scene) else 0
+  var selected = was
+  ui.row(height: :fill, () => {
+    ui.panel("Finish next", width: :weighted(5), () => {
+      selected = ui.table_list("scenes", columns, jobs.size, was, (row, column) => {
+        job_cell(jobs[row], column)
+      })
+    })
+
+    job = jobs[selected]
+    ui.panel(job.name, width: :weighted(6), () => ui.component(job.name, () => details(job)))
+  })
+
+  scene = if selected == 0 { none } else { jobs[selected].name }
+}
+
+fn job_cell(job: Job, column: Size) {
+  style = if job.standing is :in_the_way { Style {} } else { muted }
+  match column {
+    0 => ui.label(job.name, style: style)
+    1 => ui.label("{job.lines.size}", style: style, align: :right)
+    else => ui.label(short_gain(job), style: style, align: :right)
+  }
+}
+
+fn short_gain(job: Job) -> Text {
+  match job.standing {
+    :in_the_way => job.opens_lines.with_noun("line", "lines")
+    :behind => "nothing yet"
+    :cut_off => "no way in"
+  }
+}
+
+fn long_gain(job: Job) -> Text {
+  lines = job.opens_lines.with_noun("finished line", "finished lines")
+  match job.standing {
+    :in_the_way if job.opens_scenes == 0 => "Opens {lines}, and no other scene."
+    :in_the_way => "Opens {lines}, and {job.opens_scenes.with_noun("more scene", "more scenes")}."
+    :behind => "It's behind another unfinished scene."
+    :cut_off => "No way leads here from the start."
+  }
+}
+
+fn details(job: Job) {
+  ui.text(long_gain(job), style: muted)
+  ui.scroll_list("lines", job.lines.size, at => unfinished_line(job.lines[at]))
+}
+
+fn unfinished_line(line: UnfinishedLine) {
+  is_damaged = line.flaw is :placeholders(_)
+  ui.text("{line.id}: {describe(line.flaw)}", style: Style {
+    color: if is_damaged { :red } else { :cyan },
+  })
+
+  ui.column(padding: (2, 0), () => {
+    ui.text(line.original)
+    if is_damaged { ui.text("→ {line.translated}") }
+  })
+}
+
+fn describe(flaw: Flaw) -> Text {
+  :placeholders(mismatch) = flaw else return "not translated"
+  var parts = List<Text>()
+  if not mismatch.missing.is_empty() { parts.push("missing {mismatch.missing.join(" ")}") }
+  if not mismatch.extra.is_empty() { parts.push("extra {mismatch.extra.join(" ")}") }
+  parts.join(", ")
+}
