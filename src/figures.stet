@@ -11,6 +11,8 @@ pub data Tally { playable: Size = 0, finished: Size = 0, total: Size = 0 }
 pub data Figures {
   lines: Tally,
   scenes: Tally,
+  // The lines of the scenes that are 0, 1, 2… choices from the start, by the shortest way.
+  by_distance: List<Tally>,
   // Lines that are written, but have lost or gained a placeholder.
   damaged_lines: Size,
   // Lines that are the same as the original. They count as finished.
@@ -24,14 +26,20 @@ pub data Figures {
 pub fn Figures.of(story: Story, translation: Translation) -> Figures {
   survey = Survey.of(story, translation)
   is_playable = survey.playable_flags()
-  var lines = Tally {}
+  var lines = Tally {}, by_distance = List<Tally>()
   for number, scene in story.scenes {
     finished = survey.finished_lines(story, number)
-    lines = lines.plus(Tally {
+    tally = Tally {
       playable: if is_playable[number] { finished } else { 0 },
       finished,
       total: scene.lines.size,
-    })
+    }
+
+    lines = lines.plus(tally)
+    if story.distances[number] is some(distance) {
+      by_distance.grow_to(distance + 1, Tally {})
+      by_distance[distance] = by_distance[distance].plus(tally)
+    }
   }
 
   Figures {
@@ -41,6 +49,7 @@ pub fn Figures.of(story: Story, translation: Translation) -> Figures {
       finished: survey.is_finished.count(is_finished => is_finished),
       total: story.scenes.size,
     },
+    by_distance,
     damaged_lines: survey.unfinished.sum(each => each.count(line => line.flaw is :placeholders(_))),
     copied_lines: count_copies(story, translation),
     unknown_ids: unknown_ids(story, translation),
@@ -48,7 +57,7 @@ pub fn Figures.of(story: Story, translation: Translation) -> Figures {
   }
 }
 
-fn Tally.plus(self, other: Tally) -> Tally {
+pub fn Tally.plus(self, other: Tally) -> Tally {
   Tally {
     playable: @playable + other.playable,
     finished: @finished + other.finished,

@@ -10,6 +10,8 @@ test "a lost placeholder blocks the way, as a missing line does" {
   figures = Figures.of(ferry(), translation_without([], [("f1", "Paga.")]))
   expect figures.lines == Tally { playable: 4, finished: 11, total: 12 }
   expect figures.scenes.playable == 3 and figures.damaged_lines == 1
+  expect figures.by_distance.map(tally => (tally.playable, tally.finished, tally.total))
+    == [(2, 2, 2), (1, 2, 3), (1, 3, 3), (0, 3, 3)]
 }
 
 test "a scene that nothing leads to is never playable" {

@@ -54,7 +54,7 @@ test "the map may be among the translations, and half saved at the start" with s
     expect comes_to_show(meter, "Waiting for the map")
 
     write_file("game/story.json", ferry_map)
-    expect comes_to_show(meter, "es: 3 of 7") and not screen(meter).contains("story")
+    expect comes_to_show(meter, "es: 3 of 7") and not screen(meter).contains("│story")
   })
 }
 

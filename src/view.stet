@@ -2,19 +2,22 @@
 import extra/term_ui as ui
 import extra/tui { Style }
 import ./board { Board, Language }
-import ./figures { Figures }
+import ./figures { Figures, Tally }
 import ./graphs { percent }
 import ./job_panels
 import ./story { Story }
 
 // What the user has chosen. It goes by names, since a save can move things up and down their lists.
-pub type Choices { language: Text? = none, scene: Text? = none }
+pub type Choices { language: Text? = none, scene: Text? = none, hides_charts: Bool = false }
 
 pub fn Choices.new() -> Choices { Choices {} }
 
 const bold = Style { bold: true }
 const warning = Style { color: :yellow }
 const alarm = Style { color: :red, bold: true }
+
+// On a lower screen, the ranking needs the room.
+const min_rows_for_charts = 22
 
 const language_columns = [
   ui.TableColumn { title: "Language", width: :at_most(20) },
@@ -33,12 +36,19 @@ pub fn show(board: Board, edit choices: Choices) {
       name = language_table(board, edit choices, max_rows: max(rows / 6, 2))
       language = board.languages[name]
       language_report(board, name, language)
-      if language.figures is some(figures) { job_panels.show(figures.jobs, edit choices.scene) }
+      if language.figures is some(figures) {
+        if not choices.hides_charts and rows >= min_rows_for_charts {
+          charts(figures, language.history, board.is_old(language), height: min(rows / 4 + 1, 12))
+        }
+
+        job_panels.show(figures.jobs, edit choices.scene)
+      }
     }
   })
 
+  if ui.is_pressed(:char('g')) { choices.hides_charts = not choices.hides_charts }
   if ui.is_pressed(:char('q')) { ui.quit() }
-  ui.label("↑↓ move   ←→ language   Tab next panel   q quit", style: Style { dim: true })
+  ui.label("↑↓ move   ←→ language   Tab next panel   g graphs   q quit", style: Style { dim: true })
 }
 
 fn heading(board: Board) {
@@ -153,4 +163,16 @@ fn list_remarks(figures: Figures) -> List<Text> {
   }
 
   remarks
+}
+
+fn charts(figures: Figures, history: [Tally], is_old: Bool, height: Size) {
+  ui.row(height: :fixed(height), () => {
+    ui.panel("Along the story", width: :weighted(5), () => {
+      ui.canvas((edit frame) => graphs.draw_distances(edit frame, figures.by_distance, is_old))
+    })
+
+    ui.panel("Save by save", width: :weighted(6), () => {
+      ui.canvas((edit frame) => graphs.draw_history(edit frame, history, is_old))
+    })
+  })
 }

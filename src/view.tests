@@ -138,3 +138,12 @@ test "no mix of keys, clicks, saves and sizes breaks the screen" (steps: List<St
     _ = screen.after()
   }
 }
+
+test "g hides the charts and brings them back, and a low screen has none" {
+  var screen = Screen.new(), low = Screen.new((80, 16))
+  screen.save("es", [])
+  expect screen.row_with("playable lines") == "opening 3 choices in playable lines: 2 → 11"
+  expect not screen.after("g").contains("Save by save")
+  expect screen.after("g").contains("Save by save")
+  expect not low.after().contains("Save by save") and low.after().contains("Finish next")
+}
