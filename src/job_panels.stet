@@ -14,32 +14,37 @@ const columns = [
 ]
 
 // `scene` names the selected scene. While it's none, the selection stays on the best one.
-pub fn show(jobs: [Job], edit scene: Text?) {
+pub fn show(jobs: [Job], edit scene: Text?, is_wide: Bool) {
   if jobs.is_empty() {
     ui.panel("Finish next", height: :fill, () => ui.text("Every line is finished."))
     return
   }
 
-  was = jobs.find_where(job => job.name == scene) else 0
-  var selected = was
-  ui.row(height: :fill, () => {
-    ui.panel("Finish next", width: :weighted(5), () => {
-      selected = ui.table_list("scenes", columns, jobs.size, was, (row, column) => {
-        job_cell(jobs[row], column)
-      })
-    })
-
-    job = jobs[selected]
-    ui.panel(job.name, width: :weighted(6), () => ui.component(job.name, () => details(job)))
-  })
-
-  scene = if selected == 0 { none } else { jobs[selected].name }
+  if is_wide {
+    ui.row(height: :fill, () => both_panels(jobs, edit scene))
+  } else {
+    ui.column(height: :fill, () => both_panels(jobs, edit scene))
+  }
 }
 
-fn job_cell(job: Job, column: Size) {
+fn both_panels(jobs: [Job], edit scene: Text?) {
+  was = jobs.find_where(job => job.name == scene) else 0
+  var selected = was
+  ui.panel("Finish next", width: :weighted(5), () => {
+    selected = ui.table_list("scenes", columns, jobs.size, was, (row, column) => {
+      job_cell(jobs[row], column, is_selected: row == was)
+    })
+  })
+
+  job = jobs[selected]
+  ui.panel(job.name, width: :weighted(6), () => ui.component(job.name, () => details(job)))
+  scene = if selected == 0 { none } else { job.name }
+}
+
+fn job_cell(job: Job, column: Size, is_selected: Bool) {
   style = if job.standing is :in_the_way { Style {} } else { muted }
   match column {
-    0 => ui.label(job.name, style: style)
+    0 => ui.label(job.name, style: Style { ..style, reverse: is_selected })
     1 => ui.label("{job.lines.size}", style: style, align: :right)
     else => ui.label(short_gain(job), style: style, align: :right)
   }

@@ -52,7 +52,7 @@ fn find_project(options: Options) -> Project {
 
 fn run_screen(changes: tasks.Notify) -> ui.Ending {
   var choices = view.Choices.new()
-  options = ui.Options { redraw_on: changes }
+  options = ui.Options { theme: view.theme, redraw_on: changes }
   ui.run(edit choices, options, (edit draft, edit provider) => with ui.View = edit provider {
     view.show(Latest.get(), edit draft)
   })

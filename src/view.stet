@@ -16,6 +16,12 @@ const bold = Style { bold: true }
 const warning = Style { color: :yellow }
 const alarm = Style { color: :red, bold: true }
 
+// Reverse video across a whole row would turn its bar inside out, so the lists only reverse a name.
+pub const theme = ui.Theme { selection: bold, inactive_selection: Style {} }
+
+// On a narrower screen, the legend and the charts are left out, and the panels are stacked.
+const min_wide_columns = 70
+
 // On a lower screen, the ranking needs the room.
 const min_rows_for_charts = 22
 
@@ -28,8 +34,9 @@ const language_columns = [
 ]
 
 pub fn show(board: Board, edit choices: Choices) {
-  ui.with_size((_, rows) => {
-    heading(board)
+  ui.with_size((columns, rows) => {
+    is_wide = columns >= min_wide_columns
+    heading(board, is_wide)
     if board.languages.is_empty() {
       ui.text("There are no translations yet. Save one in the folder, with a name such as fr.json.")
     } else {
@@ -37,11 +44,11 @@ pub fn show(board: Board, edit choices: Choices) {
       language = board.languages[name]
       language_report(board, name, language)
       if language.figures is some(figures) {
-        if not choices.hides_charts and rows >= min_rows_for_charts {
+        if not choices.hides_charts and is_wide and rows >= min_rows_for_charts {
           charts(figures, language.history, board.is_old(language), height: min(rows / 4 + 1, 12))
         }
 
-        job_panels.show(figures.jobs, edit choices.scene)
+        job_panels.show(figures.jobs, edit choices.scene, is_wide)
       }
     }
   })
@@ -51,14 +58,14 @@ pub fn show(board: Board, edit choices: Choices) {
   ui.label("↑↓ move   ←→ language   Tab next panel   g graphs   q quit", style: Style { dim: true })
 }
 
-fn heading(board: Board) {
+fn heading(board: Board, is_wide: Bool) {
   ui.row(() => {
     ui.label(
       if board.story is some(story) { describe(story) } else { "" },
       style: bold,
       width: :fill,
     )
-    ui.styled_text(graphs.legend(), wraps: false, width: :fit)
+    if is_wide { ui.styled_text(graphs.legend(), wraps: false, width: :fit) }
   })
 
   if board.story is some(story) and story.distances.find(none) is some(first) {
@@ -96,7 +103,9 @@ fn language_table(board: Board, edit choices: Choices, max_rows: Size) -> Text {
       names.size,
       was,
       height: height,
-      (row, column) => { language_cell(board, names[row], column) },
+      (row, column) => {
+        language_cell(board, names[row], column, is_selected: row == was)
+      },
     )
   })
 
@@ -109,10 +118,10 @@ fn language_table(board: Board, edit choices: Choices, max_rows: Size) -> Text {
   names[selected]
 }
 
-fn language_cell(board: Board, name: Str, column: Size) {
+fn language_cell(board: Board, name: Str, column: Size, is_selected: Bool) {
   language = board.languages[name]
   is_old = board.is_old(language)
-  if column == 0 { return ui.label(name) }
+  if column == 0 { return ui.label(name, style: Style { reverse: is_selected }) }
   lines =
     language.figures?.lines else return ui.label(if column == 4 { "no figures yet" } else { "" })
   match column {

@@ -1,4 +1,5 @@
 // A Session runs the view with no terminal.
+import extra/tui { Frame }
 import ./json_file { Problem }
 import ./samples { ferry, translation_without }
 
@@ -7,7 +8,7 @@ const down = "\x1b[B"
 type Screen { board: Board, choices: Choices = Choices.new(), session: ui.Session }
 
 fn Screen.new(size: (Int, Int) = (80, 24)) -> Screen {
-  var screen = Screen { board: Board.new(), session: ui.Session.new(size) }
+  var screen = Screen { board: Board.new(), session: ui.Session.new(size, theme) }
   screen.board.update_story(:good(Frozen.of(ferry())))
   screen.save("fr", ["q2"])
   screen.save("es", ["m1"], [("f1", `Paga {tarifa}.`)])
@@ -18,13 +19,13 @@ fn Screen.save(edit self, name: Str, without: [Str], changes: [(Str, Str)] = [])
   @board.update_language(name, :good(Frozen.of(translation_without(without, changes))))
 }
 
-// Returns the text on the screen after these keys are typed.
-fn Screen.after(edit self, keys: Str = "") -> Text {
+fn Screen.frame_after(edit self, keys: Str) -> Frame {
   @session.send_keys(keys)
-  frame =
-    @session.render((edit provider) => with ui.View = edit provider { show(@board, edit @choices) })
-  frame.text()
+  @session.render((edit provider) => with ui.View = edit provider { show(@board, edit @choices) })
 }
+
+// Returns the text on the screen after these keys are typed.
+fn Screen.after(edit self, keys: Str = "") -> Text { @frame_after(keys).text() }
 
 // Returns the words of the first row that has this text.
 fn Screen.row_with(edit self, text: Str) -> Text {
@@ -146,4 +147,15 @@ test "g hides the charts and brings them back, and a low screen has none" {
   expect not screen.after("g").contains("Save by save")
   expect screen.after("g").contains("Save by save")
   expect not low.after().contains("Save by save") and low.after().contains("Finish next")
+}
+
+test "only the selected names are reversed, and never a bar" {
+  var screen = Screen.new()
+  expect ui.highlighted_text(screen.frame_after(down)).words().list() == ["fr", "quay"]
+}
+
+test "a narrow screen still has the scenes' names, and their lines below" {
+  var screen = Screen.new((44, 24))
+  expect screen.row_with("│ferry") == "ferry 1 6 lines"
+  expect screen.row_with("│f1") == `f1: missing {fare}, extra {tarifa}`
 }
