@@ -62,8 +62,8 @@ pub fn draw_history(edit frame: Frame, history: [Tally], is_old: Bool) {
   first = shown.first() else return
   draw_chart(edit frame, shown, min(frame.columns, spaced_bar_width * shown.size), is_old)
 
-  change = if shown.size > 1 { " → {shown[shown.size - 1].playable}" } else { "" }
-  frame.put(0, frame.rows - 1, "playable lines: {first.playable}{change}", muted)
+  change = if shown.size > 1 { " → {shown[shown.size - 1].playable.with_commas()}" } else { "" }
+  frame.put(0, frame.rows - 1, "playable lines: {first.playable.with_commas()}{change}", muted)
 }
 
 fn add_up(tallies: [Tally]) -> Tally {

@@ -146,8 +146,7 @@ fn language_report(board: Board, name: Str, language: Language) {
 }
 
 fn how_far(story: Story, figures: Figures) -> Text {
-  playable =
-    "{figures.scenes.playable} of {figures.scenes.total.with_noun("scene", "scenes")} playable."
+  playable = "{figures.scenes.playable.with_commas()} of {figures.scenes.total.with_noun("scene", "scenes")} playable."
   gaps = figures.jobs.filter_map(job => (try story.distances[job.scene], job.name))
   (choices, scene) = gaps.min_by(gap => gap.0) else return "{playable} No player meets a gap."
   if choices == 0 { return "{playable} The opening, {scene}, is unfinished." }
