@@ -16,7 +16,30 @@
 2. A line that's blank, or has lost or gained a placeholder, never counts as finished.
 3. A file that's caught halfway through saving never wipes or changes the figures. They stay on the
    screen, marked as old, until it can be read again.
-4. Every save shows up, and figures that aren't marked as old are those of the latest files.
+4. No save is missed. Once it has been measured, figures that aren't marked as old are those of the
+   latest files.
 5. What a scene is said to open up is what finishing it would open up, and no scene is ranked below
    one that opens less.
 6. The meter never changes anyone's files.
+
+## Other rules
+- Ties in the ranking go first to a scene that a player can get to now, then to the one that's fewer
+  choices from the start, then to the one with fewer lines to do, and then by the map's order.
+- Percentages round down, so 100% means that nothing is left.
+- A scene that nothing leads to counts in the totals, is never playable, and is pointed out.
+- Any choice can be taken. The map has no conditions, such as needing a key.
+- A placeholder has to match exactly, so `{Name}`, `{ name }` and `{{name}}` don't pass for `{name}`.
+  A brace with no partner is plain text. A blank original needs no translation.
+- An id that the map doesn't have is pointed out, and counts for nothing.
+- A translation can't be read if it repeats an id, or has a value that isn't text or null. Nor can a
+  map that repeats an id or a scene, has an unknown field, or leads to a scene that it doesn't have.
+- While the map can't be read, every language is old. A good save of one file is measured against
+  the last good copy of the other, and stays old until both can be read.
+- A file that has never been read has no figures, rather than zeros.
+- A language whose file is gone is old for 30 seconds, and is then dropped. While the whole folder
+  is gone, nothing is dropped.
+- Hidden files, subfolders' contents and names that don't end in .json are ignored, and so is the
+  map if it's in the folder. A link that leads out of the folder can't be read.
+- Files are checked five times a second. The history isn't kept from one run to the next.
+- If the map or the folder is missing at the start, or there's no terminal, it exits with 1.
+- The charts need a screen of 70 columns and 23 rows.
