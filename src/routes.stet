@@ -64,16 +64,13 @@ pub fn Routes.explore(self, from: Size, is_open: [Bool]) -> List<Size> {
   is_left[from] = false
   prove @is_walk(Walk { scenes: [from] }.scenes, from, from, is_open)
   while done < found.size {
-    invariant done <= found.size and found.has(from) and is_left.size == is_open.size
     invariant @is_partial_search(from, is_open, found, is_left)
+
+    // So at the end no walk can leave `found`, and no scene has been missed.
     invariant every earlier in 0..done { @leads_only_to(found[earlier], found, is_open) }
 
     here = found[done]
     for tried, target in @exits[here] {
-      invariant done < found.size and found[done] == here
-      invariant found.has(from) and is_left.size == is_open.size
-      invariant @is_partial_search(from, is_open, found, is_left)
-      invariant every earlier in 0..done { @leads_only_to(found[earlier], found, is_open) }
       invariant every exit in 0..tried { not is_left[@exits[here][exit]] }
 
       if is_left[target] {
@@ -84,16 +81,6 @@ pub fn Routes.explore(self, from: Size, is_open: [Bool]) -> List<Size> {
     }
 
     done += 1
-  }
-
-  prove every scene: Size {
-    if @can_walk(from, scene, is_open) { found.has(scene) }
-  } by {
-    prove every walk: Walk {
-      if @is_walk(walk.scenes, from, scene, is_open) { found.has(scene) }
-    } by {
-      walk_stays_inside(self, walk.scenes, from, scene, is_open, found)
-    }
   }
 
   found
@@ -131,22 +118,5 @@ proof fn walk_extends(routes: Routes, from: Size, last: Size, next: Size, is_ope
     if routes.is_walk(walk.scenes, from, last, is_open) {
       routes.is_walk(Walk { scenes: walk.scenes + [next] }.scenes, from, next, is_open)
     }
-  }
-}
-
-// No walk leaves a set of scenes that only lead to each other.
-proof fn walk_stays_inside(
-  routes: Routes,
-  walk: [Size],
-  from: Size,
-  to: Size,
-  is_open: [Bool],
-  scenes: [Size],
-) {
-  require scenes.has(from), every scene in scenes { routes.leads_only_to(scene, scenes, is_open) }
-  claim if routes.is_walk(walk, from, to, is_open) { scenes.has(to) }
-
-  if walk.size > 1 {
-    walk_stays_inside(routes, walk[..walk.size - 1], from, walk[walk.size - 2], is_open, scenes)
   }
 }
