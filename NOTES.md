@@ -4,7 +4,8 @@
 - **Which file formats?** SPEC.md names none. The map and the translations are JSON, because half
   of a JSON file is never valid, so a save in progress can't pass for a shorter translation.
 - **What does a placeholder look like?** Anything in braces, such as `{name}` or `{0}`. `%s` is
-  plain text, and isn't checked.
+  plain text, and isn't checked. One that holds others, such as `{gold:{width}}`, is one placeholder,
+  so words inside braces, as in an ICU plural, can't be translated.
 - **Is a line that's the same as the original translated?** It counts as translated, since "OK" and
   "{name}!" often are. The screen says how many there are, which gives away a copied file.
 - **What does a scene "open up"?** The finished lines that would become playable if that scene alone
@@ -29,7 +30,8 @@
 - A scene that nothing leads to counts in the totals, is never playable, and is pointed out.
 - Any choice can be taken. The map has no conditions, such as needing a key.
 - A placeholder has to match exactly, so `{Name}`, `{ name }` and `{{name}}` don't pass for `{name}`.
-  A brace with no partner is plain text. A blank original needs no translation.
+  A brace with no partner is plain text, unless it doubles a placeholder's own, as in `{name}}`.
+- A blank original needs no translation.
 - An id that the map doesn't have is pointed out, and counts for nothing.
 - A translation can't be read if it repeats an id, or has a value that isn't text or null. Nor can a
   map that repeats an id or a scene, has an unknown field, or leads to a scene that it doesn't have.

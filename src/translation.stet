@@ -53,16 +53,26 @@ fn compare(wanted: [Text], found: [Text]) -> Mismatch {
   Mismatch { missing, extra }
 }
 
-// Returns each piece of text that's in braces, along with all the braces on either side, so that
-// {name} doesn't pass for {{name}}. A brace with no partner is plain text.
+data Span { from: Size, to: Size }
+
+// Returns each piece of text that's in an outermost pair of braces, along with all the braces on
+// either side, so that {name} doesn't pass for {name}}. Any other brace is plain text.
 fn placeholders(text: Str) -> List<Text> {
-  var found = List<Text>(), start: Size? = none
+  // For each { that has no partner yet, `unclosed` holds where its run of braces starts.
+  var spans = List<Span>(), unclosed = List<Size>(), run_start: Size = 0
   for at, byte in text.bytes {
-    if byte == '{' and text.get(at - 1) != '{' { start = at }
-    if byte == '}' and text.get(at + 1) != '}' and start.take() is some(from) {
-      found.push(text[from..=at])
+    if byte == '{' {
+      if text.get(at - 1) != '{' { run_start = at }
+      unclosed.push(run_start)
+    } else if byte == '}' {
+      if unclosed.pop() is some(from) {
+        while spans.last() is some(inner) and inner.from >= from { _ = spans.pop() }
+        spans.push(Span { from, to: at + 1 })
+      } else if edit spans.last() is some(span) and span.to == at {
+        span.to += 1
+      }
     }
   }
 
-  found
+  spans.map(span => copy text[span.from..span.to])
 }

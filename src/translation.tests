@@ -37,6 +37,13 @@ test "placeholders are found side by side, and after a stray brace" {
   expect placeholders(`{a}{b:N0} :-} {oops {{c}} {`) == [`{a}`, `{b:N0}`, `{{c}}`]
 }
 
+test "a placeholder that holds another has to survive whole" {
+  expect find_flaw(`{gold:{width}}`, `{or:{width}}`)
+    == mismatch([`{gold:{width}}`], [`{or:{width}}`])
+  expect find_flaw(`{gold:{width}d}`, `{width}`) == mismatch([`{gold:{width}d}`], [`{width}`])
+  expect find_flaw(`Pay {gold:{width}d}.`, `Paie {gold:{width}d}.`) is none
+}
+
 type Piece = name | gold | doubled | word | space
 
 table spelling(piece: Piece) -> Str {
@@ -58,6 +65,78 @@ test "a line is finished when it's written and no placeholder's count has change
 
   flaw = find_flaw(original.map(spelling).join(""), translated.map(spelling).join(""))
   expect (flaw is none) == (is_written and counts_agree)
+}
+
+// A slow model of placeholders, written from NOTES.md. It calls nothing of the code's.
+fn partner_of(text: Str, open: Size) -> Size? {
+  if text[open] != '{' { return none }
+  for close in open..text.size {
+    between = text.bytes[open..=close]
+    if between.count(byte => byte == '{') == between.count(byte => byte == '}') { return close }
+  }
+
+  none
+}
+
+fn model_placeholders(text: Str) -> List<Text> {
+  for open in 0..text.size {
+    close = partner_of(text, open) else continue
+    var from = open, to = close + 1
+    while text.get(from - 1) == '{' { from -= 1 }
+    while text.get(to) == '}' { to += 1 }
+    return [copy text[from..to]] + model_placeholders(text[to..])
+  }
+
+  []
+}
+
+test "every short text of braces and letters has the model's placeholders" {
+  var texts: List<Text> = [""]
+  for _ in 0..9 {
+    texts = texts.flat_map(text => [text + `{`, text + `}`, text + "é"])
+    for text in texts {
+      expect (text, placeholders(text)) == (text, model_placeholders(text))
+    }
+  }
+}
+
+table Scrap | text: Str {
+  name      | `{name}`
+  nested    | `{gold:{width}}`
+  open      | `{`
+  close     | `}`
+  word      | "né"
+  space     | " "
+}
+
+// Returns, in order, what `these` has more of than `those`.
+fn surplus(these: [Text], those: [Text]) -> List<Text> {
+  Set.of(these).keys().sorted().flat_map(text => {
+    List.filled(max(these.count(it => it == text) - those.count(it => it == text), 0), text)
+  })
+}
+
+// The translation is the original with a few slips, since two unrelated texts hardly ever match.
+test "among stray and nested braces, just what's lost or gained is named" (
+  scraps: [Scrap; 8],
+  slips: [(u8, Scrap)?; 2],
+) {
+  var slipped = scraps
+  for slip in slips {
+    if slip is some((at, scrap)) { slipped[at % 8] = scrap }
+  }
+
+  original = scraps.map(scrap => scrap.text).join("") + "."
+  translated = slipped.map(scrap => scrap.text).join("") + "!"
+  missing = surplus(model_placeholders(original), model_placeholders(translated))
+  extra = surplus(model_placeholders(translated), model_placeholders(original))
+  flaw = find_flaw(original, translated)
+  if missing.is_empty() and extra.is_empty() {
+    expect flaw is none
+  } else {
+    expect flaw is some(:placeholders(named))
+      and (named.missing.sorted(), named.extra.sorted()) == (missing, extra)
+  }
 }
 
 test "any text is a sound translation of itself" (text: Text) {
