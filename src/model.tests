@@ -1,0 +1,160 @@
+// A slow model of a story and one translation of it, written from SPEC.md and NOTES.md. It tries
+// every way through the story, and calls nothing of the code's.
+pub type Place = Int where 0 <= it < 7
+pub type LineState = done | copied | absent | blank | misspelled_id | lost_name | extra_name
+pub data ModelScene { lines: List<LineState>, is_all_done: Bool, exits: [Place?; 3] }
+pub data Model { scenes: [ModelScene; 7], start: Place }
+
+pub data ModelJob {
+  name: Text,
+  line_ids: List<Text>,
+  is_in_the_way: Bool,
+  distance: Int?,
+  opens_lines: Int,
+  opens_scenes: Int,
+}
+
+const places: List<Int> = [0, 1, 2, 3, 4, 5, 6]
+
+fn Model.states(self, place: Int) -> List<LineState> {
+  scene = @scenes[place]
+  scene.lines.first_items(3).map(state => if scene.is_all_done { LineState.done } else { state })
+}
+
+pub fn Model.map_file(self) -> Text {
+  entries = places.map(place => {
+    lines = List.filled_by(@states(place).size, at => "\"{place}.{at}\"" + `: "Hi {name}"`)
+    choices = @scenes[place].exits.filter_map(exit => "\{\"to\": \"s{try exit}\"}")
+    "\"s{place}\": \{\"lines\": \{{lines.join(",")}}, \"choices\": [{choices.join(",")}]}"
+  })
+
+  "\{\"start\": \"s{@start}\", \"scenes\": \{{entries.join(",")}}}"
+}
+
+pub fn Model.translation_file(self) -> Text {
+  var texts = List<Text>()
+  for place in places {
+    for at, state in @states(place) {
+      id = "\"{place}.{at}\""
+      match state {
+        :done => texts.push(id + `: "{name}, salut"`)
+        :copied => texts.push(id + `: "Hi {name}"`)
+        :absent => {}
+        :blank => texts.push(id + `: " "`)
+        :misspelled_id => texts.push(id.replace(".", ",") + `: "{name}, salut"`)
+        :lost_name => texts.push(id + `: "Salut"`)
+        :extra_name => texts.push(id + `: "{name} {n}"`)
+      }
+    }
+  }
+
+  "\{{texts.join(",")}}"
+}
+
+fn Model.ids_in(self, place: Int, is_wanted: fn(LineState) -> Bool) -> List<Text> {
+  var ids = List<Text>()
+  for at, state in @states(place) {
+    if is_wanted(state) { ids.push("{place}.{at}") }
+  }
+
+  ids
+}
+
+pub fn Model.count_lines(self, states: [LineState]) -> Int {
+  places.sum(place => @states(place).count(state => states.has(state)))
+}
+
+pub fn Model.unknown_ids(self) -> List<Text> {
+  ids = places.flat_map(place => @ids_in(place, state => state == :misspelled_id))
+  ids.map(id => id.replace(".", ","))
+}
+
+fn Model.to_do(self, place: Int) -> List<Text> {
+  @ids_in(place, state => state is not :done | :copied)
+}
+
+fn Model.done_lines(self, place: Int) -> Int { @states(place).size - @to_do(place).size }
+
+fn Model.finished(self) -> List<Int> { places.filter(place => @to_do(place).is_empty()) }
+
+// Returns `way`, and each way that goes on from it without visiting a scene twice.
+fn Model.ways_from(self, way: [Int]) -> List<List<Int>> {
+  var ways: List<List<Int>> = [copy way]
+  for next in places {
+    if @scenes[way[way.size - 1]].exits.any(exit => exit == next) and not way.has(next) {
+      ways += @ways_from(way + [next])
+    }
+  }
+
+  ways
+}
+
+fn Model.ways_to(self, goal: Int) -> List<List<Int>> {
+  @ways_from([@start]).filter(way => way.last() == goal)
+}
+
+fn Model.playable(self, finished: [Int]) -> List<Int> {
+  places.filter(goal => @ways_to(goal).any(way => way.all(place => finished.has(place))))
+}
+
+fn Model.distance(self, goal: Int) -> Int? { @ways_to(goal).map(way => way.size - 1).min() }
+
+// These return the numbers that are playable, that are finished, and in all.
+pub fn Model.scene_counts(self) -> (Int, Int, Int) {
+  (@playable(@finished()).size, @finished().size, places.size)
+}
+
+pub fn Model.line_counts(self, among: [Int] = places) -> (Int, Int, Int) {
+  playable = @playable(@finished()).filter(place => among.has(place))
+  (
+    playable.sum(place => @states(place).size),
+    among.sum(place => @done_lines(place)),
+    among.sum(place => @states(place).size),
+  )
+}
+
+pub fn Model.counts_by_distance(self) -> List<(Int, Int, Int)> {
+  rings = places.map(choices => places.filter(place => @distance(place) == choices))
+  rings.filter(ring => not ring.is_empty()).map(ring => @line_counts(ring))
+}
+
+// Returns the fewest choices after which a player first meets an unfinished line, and the scenes
+// where that can happen.
+pub fn Model.nearest_gaps(self) -> (Int, List<Text>)? {
+  finished = @finished()
+  stopped = @ways_from([@start]).filter(way => {
+    way.find_where(place => not finished.has(place)) == way.size - 1
+  })
+
+  choices = try stopped.map(way => way.size - 1).min()
+  (choices, stopped.filter(way => way.size - 1 == choices).map(way => "s{way[choices]}"))
+}
+
+fn Model.job(self, place: Int) -> ModelJob {
+  before = @playable(@finished())
+  opened = @playable(@finished() + [place]).filter(other => not before.has(other))
+  ModelJob {
+    name: "s{place}",
+    line_ids: @to_do(place),
+    is_in_the_way: opened.has(place),
+    distance: @distance(place),
+    opens_lines: opened.sum(other => @done_lines(other)),
+    opens_scenes: opened.count(other => other != place),
+  }
+}
+
+fn ModelJob.beats(self, other: ModelJob) -> Bool {
+  if @opens_lines != other.opens_lines { return @opens_lines > other.opens_lines }
+  if @is_in_the_way != other.is_in_the_way { return @is_in_the_way }
+  if @distance != other.distance {
+    return (@distance else places.size) < (other.distance else places.size)
+  }
+
+  if @line_ids.size != other.line_ids.size { return @line_ids.size < other.line_ids.size }
+  @name < other.name
+}
+
+pub fn Model.ranking(self) -> List<ModelJob> {
+  jobs = places.filter(place => not @finished().has(place)).map(place => @job(place))
+  jobs.sorted_by(job => jobs.count(other => other.beats(job)))
+}
