@@ -1,7 +1,9 @@
 // A Session runs the view with no terminal.
 import extra/tui { Frame }
 import ./json_file { Problem }
+import ./model { Model, ModelJob }
 import ./samples { ferry, translation_without }
+import ./translation { Translation }
 
 const down = "\x1b[B"
 
@@ -158,4 +160,94 @@ test "a narrow screen still has the scenes' names, and their lines below" {
   var screen = Screen.new((44, 24))
   expect screen.row_with("│ferry") == "ferry 1 6 lines"
   expect screen.row_with("│f1") == `f1: missing {fare}, extra {tarifa}`
+}
+
+fn Screen.of_model(drawn: Model) -> Screen {
+  var screen = Screen { board: Board.new(), session: ui.Session.new((120, 40), theme) }
+  screen.board.update_story(:good(Frozen.of(Story.parse(drawn.map_file()))))
+  screen.board.update_language("fr", :good(Frozen.of(Translation.parse(drawn.translation_file()))))
+  screen
+}
+
+fn model_percent(part: Int, whole: Int) -> Text {
+  if part == whole { "100%" } else { "{100 * part / whole}%" }
+}
+
+// Returns each thing that the screen may say, since several gaps can be equally near.
+fn model_gap_reports(drawn: Model) -> List<Text> {
+  (choices, names) = drawn.nearest_gaps() else return ["No player meets a gap."]
+  names.map(name => match choices {
+    0 => "The opening, {name}, is unfinished."
+    1 => "The nearest gap is 1 choice in, at {name}."
+    else => "The nearest gap is {choices} choices in, at {name}."
+  })
+}
+
+// Returns the number that comes two words before this text, as in "3 lines have", or else 0.
+fn count_before(shown: Str, text: Str) -> Int? {
+  (before, some(_)) = shown.cut_text(text) else return 0
+  before.words().list().reversed()[2].to_int()
+}
+
+test "a language's shares, bar, counts and nearest gap are the model's" (drawn: Model) {
+  var screen = Screen.of_model(drawn)
+  shown = screen.after()
+  (playable, finished, total) = drawn.line_counts()
+  expect shown.starts_with("7 scenes, {total} line")
+  expect shown.contains("playable lines: {playable} ")
+  expect shown.contains(
+    " {(drawn.counts_by_distance().size - 1).with_noun("choice", "choices")} in│"
+  )
+
+  (shares, some(bar)) = screen.row_with("│fr").cut_last(' ') else panic("French has no row")
+  expect shares == "fr {model_percent(playable, total)} {model_percent(finished, total)}"
+  if total > 0 {
+    expect bar.count("█") == bar.char_count() * playable / total
+    expect bar.count("█") + bar.count("▒") == bar.char_count() * finished / total
+  }
+
+  report = screen.row_with("fr: ")
+  scenes = "fr: {drawn.scene_counts().0} of 7 scenes playable."
+  expect model_gap_reports(drawn).map(gap => "{scenes} {gap}").has(report)
+  expect count_before(shown, "wrong placeholders") == drawn.count_lines([:lost_name, :extra_name])
+  expect count_before(shown, "the same as the original") == drawn.count_lines([:copied])
+}
+
+// Returns what the ranking says that the scene opens, and what its own panel says.
+fn model_gain(job: ModelJob) -> (Text, Text) {
+  if job.distance is none { return ("no way in", "No way leads here from the start.") }
+  if not job.is_in_the_way {
+    return ("nothing yet", "It's behind another unfinished scene.")
+  }
+
+  lines = job.opens_lines.with_noun("line", "lines")
+  scenes = match job.opens_scenes {
+    0 => "no other scene"
+    else => job.opens_scenes.with_noun("more scene", "more scenes")
+  }
+
+  (lines, "Opens {lines.replace(" ", " finished ")}, and {scenes}.")
+}
+
+// Returns the words of each row that has any, in the ranking's panel (0) or the one beside it (1).
+fn panel_rows(shown: Str, panel: Size) -> List<Text> {
+  below = shown.cut_text("Finish next").1 else panic("the ranking isn't on the screen")
+  below.lines().filter_map(line => {
+    words = (try line.split_text("│").get(2 * panel + 1)).words().list()
+    if words.is_empty() { none } else { words.join(" ") }
+  })
+}
+
+test "the ranking's rows, and each scene's panel, are the model's" (drawn: Model) {
+  var screen = Screen.of_model(drawn)
+  ranked = drawn.ranking()
+  rows = ranked.map(job => "{job.name} {job.line_ids.size} {model_gain(job).0}")
+  expect panel_rows(screen.after(), 0)
+    == if rows.is_empty() { ["Every line is finished."] } else { ["Scene To do Opens up"] + rows }
+
+  for at, job in ranked {
+    details = panel_rows(screen.after(if at == 0 { "\t" } else { down }), 1)
+    expect details[0] == model_gain(job).1
+    expect details.filter(row => row.contains(":")).map(row => copy row.cut(':').0) == job.line_ids
+  }
 }
