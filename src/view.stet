@@ -25,11 +25,12 @@ const min_wide_columns = 70
 // On a lower screen, the ranking needs the room.
 const min_rows_for_charts = 22
 
+// The OLD mark comes before the figures, since a narrow screen cuts columns off from the right.
 const language_columns = [
   ui.TableColumn { title: "Language", width: :at_most(20) },
+  ui.TableColumn { title: "", width: :fixed(3) },
   ui.TableColumn { title: "Playable", width: :fixed(8), align: :right },
   ui.TableColumn { title: "Finished", width: :fixed(8), align: :right },
-  ui.TableColumn { title: "", width: :fixed(3) },
   ui.TableColumn { title: "Lines" },
 ]
 
@@ -125,9 +126,9 @@ fn language_cell(board: Board, name: Str, column: Size, is_selected: Bool) {
   lines =
     language.figures?.lines else return ui.label(if column == 4 { "no figures yet" } else { "" })
   match column {
-    1 => ui.label(percent(lines.playable, lines.total), style: bold, align: :right)
-    2 => ui.label(percent(lines.finished, lines.total), align: :right)
-    3 => ui.label(if is_old { "OLD" } else { "" }, style: alarm)
+    1 => ui.label(if is_old { "OLD" } else { "" }, style: alarm)
+    2 => ui.label(percent(lines.playable, lines.total), style: bold, align: :right)
+    3 => ui.label(percent(lines.finished, lines.total), align: :right)
     else => ui.canvas(height: :fixed(1), (edit frame) => graphs.draw_bar(edit frame, lines, is_old))
   }
 }

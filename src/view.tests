@@ -63,13 +63,24 @@ test "likely slips are pointed out" {
 test "old figures stay, and are marked, whichever language is selected" {
   var screen = Screen.new()
   screen.board.update_language("fr", :bad(Problem { message: "it's empty" }))
-  expect screen.row_with("│fr").starts_with("fr 0% 91% OLD ▒")
+  expect screen.row_with("│fr").starts_with("fr OLD 0% 91% ▒")
   expect not screen.row_with("│es").contains("OLD")
   expect screen.after(down).contains("OLD: can't read fr.json: it's empty")
 
   screen.board.update_story(:bad(Problem { message: "it's missing" }))
-  expect screen.row_with("│es").starts_with("es 16% 83% OLD █")
+  expect screen.row_with("│es").starts_with("es OLD 16% 83% █")
   expect screen.after().contains("OLD: can't read the map: it's missing")
+}
+
+test "no screen is so small that it shows old figures without their mark" {
+  var screen = Screen.new()
+  screen.board.update_language("fr", :bad(Problem { message: "it's empty" }))
+  rows = each(6, 12, 24)
+  for columns in 1..=min_wide_columns {
+    screen.session.resize((columns, rows))
+    row = screen.row_with("91%")
+    if not row.is_empty() { expect (columns, row.contains("OLD")) == (columns, true) }
+  }
 }
 
 test "a file that has never been read has no figures, rather than zeros" {
