@@ -1,9 +1,10 @@
 // These tests run the real main on a simulated machine.
 import extra/tui
 import server/scenarios {
-  CommandResult, HostProcess, becomes_true, run_command, start_command, write_file,
+  CommandResult, HostProcess, becomes_true, run_command, start_command, wait, write_file,
 }
 import ./samples { ferry_map, file_without }
+import ./saves { Event, File, Memory }
 
 fn screen(meter: HostProcess) -> Text {
   var pane = tui.Pane.new(80, 24, 0)
@@ -70,5 +71,41 @@ test "a mistyped name, or having no terminal, ends it with a message" with scena
     without_terminal = run_command("story.json languages")
     expect without_terminal.exit_code == 1
     expect without_terminal.stderr.starts_with("meter: can't use the terminal")
+  })
+}
+
+// Returns the words of a language's row, without its bar.
+fn row_of(meter: HostProcess, language: File) -> Text {
+  row = screen(meter).lines().first_where(line => line.starts_with("│{language.name} ")) else ""
+  row.replace("│", " ").words().filter(word => word.is_ascii()).join(" ")
+}
+
+// A few events, close enough together that the meter may not look in between, and then a rest.
+data Burst { events: [(Event, u8)?; 3], is_rest_long: Bool }
+
+// These take under 30 s unless a rest is long, so no language is dropped at any other time.
+type Bursts = List<Burst> where it.size <= 7
+
+test "after any mix of saves, half saves, renames and deletions, the screen follows the files" (
+  bursts: Bursts,
+) with scenarios {
+  scenarios.run(main, autostart: false, () => {
+    for file in File.all { write_file("{file.path}~", file.text(:second)) }
+    for file in [File.map, :es] { write_file(file.path, file.text(:first)) }
+    meter = start_command("story.json languages", has_terminal: true)
+    expect comes_to_show(meter, "es: 3 of 7 scenes playable")
+
+    var memory = Memory.new()
+    for burst in bursts {
+      for (event, pause_ms) in burst.events.filter_map(timed => timed) {
+        event.happen()
+        wait(1ms * Int(pause_ms))
+        memory.may_have_looked()
+      }
+
+      wait(if burst.is_rest_long { 31s } else { 3s })
+      memory.has_looked(has_forgotten: burst.is_rest_long)
+      for language in [File.es, :fr] { expect memory.rows(language).has(row_of(meter, language)) }
+    }
   })
 }

@@ -30,6 +30,19 @@ test "a save that leaves the size and the time as they were is still noticed" {
   expect file.poll("fr.json") == holding("two")
 }
 
+test "a file that's renamed over one of the same size and time is noticed" {
+  var file = WatchedFile.new()
+  Fs.files["fr.json"] = copy "one".bytes
+  Fs.files["fr.json~"] = copy "two".bytes
+  expect stamp_of("fr.json").modified == stamp_of("fr.json~").modified
+  expect file.poll("fr.json") == holding("one")
+  _ = tasks.sleep(3s)
+  expect file.poll("fr.json") is none
+
+  io.rename("fr.json~", "fr.json")
+  expect file.poll("fr.json") == holding("two")
+}
+
 test "a file that's left alone isn't read over and over" {
   var file = WatchedFile.new()
   io.save("fr.json", "one")
