@@ -34,18 +34,24 @@ pub fn Board.new() -> Board { Board {} }
 
 // A language's figures are old while its own file or the map can't be read.
 pub fn Board.is_old(self, language: Language) -> Bool {
+  claim result == not (language.problem is none and @story_problem is none)
+
   language.problem is not none or @story_problem is not none
 }
 
 pub fn Board.update_story(edit self, take reading: Reading<Story>) {
   claim match reading {
-    :good(story) => identical(@story, story) and @story_problem is none
-    :bad(_) => identical(@story, old @story)
+    :good(story) => identical(@story, story)
+      and @story_problem is none
+      and every _, language in @languages { @is_old(language) == (language.problem is not none) }
+    :bad(problem) => @story_problem == problem
+      and identical(@story, old @story)
       and identical(@languages, old @languages)
       and every _, language in @languages { @is_old(language) }
   }
 
-  // A new map doesn't lose a translation, or make an old one look fresh.
+  // A new map doesn't add or lose a translation, or make an old one look fresh.
+  claim @languages.size == (old @languages).size
   claim every name, was in old @languages {
     @languages.get(name) is some(now)
       and identical(now.translation, was.translation)
@@ -64,20 +70,22 @@ pub fn Board.update_story(edit self, take reading: Reading<Story>) {
 
 pub fn Board.update_language(edit self, name: Str, take reading: Reading<Translation>) {
   claim @languages.get(name) is some(now) and match reading {
-    :good(translation) => identical(now.translation, translation) and now.problem is none
-    :bad(_) => @is_old(now)
+    :good(translation) => identical(now.translation, translation)
+      and now.problem is none
+      and @is_old(now) == (@story_problem is not none)
+    :bad(problem) => now.problem == problem
+      and @is_old(now)
       and if (old @languages).get(name) is some(was) {
-        now.figures == was.figures and now.history == was.history
+        identical(now.translation, was.translation)
+          and now.figures == was.figures
+          and now.history == was.history
+      } else {
+        now.figures is none
       }
   }
 
   // One translator's file never affects another's figures.
-  claim identical(@story, old @story) and @story_problem == old @story_problem
-  claim every other: Text {
-    if other != name {
-      identical(@languages.get(other), (old @languages).get(other))
-    }
-  }
+  claim @differs_only_in(name, old self)
 
   edit language = @languages.get_or_insert(name, Language {})
   match reading {
@@ -90,9 +98,29 @@ pub fn Board.update_language(edit self, name: Str, take reading: Reading<Transla
   }
 }
 
-pub fn Board.set_folder_problem(edit self, take problem: Problem?) { @folder_problem = problem }
+pub fn Board.set_folder_problem(edit self, take problem: Problem?) {
+  claim @folder_problem == problem and @story_problem == old @story_problem
+  claim identical(@story, old @story) and identical(@languages, old @languages)
 
-pub fn Board.forget_language(edit self, name: Str) { @languages.swap_remove(name) }
+  @folder_problem = problem
+}
+
+pub fn Board.forget_language(edit self, name: Str) {
+  claim not @languages.has(name)
+
+  // The other languages stay as they were, and are just as old or as fresh.
+  claim @differs_only_in(name, old self)
+
+  @languages.swap_remove(name)
+}
+
+spec fn Board.differs_only_in(self, name: Str, before: Board) -> Bool {
+  identical(@story, before.story) and @story_problem == before.story_problem and every other: Text {
+    if other != name {
+      identical(@languages.get(other), before.languages.get(other))
+    }
+  }
+}
 
 fn Language.refresh(edit self, story: Frozen<Story>?) {
   @figures = measure(story, @translation)
