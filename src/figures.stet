@@ -1,7 +1,8 @@
 // All that the screen says about one language.
+import ./counting { sum_of_members }
 import ./ranking { Job }
 import ./story { Story }
-import ./survey { Survey }
+import ./survey { Survey, count_finished, is_playable, is_translated }
 import ./translation { Translation }
 
 // Whatever is playable is finished too.
@@ -24,17 +25,50 @@ pub data Figures {
 }
 
 pub fn Figures.of(story: Story, translation: Translation) -> Figures {
+  claim result.lines.counts_lines_in(story.numbers(), story, translation)
+  claim every distance, tally in result.by_distance {
+    tally.counts_lines_in(at_distance(story, story.numbers(), distance), story, translation)
+  }
+
+  // The chart goes as far as the story does.
+  claim every found in story.distances {
+    if found is some(distance) { distance < result.by_distance.size }
+  }
+
+  claim result.scenes.total == story.scenes.size
+  claim result.scenes.finished == story.scenes.count(scene => is_translated(scene, translation))
+  claim result.scenes.playable
+    == story.numbers().count(number => is_playable(story, translation, number))
+
   survey = Survey.of(story, translation)
-  is_playable = survey.playable_flags()
+  proof sum_of_members(
+    survey.playable,
+    story.scenes.size,
+    number => is_playable(story, translation, number),
+    _ => 1,
+  )
+  playable_flags = survey.playable_flags()
   var lines = Tally {}, by_distance = List<Tally>()
   for number, scene in story.scenes {
+    invariant lines.counts_lines_in(range_list(0, number), story, translation)
+    invariant every distance, sum in by_distance {
+      sum.counts_lines_in(at_distance(story, range_list(0, number), distance), story, translation)
+    }
+
+    invariant every earlier in 0..number {
+      if story.distances[earlier] is some(distance) { distance < by_distance.size }
+    }
+
     finished = survey.finished_lines(story, number)
     tally = Tally {
-      playable: if is_playable[number] { finished } else { 0 },
+      playable: if playable_flags[number] { finished } else { 0 },
       finished,
       total: scene.lines.size,
     }
 
+    prove tally.playable == playable_in(story, translation, number)
+    prove tally.finished == finished_in(story, translation, number)
+    prove tally.total == size_of(story, number)
     lines = lines.plus(tally)
     if story.distances[number] is some(distance) {
       by_distance.grow_to(distance + 1, Tally {})
@@ -55,6 +89,33 @@ pub fn Figures.of(story: Story, translation: Translation) -> Figures {
     unknown_ids: unknown_ids(story, translation),
     jobs: ranking.rank(story, survey),
   }
+}
+
+// The tally is that of the lines in the scenes with these numbers.
+spec fn Tally.counts_lines_in(
+  self,
+  numbers: [Int],
+  story: Story,
+  translation: Translation,
+) -> Bool {
+  @total == numbers.sum(number => size_of(story, number))
+    and @finished == numbers.sum(number => finished_in(story, translation, number))
+    and @playable == numbers.sum(number => playable_in(story, translation, number))
+}
+
+spec fn size_of(story: Story, number: Int) -> Int { story.scenes.get(number)?.lines.size else 0 }
+
+spec fn finished_in(story: Story, translation: Translation, number: Int) -> Int {
+  if story.scenes.get(number) is some(scene) { count_finished(scene, translation) } else { 0 }
+}
+
+spec fn playable_in(story: Story, translation: Translation, number: Int) -> Int {
+  opaque
+  if is_playable(story, translation, number) { size_of(story, number) } else { 0 }
+}
+
+spec fn at_distance(story: Story, numbers: [Int], distance: Int) -> [Int] {
+  numbers.filter(number => story.distances.get(number) is some(some(found)) and found == distance)
 }
 
 pub fn Tally.plus(self, other: Tally) -> Tally {

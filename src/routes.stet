@@ -39,6 +39,11 @@ pub spec fn Routes.can_walk(self, from: Int, to: Int, is_open: [Bool]) -> Bool {
   any walk: Walk { @is_walk(walk.scenes, from, to, is_open) }
 }
 
+// A player can get to the scene from the start, and through it, by finished scenes alone.
+pub spec fn Routes.can_play(self, scene: Int, is_finished: [Bool]) -> Bool {
+  @start < is_finished.size and is_finished[@start] and @can_walk(@start, scene, is_finished)
+}
+
 // Returns the scenes that a player can reach and get through without meeting an unfinished line.
 pub fn Routes.playable(self, is_finished: [Bool]) -> List<Size> {
   require is_finished.size == @exits.size

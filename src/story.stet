@@ -45,6 +45,8 @@ pub fn Story.parse(bytes: [u8]) -> Story {
   Story { title: file.title, scenes, line_ids, distances: routes.distances(), routes }
 }
 
+pub spec fn Story.numbers(self) -> [Int] { range_list(0, @scenes.size) }
+
 pub fn Story.line_count(self) -> Size { @line_ids.size }
 
 fn SceneEntry.all_lines(self) -> List<Line> {

@@ -1,6 +1,6 @@
 // Sets a translation beside the story, to find which lines are unfinished and which scenes can be
 // played.
-import ./story { Scene, Story }
+import ./story { Line, Scene, Story }
 import ./translation { Flaw, Translation, find_flaw }
 
 pub data UnfinishedLine { id: Text, original: Text, translated: Text, flaw: Flaw }
@@ -14,8 +14,11 @@ pub data Survey {
 
 pub fn Survey.of(story: Story, translation: Translation) -> Survey {
   claim result.unfinished.size == result.is_finished.size == story.scenes.size
+  claim result.is_finished == translated_flags(story, translation)
   claim every number, scene in story.scenes {
     result.is_finished[number] == is_translated(scene, translation)
+      and lists_unfinished(result.unfinished[number], scene, translation)
+      and result.unfinished[number].size == scene.lines.size - count_finished(scene, translation)
   }
 
   claim every number: Size {
@@ -23,6 +26,8 @@ pub fn Survey.of(story: Story, translation: Translation) -> Survey {
       == (result.is_finished[story.routes.start]
         and story.routes.can_walk(story.routes.start, number, result.is_finished))
   }
+
+  claim result.playable.all_distinct(number => number)
 
   // A player who keeps to the playable scenes never meets an unfinished line.
   claim every number in result.playable { is_translated(story.scenes[number], translation) }
@@ -33,14 +38,47 @@ pub fn Survey.of(story: Story, translation: Translation) -> Survey {
   Survey { unfinished, is_finished, playable }
 }
 
-spec fn is_translated(scene: Scene, translation: Translation) -> Bool {
-  every line in scene.lines {
-    find_flaw(line.original, translation.text_of(line.id)) is none
-  }
+pub spec fn flaw_in(line: Line, translation: Translation) -> Flaw? {
+  find_flaw(line.original, translation.text_of(line.id))
+}
+
+pub spec fn is_translated(scene: Scene, translation: Translation) -> Bool {
+  every line in scene.lines { flaw_in(line, translation) is none }
+}
+
+pub spec fn count_finished(scene: Scene, translation: Translation) -> Int {
+  scene.lines.count(line => flaw_in(line, translation) is none)
+}
+
+pub spec fn translated_flags(story: Story, translation: Translation) -> [Bool] {
+  story.scenes.map(scene => is_translated(scene, translation))
+}
+
+pub spec fn is_playable(story: Story, translation: Translation, number: Int) -> Bool {
+  story.routes.can_play(number, translated_flags(story, translation))
+}
+
+// The list has just the scene's unfinished lines, in order, each with its own texts and flaw.
+pub spec fn lists_unfinished(
+  list: [UnfinishedLine],
+  scene: Scene,
+  translation: Translation,
+) -> Bool {
+  flawed = scene.lines.filter(line => flaw_in(line, translation) is not none)
+  list.size == flawed.size and every at, item in list { item.describes(flawed[at], translation) }
+}
+
+spec fn UnfinishedLine.describes(self, line: Line, translation: Translation) -> Bool {
+  @id == line.id
+    and @original == line.original
+    and @translated == translation.text_of(line.id)
+    and flaw_in(line, translation) == @flaw
 }
 
 fn unfinished_lines(scene: Scene, translation: Translation) -> List<UnfinishedLine> {
   claim result.is_empty() == is_translated(scene, translation)
+  claim result.size == scene.lines.size - count_finished(scene, translation)
+  claim lists_unfinished(result, scene, translation)
 
   var unfinished = List<UnfinishedLine>()
   for line in scene.lines {
@@ -55,9 +93,12 @@ fn unfinished_lines(scene: Scene, translation: Translation) -> List<UnfinishedLi
 
 // Returns a flag for each scene.
 pub fn Survey.playable_flags(self) -> List<Bool> {
-  var is_playable = List.filled(@is_finished.size, false)
-  for scene in @playable { is_playable[scene] = true }
-  is_playable
+  claim result.size == @is_finished.size
+  claim every scene, flag in result { flag == @playable.has(scene) }
+
+  var flags = List.filled(@is_finished.size, false)
+  for scene in @playable { flags[scene] = true }
+  flags
 }
 
 pub fn Survey.finished_lines(self, story: Story, scene: Size) -> Size {

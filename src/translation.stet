@@ -11,6 +11,11 @@ pub fn Translation.parse(bytes: [u8]) -> Translation {
 
 // A line that's left out reads as a blank one.
 pub fn Translation.text_of(self, id: Str) -> Str {
+  claim match @texts.get(id) {
+    some(some(text)) => result == text
+    else => result.is_empty()
+  }
+
   if @texts.get(id) is some(some(text)) { text } else { "" }
 }
 
