@@ -1,8 +1,10 @@
 // All that the screen says about one language.
 import ./counting { sum_of_members }
-import ./ranking { Job }
+import ./ranking { Job, is_most_first, lists_each_once }
 import ./story { Story }
-import ./survey { Survey, count_finished, is_playable, is_translated }
+import ./survey {
+  Survey, count_finished, is_playable, is_translated, lists_unfinished, translated_flags,
+}
 import ./translation { Translation }
 
 // Whatever is playable is finished too.
@@ -40,7 +42,22 @@ pub fn Figures.of(story: Story, translation: Translation) -> Figures {
   claim result.scenes.playable
     == story.numbers().count(number => is_playable(story, translation, number))
 
+  // The ranking has each unfinished scene once, with its own lines and what it would really open.
+  claim lists_each_once(result.jobs, translated_flags(story, translation)),
+    is_most_first(result.jobs)
+  claim every job in result.jobs {
+    story.scenes.get(job.scene) is some(scene)
+      and job.name == scene.name
+      and lists_unfinished(job.lines, scene, translation)
+      and job.opens_as_said(
+        story,
+        translated_flags(story, translation),
+        finished_counts(story, translation),
+      )
+  }
+
   survey = Survey.of(story, translation)
+  prove survey.finished_counts(story) == finished_counts(story, translation)
   proof sum_of_members(
     survey.playable,
     story.scenes.size,
@@ -68,9 +85,14 @@ pub fn Figures.of(story: Story, translation: Translation) -> Figures {
 
     prove tally.playable == playable_in(story, translation, number)
     prove tally.finished == finished_in(story, translation, number)
-    prove tally.total == size_of(story, number)
+    prove tally.total == story.size_of(number)
+    proof one_more_at_distance(story, number)
     lines = lines.plus(tally)
     if story.distances[number] is some(distance) {
+      prove every far: Int {
+        if far >= by_distance.size { at_distance(story, range_list(0, number), far) == [] }
+      }
+
       by_distance.grow_to(distance + 1, Tally {})
       by_distance[distance] = by_distance[distance].plus(tally)
     }
@@ -98,23 +120,26 @@ spec fn Tally.counts_lines_in(
   story: Story,
   translation: Translation,
 ) -> Bool {
-  @total == numbers.sum(number => size_of(story, number))
+  @total == numbers.sum(number => story.size_of(number))
     and @finished == numbers.sum(number => finished_in(story, translation, number))
     and @playable == numbers.sum(number => playable_in(story, translation, number))
 }
-
-spec fn size_of(story: Story, number: Int) -> Int { story.scenes.get(number)?.lines.size else 0 }
 
 spec fn finished_in(story: Story, translation: Translation, number: Int) -> Int {
   if story.scenes.get(number) is some(scene) { count_finished(scene, translation) } else { 0 }
 }
 
+spec fn finished_counts(story: Story, translation: Translation) -> [Int] {
+  story.numbers().map(number => finished_in(story, translation, number))
+}
+
 spec fn playable_in(story: Story, translation: Translation, number: Int) -> Int {
   opaque
-  if is_playable(story, translation, number) { size_of(story, number) } else { 0 }
+  if is_playable(story, translation, number) { story.size_of(number) } else { 0 }
 }
 
 spec fn at_distance(story: Story, numbers: [Int], distance: Int) -> [Int] {
+  opaque
   numbers.filter(number => story.distances.get(number) is some(some(found)) and found == distance)
 }
 
@@ -134,4 +159,13 @@ fn count_copies(story: Story, translation: Translation) -> Size {
 
 fn unknown_ids(story: Story, translation: Translation) -> List<Text> {
   translation.texts.filter_map((id, _) => if story.line_ids.has(id) { none } else { id })
+}
+
+proof fn one_more_at_distance(story: Story, number: Size) {
+  require number < story.scenes.size
+  claim every distance: Int {
+    before = at_distance(story, range_list(0, number), distance)
+    at_distance(story, range_list(0, number + 1), distance)
+      == if story.distances[number] == distance { before + [number] } else { before }
+  }
 }

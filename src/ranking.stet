@@ -1,4 +1,6 @@
 // Ranks the unfinished scenes by how much finished material each would open up.
+import ./counting { sum_of_members }
+import ./routes { gap_opens_what_waits, unmet_gap_opens_nothing }
 import ./story { Story }
 import ./survey { Survey, UnfinishedLine }
 
@@ -20,9 +22,47 @@ pub data Job {
   opens_scenes: Size = 0,
 }
 
+// Each unfinished scene has one job, and no other scene has any.
+pub spec fn lists_each_once(jobs: [Job], is_finished: [Bool]) -> Bool {
+  jobs.all_distinct(job => job.scene)
+    and (every job in jobs { job.scene < is_finished.size and not is_finished[job.scene] })
+    and every scene in 0..is_finished.size {
+      is_finished[scene] or any job in jobs { job.scene == scene }
+    }
+}
+
+pub spec fn is_most_first(jobs: [Job]) -> Bool {
+  every later in 1..jobs.size { jobs[later - 1].opens_lines >= jobs[later].opens_lines }
+}
+
+// What the job is said to open is what would become playable if its scene alone were finished.
+// `finished_counts` has the number of finished lines in each scene.
+pub spec fn Job.opens_as_said(
+  self,
+  story: Story,
+  is_finished: [Bool],
+  finished_counts: [Int],
+) -> Bool {
+  opaque
+  opened = story.numbers().filter(other => story.routes.would_open(@scene, other, is_finished))
+  @opens_lines == opened.sum(other => finished_counts.get(other) else 0)
+    and @opens_scenes == opened.size - if @standing == :in_the_way { 1 } else { 0 }
+    and (@standing == :in_the_way) == story.routes.would_open(@scene, @scene, is_finished)
+}
+
+spec fn Job.is_true_to(self, story: Story, survey: Survey) -> Bool {
+  story.scenes.get(@scene)?.name == @name
+    and survey.unfinished.get(@scene) == @lines
+    and @opens_as_said(story, survey.is_finished, survey.finished_counts(story))
+}
+
 pub fn rank(story: Story, survey: Survey) -> List<Job> {
+  proved require survey.fits(story)
+  claim lists_each_once(result, survey.is_finished)
+  claim every job in result { job.is_true_to(story, survey) }
+
   // No scene is ranked below one that opens less.
-  claim every later in 1..result.size { result[later - 1].opens_lines >= result[later].opens_lines }
+  claim is_most_first(result)
 
   var jobs = list_jobs(story, survey)
   jobs.sort_by(job => {
@@ -34,15 +74,17 @@ pub fn rank(story: Story, survey: Survey) -> List<Job> {
 
 // Each scene that's in the way takes a search of the finished scenes that are waiting behind it.
 fn list_jobs(story: Story, survey: Survey) -> List<Job> {
-  var is_met = List.filled(story.scenes.size, false), is_waiting = copy survey.is_finished
-  is_met[story.routes.start] = true
-  for scene in survey.playable {
-    is_waiting[scene] = false
-    for target in story.routes.exits[scene] { is_met[target] = true }
-  }
+  proved require survey.fits(story)
+  claim lists_each_once(result, survey.is_finished)
+  claim every job in result { job.is_true_to(story, survey) }
 
+  is_met = met_flags(story, survey)
+  is_waiting = waiting_flags(survey)
   var jobs = List<Job>()
   for scene, lines in survey.unfinished {
+    invariant lists_each_once(jobs, survey.is_finished[..scene])
+    invariant every job in jobs { job.is_true_to(story, survey) }
+
     if lines.is_empty() { continue }
     standing = standing_of(is_met[scene], story.distances[scene] is not none)
     var job = Job { scene, name: story.scenes[scene].name, standing, lines }
@@ -50,6 +92,11 @@ fn list_jobs(story: Story, survey: Survey) -> List<Job> {
       opened = story.routes.explore(scene, is_waiting)
       job.opens_lines = opened.sum(each => survey.finished_lines(story, each))
       job.opens_scenes = opened.size - 1
+      proof gap_opens_what_waits(story.routes, scene, survey.is_finished, is_waiting)
+      proof amounts_add_up(job, opened, story, survey.is_finished, survey.finished_counts(story))
+    } else {
+      proof unmet_gap_opens_nothing(story.routes, scene, survey.is_finished)
+      proof amounts_add_up(job, [], story, survey.is_finished, survey.finished_counts(story))
     }
 
     jobs.push(job)
@@ -58,8 +105,76 @@ fn list_jobs(story: Story, survey: Survey) -> List<Job> {
   jobs
 }
 
+fn met_flags(story: Story, survey: Survey) -> List<Bool> {
+  proved require survey.fits(story)
+  claim result.size == story.scenes.size
+  claim every scene, is_met in result { is_met == story.routes.can_meet(scene, survey.is_finished) }
+
+  var flags = List.filled(story.scenes.size, false)
+  flags[story.routes.start] = true
+  for done, scene in survey.playable {
+    invariant flags[story.routes.start]
+    invariant every other, is_met in flags {
+      if is_met { story.routes.can_meet(other, survey.is_finished) }
+    }
+
+    invariant every earlier in 0..done {
+      every target in story.routes.exits[survey.playable[earlier]] { flags[target] }
+    }
+
+    for target in story.routes.exits[scene] { flags[target] = true }
+  }
+
+  flags
+}
+
+// Marks the scenes that are finished, but can't be played yet.
+fn waiting_flags(survey: Survey) -> List<Bool> {
+  claim result.size == survey.is_finished.size
+  claim every scene, is_waiting in result {
+    is_waiting == (survey.is_finished[scene] and not survey.playable.has(scene))
+  }
+
+  var flags = copy survey.is_finished
+  for scene in survey.playable { flags[scene] = false }
+  flags
+}
+
 table standing_of(is_met: Bool, has_route: Bool) -> Standing {
   true  | _     => :in_the_way
   false | true  => :behind
   false | false => :cut_off
+}
+
+// The amounts can be added up from a list of the opened scenes, in whatever order they were found.
+proof fn amounts_add_up(
+  job: Job,
+  opened: [Size],
+  story: Story,
+  is_finished: [Bool],
+  finished_counts: [Int],
+) {
+  require job.scene < story.scenes.size
+  require opened.all_distinct(scene => scene), every scene in opened { scene < story.scenes.size }
+  require every scene: Size {
+    opened.has(scene) == story.routes.would_open(job.scene, scene, is_finished)
+  }
+
+  require job.opens_lines == opened.sum(scene => finished_counts.get(scene) else 0)
+  require job.opens_scenes == opened.size - if opened.has(job.scene) { 1 } else { 0 }
+  require (job.standing == :in_the_way) == opened.has(job.scene)
+  claim job.opens_as_said(story, is_finished, finished_counts)
+
+  sum_of_members(
+    opened,
+    story.scenes.size,
+    scene => story.routes.would_open(job.scene, scene, is_finished),
+    scene => finished_counts.get(scene) else 0,
+  )
+  sum_of_members(
+    opened,
+    story.scenes.size,
+    scene => story.routes.would_open(job.scene, scene, is_finished),
+    _ => 1,
+  )
 }

@@ -1,6 +1,8 @@
 // Where a story's choices lead. Scenes are just numbers here.
 import graph { Network }
 
+part routes_lemmas
+
 // `exits[scene]` lists the scenes that its choices lead to.
 pub data Routes { start: Size, exits: List<List<Size>> }
   where start < exits.size,
@@ -42,6 +44,19 @@ pub spec fn Routes.can_walk(self, from: Int, to: Int, is_open: [Bool]) -> Bool {
 // A player can get to the scene from the start, and through it, by finished scenes alone.
 pub spec fn Routes.can_play(self, scene: Int, is_finished: [Bool]) -> Bool {
   @start < is_finished.size and is_finished[@start] and @can_walk(@start, scene, is_finished)
+}
+
+// The scene isn't playable, but would be if `gap` alone were finished.
+pub spec fn Routes.would_open(self, gap: Size, scene: Int, is_finished: [Bool]) -> Bool {
+  gap < is_finished.size
+    and @can_play(scene, is_finished.with_item_at(gap, true))
+    and not @can_play(scene, is_finished)
+}
+
+// It's the opening, or a playable scene leads to it.
+pub spec fn Routes.can_meet(self, gap: Size, is_finished: [Bool]) -> Bool {
+  gap == @start
+    or any scene in 0..@exits.size { @can_play(scene, is_finished) and @exits[scene].has(gap) }
 }
 
 // Returns the scenes that a player can reach and get through without meeting an unfinished line.
@@ -112,16 +127,5 @@ spec fn Routes.is_partial_search(
 spec fn Routes.leads_only_to(self, scene: Int, scenes: [Size], is_open: [Bool]) -> Bool {
   every target: Size {
     if @can_step(scene, target, is_open) { scenes.has(target) }
-  }
-}
-
-proof fn walk_extends(routes: Routes, from: Size, last: Size, next: Size, is_open: [Bool]) {
-  require routes.can_walk(from, last, is_open), routes.can_step(last, next, is_open)
-  claim routes.can_walk(from, next, is_open)
-
-  prove every walk: Walk {
-    if routes.is_walk(walk.scenes, from, last, is_open) {
-      routes.is_walk(Walk { scenes: walk.scenes + [next] }.scenes, from, next, is_open)
-    }
   }
 }

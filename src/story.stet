@@ -47,6 +47,8 @@ pub fn Story.parse(bytes: [u8]) -> Story {
 
 pub spec fn Story.numbers(self) -> [Int] { range_list(0, @scenes.size) }
 
+pub spec fn Story.size_of(self, number: Int) -> Int { @scenes.get(number)?.lines.size else 0 }
+
 pub fn Story.line_count(self) -> Size { @line_ids.size }
 
 fn SceneEntry.all_lines(self) -> List<Line> {

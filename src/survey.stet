@@ -28,6 +28,7 @@ pub fn Survey.of(story: Story, translation: Translation) -> Survey {
   }
 
   claim result.playable.all_distinct(number => number)
+  claim result.fits(story)
 
   // A player who keeps to the playable scenes never meets an unfinished line.
   claim every number in result.playable { is_translated(story.scenes[number], translation) }
@@ -36,6 +37,23 @@ pub fn Survey.of(story: Story, translation: Translation) -> Survey {
   is_finished = unfinished.map(lines => lines.is_empty())
   playable = story.routes.playable(is_finished)
   Survey { unfinished, is_finished, playable }
+}
+
+// The survey's parts agree with each other, and with the story.
+pub spec fn Survey.fits(self, story: Story) -> Bool {
+  @unfinished.size == @is_finished.size == story.scenes.size
+    and (every number, lines in @unfinished {
+      @is_finished[number] == lines.is_empty() and lines.size <= story.scenes[number].lines.size
+    })
+    and (every number in @playable { number < story.scenes.size })
+    and every number: Size {
+      @playable.has(number) == story.routes.can_play(number, @is_finished)
+    }
+}
+
+// How many lines are finished in each scene.
+pub spec fn Survey.finished_counts(self, story: Story) -> [Int] {
+  story.numbers().map(number => story.size_of(number) - (@unfinished.get(number)?.size else 0))
 }
 
 pub spec fn flaw_in(line: Line, translation: Translation) -> Flaw? {
