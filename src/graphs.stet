@@ -14,6 +14,8 @@ pub table Part | mark: Str | title: Str    | style: Style {
 // steps are only reached when nothing is left.
 fn share(part: Size, whole: Size, steps: u16) -> Int {
   require part <= whole
+  claim if whole > 0 { result * whole <= part * steps < (result + 1) * whole }
+  claim if steps > 0 { (result == steps) == (part == whole) }
 
   if whole == 0 { Int(steps) } else { Int(i128(part) * steps / whole) }
 }

@@ -35,6 +35,20 @@ pub spec fn is_most_first(jobs: [Job]) -> Bool {
   every later in 1..jobs.size { jobs[later - 1].opens_lines >= jobs[later].opens_lines }
 }
 
+spec fn Job.wins_tie(self, other: Job, story: Story) -> Bool {
+  if @standing != other.standing {
+    return @standing == :in_the_way or other.standing == :cut_off
+  }
+
+  if @distance(story) != other.distance(story) { return @distance(story) < other.distance(story) }
+  if @lines.size != other.lines.size { return @lines.size < other.lines.size }
+  @scene < other.scene
+}
+
+spec fn Job.distance(self, story: Story) -> Int {
+  if story.distances.get(@scene) is some(some(choices)) { choices } else { 0 }
+}
+
 // What the job is said to open is what would become playable if its scene alone were finished.
 // `finished_counts` has the number of finished lines in each scene.
 pub spec fn Job.opens_as_said(
@@ -63,6 +77,11 @@ pub fn rank(story: Story, survey: Survey) -> List<Job> {
 
   // No scene is ranked below one that opens less.
   claim is_most_first(result)
+  claim every later in 1..result.size {
+    if result[later - 1].opens_lines == result[later].opens_lines {
+      result[later - 1].wins_tie(result[later], story)
+    }
+  }
 
   var jobs = list_jobs(story, survey)
   jobs.sort_by(job => {
@@ -77,12 +96,13 @@ fn list_jobs(story: Story, survey: Survey) -> List<Job> {
   proved require survey.fits(story)
   claim lists_each_once(result, survey.is_finished)
   claim every job in result { job.is_true_to(story, survey) }
+  claim is_in_map_order(result)
 
   is_met = met_flags(story, survey)
   is_waiting = waiting_flags(survey)
   var jobs = List<Job>()
   for scene, lines in survey.unfinished {
-    invariant lists_each_once(jobs, survey.is_finished[..scene])
+    invariant lists_each_once(jobs, survey.is_finished[..scene]), is_in_map_order(jobs)
     invariant every job in jobs { job.is_true_to(story, survey) }
 
     if lines.is_empty() { continue }
@@ -103,6 +123,12 @@ fn list_jobs(story: Story, survey: Survey) -> List<Job> {
   }
 
   jobs
+}
+
+spec fn is_in_map_order(jobs: [Job]) -> Bool {
+  every later in 0..jobs.size {
+    every earlier in 0..later { jobs[earlier].scene < jobs[later].scene }
+  }
 }
 
 fn met_flags(story: Story, survey: Survey) -> List<Bool> {
