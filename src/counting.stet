@@ -15,7 +15,6 @@ pub proof fn sum_of_members(
   claim members.sum(number => amount(number)) == range_list(0, size).filter(is_member).sum(amount)
 
   sum_over_range(members, size, amount)
-  filter_sum(range_list(0, size), is_member, amount)
   sum_same(
     range_list(0, size),
     number => amount_if_in(members, number, amount),

@@ -103,7 +103,6 @@ fn list_jobs(story: Story, survey: Survey) -> List<Job> {
   var jobs = List<Job>()
   for scene, lines in survey.unfinished {
     invariant lists_each_once(jobs, survey.is_finished[..scene]), is_in_map_order(jobs)
-    invariant every job in jobs { job.is_true_to(story, survey) }
 
     if lines.is_empty() { continue }
     standing = standing_of(is_met[scene], story.distances[scene] is not none)
@@ -112,9 +111,12 @@ fn list_jobs(story: Story, survey: Survey) -> List<Job> {
       opened = story.routes.explore(scene, is_waiting)
       job.opens_lines = opened.sum(each => survey.finished_lines(story, each))
       job.opens_scenes = opened.size - 1
+
+      // The search skips the playable scenes, and still finds all that this one would open.
       proof gap_opens_what_waits(story.routes, scene, survey.is_finished, is_waiting)
       proof amounts_add_up(job, opened, story, survey.is_finished, survey.finished_counts(story))
     } else {
+      // Finishing a scene that no player can get to opens nothing, so its amounts stay at 0.
       proof unmet_gap_opens_nothing(story.routes, scene, survey.is_finished)
       proof amounts_add_up(job, [], story, survey.is_finished, survey.finished_counts(story))
     }

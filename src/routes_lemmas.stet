@@ -74,10 +74,6 @@ pub proof fn gap_opens_what_waits(
 
   after = is_finished.with_item_at(gap, true)
   walk_starts(routes, gap, is_waiting)
-  walk_starts(routes, routes.start, is_finished)
-  walk_starts(routes, routes.start, after)
-  walks_extend(routes, gap, is_waiting)
-  walks_extend(routes, routes.start, is_finished)
   walks_extend(routes, routes.start, after)
 
   // What's playable now is finished, and would stay playable.
