@@ -128,5 +128,11 @@ fn Language.refresh(edit self, story: Frozen<Story>?) {
 }
 
 fn measure(story: Frozen<Story>?, translation: Frozen<Translation>?) -> Frozen<Figures>? {
+  // The board's claim calls this too, so it needs one of its own.
+  claim match (story, translation) {
+    (some(map), some(texts)) => result == Frozen.of(Figures.of(map, texts))
+    else => result is none
+  }
+
   Frozen.of(Figures.of(try story, try translation))
 }
