@@ -42,6 +42,8 @@
   is gone, nothing is dropped.
 - Hidden files, subfolders' contents and names that don't end in .json are ignored, and so is the
   map if it's in the folder. A link that leads out of the folder can't be read.
-- Files are checked five times a second. The history isn't kept from one run to the next.
+- Files are checked five times a second. On a disk that keeps coarse times, a save just after
+  another can take 2 seconds more to show.
+- The history isn't kept from one run to the next.
 - If the map or the folder is missing at the start, or there's no terminal, it exits with 1.
 - The charts need a screen of 70 columns and 23 rows.

@@ -46,18 +46,41 @@ A line is unfinished if it's left out, null or blank, or if it doesn't have each
 `{placeholders}` exactly as many times. They may be in any order.
 
 ## What's proved
-- A scene is found to be playable exactly when some series of choices leads to it from the start,
-  and every line is finished in it and in each scene on the way.
+The proofs start from a map and a translation that have been read, and stop at the figures that the
+screen is handed. They cover calls that return, so they don't rule out a panic.
 - A line is finished exactly when it has the original's placeholders and isn't blank, unless the
   original is. Finding the placeholders in a text, and telling what's blank, are only tested.
-- A file that can't be read leaves the figures as they were, and makes them old. Figures always
-  follow from the last good map and translation, and one language's file never affects another's.
-  That half a file can't be read, and that the screen shows the mark, are only tested.
-- The ranking is in order of the amounts that it gives. The amounts themselves are only tested.
+- A scene is found to be playable exactly when some series of choices leads to it from the start,
+  and every line is finished in it and in each scene on the way.
+- The counts of playable, finished and total lines and scenes are exact. So are the counts of lines
+  at each distance from the start, given the scenes' distances. Finding those is only tested.
+- The ranking has each unfinished scene once, with just its unfinished lines, and no other scene.
+- A scene is said to open exactly as many finished lines and other scenes as would become playable
+  if it alone were finished.
+- No scene is ranked below one that opens less. Ties go as NOTES.md says, given the scenes'
+  distances and which ones nothing leads to.
+- The share behind a percentage or a bar rounds down, and is only full when nothing is left.
+- A file that can't be read leaves the figures as they were, and makes them old. They're fresh again
+  as soon as both the map and the translation have been read.
+- Figures always follow from the last good map and translation. Reading or dropping one language's
+  file never changes another's figures, or whether they're old.
 - The meter does nothing to files but read them.
 
 ## What's only tested
-The counts and the ranking's amounts are compared with a slow model on generated stories. Reading
-the files, noticing saves and drawing the screen are tested on a simulated machine, and by scripts
-that run the built program. One of those has 20,000 scenes and 200,000 lines, in the shape that's
-slowest to rank, which takes about a second for each language.
+- **Placeholders** are compared with a slow model, on every text of up to nine braces and letters,
+  and on generated lines with stray and nested braces. Those lines also check which placeholders are
+  named as missing or extra.
+- **Reading the files, the distances and the screen** are compared with a slow model that tries
+  every way through generated stories of seven scenes. That covers the percentages, each language's
+  bar, the nearest gap, the ranking, the counts of damaged and copied lines, and unknown ids.
+- **That no save is missed** is tested by running the whole program on a simulated machine, through
+  generated mixes of saves, half saves, renames and deletions. After each rest of 3 s or more, the
+  languages' shares and OLD marks have to agree with the files.
+- **That half a file can't be read,** that no screen is too narrow for the OLD mark, and how the
+  charts are drawn, are tested on examples.
+- **The built program** is run by two scripts. One has 20,000 scenes and 200,000 lines, in the shape
+  that's slowest to rank, which takes about a second for each language.
+
+## What's checked as it runs
+Every choice leads to a scene that the map has. No count has more that's playable than finished, or
+more that's finished than there is.
