@@ -1,7 +1,8 @@
 // These tests run the real main on a simulated machine.
 import extra/tui
 import server/scenarios {
-  CommandResult, HostProcess, becomes_true, run_command, start_command, wait, write_file,
+  CommandResult, HostProcess, becomes_true, main_host, remove_file, run_command, start_command,
+  wait, write_file,
 }
 import ./samples { ferry_map, file_without }
 import ./saves { Event, File, Memory }
@@ -36,6 +37,18 @@ test "the screen follows a slow save with no key pressed, and q quits" with scen
 
     meter.type_text("q")
     expect meter.wait_for_exit(1s) == 0
+  })
+}
+
+test "a file that's caught in a save just as the meter wakes up keeps its figures" with scenarios {
+  scenarios.run(main, autostart: false, () => {
+    meter = start_meter()
+    main_host().pause(1m)
+    wait(59s)
+    remove_file("languages/es.json")
+    wait(2s)
+    expect screen(meter).contains("OLD: can't read es.json")
+    expect screen(meter).contains("es: 3 of 7 scenes playable")
   })
 }
 
