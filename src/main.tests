@@ -5,7 +5,7 @@ import server/scenarios {
   wait, write_file,
 }
 import ./samples { ferry_map, file_without }
-import ./saves { Event, File, Memory }
+import ./saves { Event, File, Memory, move }
 
 fn screen(meter: HostProcess) -> Text {
   var pane = tui.Pane.new(80, 24, 0)
@@ -119,6 +119,43 @@ test "after any mix of saves, half saves, renames and deletions, the screen foll
       wait(if burst.is_rest_long { 31s } else { 3s })
       memory.has_looked(has_forgotten: burst.is_rest_long)
       for language in [File.es, :fr] { expect memory.rows(language).has(row_of(meter, language)) }
+    }
+  })
+}
+
+type Whereabouts = in_place | file_aside | folder_aside
+
+fn Whereabouts.paths(self) -> (Str, Str)? {
+  match self {
+    :in_place => none
+    :file_aside => ("languages/es.json", "languages/es.json~")
+    :folder_aside => ("languages", "away")
+  }
+}
+
+// The meter is held up while the file is moved, and then watches it for a multiple of 7 s.
+data Spell { whereabouts: Whereabouts, held_up_seconds: u8, sevens: Sevens }
+type Sevens = Int where 1 <= it <= 5
+type Spells = List<Spell> where it.size <= 5
+
+test "a language is dropped just when the meter has watched its file stay away for 30 s" (
+  spells: Spells,
+) with scenarios {
+  scenarios.run(main, autostart: false, () => {
+    meter = start_meter()
+    var was = Whereabouts.in_place, seen_missing = 0s
+    for spell in spells {
+      held_up = 1s * Int(spell.held_up_seconds) + 100ms
+      main_host().pause(held_up)
+      if was.paths() is some((home, aside)) { move(aside, home) }
+      if spell.whereabouts.paths() is some((home, aside)) { move(home, aside) }
+      was = spell.whereabouts
+      wait(held_up + 7s * spell.sevens)
+
+      if was == :in_place { seen_missing = 0s }
+      if was == :file_aside { seen_missing += 7s * spell.sevens }
+      mark = if was == :in_place { "" } else { " OLD" }
+      expect row_of(meter, :es) == if seen_missing > 30s { "" } else { "es{mark} 33% 91%" }
     }
   })
 }

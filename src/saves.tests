@@ -51,7 +51,11 @@ pub type Event =
   | delete(File)
 
 fn rename(from: Str, to: Str) {
-  if read_file(from) is none { return }
+  if read_file(from) is not none { move(from, to) }
+}
+
+// Moves a file or a folder that's there.
+pub fn move(from: Str, to: Str) {
   here: Path = "."
   main_host().run_function(() => {
     (some(source), some(target)) = (here.inside(from), here.inside(to)) else panic("a bad path")
