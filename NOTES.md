@@ -38,8 +38,8 @@
 - While the map can't be read, every language is old. A good save of one file is measured against
   the last good copy of the other, and stays old until both can be read.
 - A file that has never been read has no figures, rather than zeros.
-- A language whose file is gone is old for 30 seconds, and is then dropped. While the whole folder
-  is gone, nothing is dropped.
+- A language whose file is gone is old for 30 seconds, and is then dropped. Time doesn't count while
+  the whole folder is gone, or while the meter is suspended or measuring.
 - Hidden files, subfolders' contents and names that don't end in .json are ignored, and so is the
   map if it's in the folder. A link that leads out of the folder can't be read.
 - Files are checked five times a second. On a disk that keeps coarse times, a save just after

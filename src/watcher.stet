@@ -10,15 +10,17 @@ import ./watched_file { Contents, WatchedFile }
 
 const poll_interval = 200ms
 
-// Many editors remove a file for a moment as they save it. After this long, it has been deleted.
-const time_to_forget = 30s
+// Many editors remove a file for a moment as they save it. After 30 s of looking for it, it has
+// been deleted. The looks are counted, since the clock also runs while the meter is suspended or
+// busy.
+const looks_to_forget = 30s.ms() / poll_interval.ms()
 
 const extension = ".json"
 
 // `map_in_folder` is the map's name, if it's kept among the translations.
 pub data Project { map: Path, folder: Path, map_in_folder: Text? = none }
 
-data LanguageFile { file: WatchedFile, last_listed: MonotonicTime }
+data LanguageFile { file: WatchedFile, looks_since_listed: Size = 0 }
 
 type Watcher {
   project: Project,
@@ -61,14 +63,13 @@ fn Watcher.check_folder(edit self) -> Bool {
   }
 
   @board.set_folder_problem(none)
-  now = Clock.monotonic()
+  for _, edit language in @languages { language.looks_since_listed += 1 }
   for file_name in file_names {
     name = @project.language_of(file_name) else continue
-    fresh = LanguageFile { file: WatchedFile.new(), last_listed: now }
-    @languages.get_or_insert(name, fresh).last_listed = now
+    @languages.get_or_insert(name, LanguageFile { file: WatchedFile.new() }).looks_since_listed = 0
   }
 
-  deleted = @languages.keys().filter(name => now - @languages[name].last_listed > time_to_forget)
+  deleted = @languages.keys().filter(name => @languages[name].looks_since_listed > looks_to_forget)
   for name in deleted {
     @languages.swap_remove(name)
     @board.forget_language(name)
