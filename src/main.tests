@@ -5,7 +5,7 @@ import server/scenarios {
   wait, write_file,
 }
 import ./samples { ferry_map, file_without }
-import ./saves { Event, File, Memory, move }
+import ./saves { Event, File, Memory, link, move }
 
 fn screen(meter: HostProcess) -> Text {
   var pane = tui.Pane.new(80, 24, 0)
@@ -69,6 +69,27 @@ test "the map may be among the translations, and half saved at the start" with s
 
     write_file("game/story.json", ferry_map)
     expect comes_to_show(meter, "es: 3 of 7") and not screen(meter).contains("│story")
+  })
+}
+
+test "a link to the map among the translations doesn't keep the meter from starting"
+    with scenarios {
+  scenarios.run(main, autostart: false, () => {
+    write_file("languages/es.json", "")
+    link("languages/story.json", to: "../story.json")
+    _ = start_meter()
+  })
+}
+
+test "a map that's given by a link with another name isn't taken for a language" with scenarios {
+  scenarios.run(main, autostart: false, () => {
+    write_file("game/story.json", ferry_map)
+    write_file("game/es.json", file_without(["f1"]))
+    link("map.json", to: "game/story.json")
+    meter = start_command("map.json game", has_terminal: true)
+    expect comes_to_show(meter, "es: 3 of 7")
+    wait(1s)
+    expect not screen(meter).contains("│story")
   })
 }
 

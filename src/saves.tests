@@ -1,4 +1,5 @@
 // What people do to the files as they work, and a model of what the meter may show afterwards.
+import file_details
 import io
 import server/scenarios { main_host, read_file, remove_file, write_file }
 import ./samples { ferry_map, file_without }
@@ -60,6 +61,12 @@ pub fn move(from: Str, to: Str) {
   main_host().run_function(() => {
     (some(source), some(target)) = (here.inside(from), here.inside(to)) else panic("a bad path")
     io.rename(source, target) catch _ { panic("it wasn't renamed") }
+  })
+}
+
+pub fn link(at: Path, to: Path) {
+  main_host().run_function(() => {
+    file_details.make_symlink(to, at) catch e { panic("it wasn't linked: {e}") }
   })
 }
 
