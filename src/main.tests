@@ -93,6 +93,39 @@ test "a map that's given by a link with another name isn't taken for a language"
   })
 }
 
+// Where a link among the translations leads.
+type Target = map | translation | outside | nowhere | itself
+
+test "however the map is named and whatever is linked, the languages are the other files"
+    with scenarios {
+  (map, map_from_folder) = each(("game/tale.json", "tale.json"), ("tale.json", "../tale.json"))
+  named = each(map, "story.json", "alias.json")
+  target = each(Target.all)
+  scenarios.run(main, autostart: false, () => {
+    write_file(map, ferry_map)
+    write_file("game/es.json", file_without(["f1"]))
+    write_file("outside.json", file_without([]))
+    link("story.json", to: map)
+    link("alias.json", to: map)
+    link("game/story.json", to: match target {
+      :map => map_from_folder
+      :translation => "es.json"
+      :outside => "../outside.json"
+      :nowhere => "gone.json"
+      :itself => "story.json"
+    })
+
+    meter = start_command("{named} game", has_terminal: true)
+    wait(1s)
+    expect row_of(meter, "es") == "es 33% 91%" and row_of(meter, "tale") == ""
+    expect row_of(meter, "story") == match target {
+      :map if map.starts_with("game/") => ""
+      :translation => "story 33% 91%"
+      else => "story no figures yet"
+    }
+  })
+}
+
 test "a mistyped name, or having no terminal, ends it with a message" with scenarios {
   scenarios.run(main, autostart: false, () => {
     write_file("story.json", ferry_map)
@@ -109,8 +142,8 @@ test "a mistyped name, or having no terminal, ends it with a message" with scena
 }
 
 // Returns the words of a language's row, without its bar.
-fn row_of(meter: HostProcess, language: File) -> Text {
-  row = screen(meter).lines().first_where(line => line.starts_with("│{language.name} ")) else ""
+fn row_of(meter: HostProcess, language: Str) -> Text {
+  row = screen(meter).lines().first_where(line => line.starts_with("│{language} ")) else ""
   row.replace("│", " ").words().filter(word => word.is_ascii()).join(" ")
 }
 
@@ -139,7 +172,9 @@ test "after any mix of saves, half saves, renames and deletions, the screen foll
 
       wait(if burst.is_rest_long { 31s } else { 3s })
       memory.has_looked(has_forgotten: burst.is_rest_long)
-      for language in [File.es, :fr] { expect memory.rows(language).has(row_of(meter, language)) }
+      for language in [File.es, :fr] {
+        expect memory.rows(language).has(row_of(meter, language.name))
+      }
     }
   })
 }
@@ -176,7 +211,7 @@ test "a language is dropped just when the meter has watched its file stay away f
       if was == :in_place { seen_missing = 0s }
       if was == :file_aside { seen_missing += 7s * spell.sevens }
       mark = if was == :in_place { "" } else { " OLD" }
-      expect row_of(meter, :es) == if seen_missing > 30s { "" } else { "es{mark} 33% 91%" }
+      expect row_of(meter, "es") == if seen_missing > 30s { "" } else { "es{mark} 33% 91%" }
     }
   })
 }

@@ -1,6 +1,7 @@
 // What people do to the files as they work, and a model of what the meter may show afterwards.
 import file_details
 import io
+import system
 import server/scenarios { main_host, read_file, remove_file, write_file }
 import ./samples { ferry_map, file_without }
 
@@ -64,9 +65,9 @@ pub fn move(from: Str, to: Str) {
   })
 }
 
-pub fn link(at: Path, to: Path) {
+pub fn link(at: Path, to: Str) {
   main_host().run_function(() => {
-    file_details.make_symlink(to, at) catch e { panic("it wasn't linked: {e}") }
+    file_details.make_symlink(system.any_path(to), at) catch e { panic("it wasn't linked: {e}") }
   })
 }
 
