@@ -41,7 +41,8 @@
 - A language whose file is gone is old for 30 seconds, and is then dropped. Time doesn't count while
   the whole folder is gone, or while the meter is suspended or measuring.
 - Hidden files, subfolders' contents and names that don't end in .json are ignored, and so is the
-  map if it's in the folder. A link that leads out of the folder can't be read.
+  map, under any name that it has in the folder at the start. A link that leads out of the folder
+  can't be read.
 - Files are checked five times a second. On a disk that keeps coarse times, a save just after
   another can take 2 seconds more to show.
 - The history isn't kept from one run to the next.

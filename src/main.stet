@@ -41,13 +41,13 @@ fn Handover.set(edit self, take board: Frozen<Board>) {
 fn find_project(options: Options) -> Project {
   map = options.map.path()
   folder = options.folder.path()
-  _ = io.list_names(folder)
+  names = io.list_names(folder)
   map_stat = io.stat(map) else fail io.error(map, :missing)
   if map_stat.kind is not :file { fail io.error(map, :not_file) }
 
-  map_name = options.map.text().split('/').last() else panic("a split has at least one part")
-  is_in_folder = io.is_same_file(map, "{folder}/{map_name}")
-  Project { map, folder, map_in_folder: if is_in_folder { map_name } else { none } }
+  // A name that can't be looked up is left for the watcher, which shows what's wrong with it.
+  map_names = names.filter(name => io.is_same_file(map, "{folder}/{name}") catch _ { false })
+  Project { map, folder, map_names }
 }
 
 fn run_screen(changes: tasks.Notify) -> ui.Ending {

@@ -17,8 +17,8 @@ const looks_to_forget = 30s.ms() / poll_interval.ms()
 
 const extension = ".json"
 
-// `map_in_folder` is the map's name, if it's kept among the translations.
-pub data Project { map: Path, folder: Path, map_in_folder: Text? = none }
+// `map_names` has any names in the folder that are the map's, or those of links to it.
+pub data Project { map: Path, folder: Path, map_names: List<Text> }
 
 data LanguageFile { file: WatchedFile, looks_since_listed: Size = 0 }
 
@@ -80,7 +80,7 @@ fn Watcher.check_folder(edit self) -> Bool {
 
 // Hidden files are left out, since editors keep their locks and drafts in those.
 fn Project.language_of(self, file_name: Str) -> Str? {
-  if file_name.starts_with(".") or @map_in_folder == file_name { return none }
+  if file_name.starts_with(".") or @map_names.any(name => name == file_name) { return none }
   file_name.strip_suffix(extension)
 }
 

@@ -31,7 +31,7 @@ fn summary(board: Board) -> Text {
 }
 
 fn while_watching(people: concurrent fn()) {
-  project = Project { map: "story.json", folder: "languages", map_in_folder: "map.json" }
+  project = Project { map: "story.json", folder: "languages", map_names: ["map.json"] }
   tasks.cancel_when(() => watch(project, board => Shown.add(summary(board))), people)
 }
 
