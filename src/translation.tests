@@ -10,6 +10,28 @@ test "a line that's left out, null or blank is untranslated" {
   expect find_flaw("Hello", french.text_of(id)) == :untranslated
 }
 
+// A zero-width space, a byte-order mark, marks of direction, a soft hyphen, a filler and a NUL.
+const invisible = [
+  "\u{200b}",
+  "\u{feff}",
+  "\u{200f}",
+  "\u{202b}\u{202c}",
+  "\u{ad}",
+  "\u{3164}",
+  "\x00",
+]
+
+test "a line in which a player would see nothing is untranslated, and one letter is enough" {
+  for first in invisible {
+    expect find_flaw("Hello", first) == :untranslated
+    for second in invisible {
+      expect find_flaw("Hello", "{first} {second}") == :untranslated
+      expect find_flaw("Hello", "{first}و{second}") is none
+      expect find_flaw(first, second) is none
+    }
+  }
+}
+
 test "a blank original needs no translation, but can't gain a placeholder" {
   expect find_flaw("", "") is none
   expect find_flaw("", `{name}`) == mismatch([], [`{name}`])
