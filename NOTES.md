@@ -14,7 +14,8 @@
 ## Rules that must always hold
 1. A scene is never called playable unless a player can get there from the start, and through it,
    without meeting an unfinished line. Every scene for which they can is called playable.
-2. A line that's blank, or has lost or gained a placeholder, never counts as finished.
+2. A line that has lost or gained a placeholder never counts as finished. Nor does a blank one,
+   unless the original is blank too.
 3. A file that's caught halfway through saving never wipes or changes the figures. They stay on the
    screen, marked as old, until it can be read again.
 4. No save is missed. Once it has been measured, figures that aren't marked as old are those of the
@@ -31,7 +32,8 @@
 - Any choice can be taken. The map has no conditions, such as needing a key.
 - A placeholder has to match exactly, so `{Name}`, `{ name }` and `{{name}}` don't pass for `{name}`.
   A brace with no partner is plain text, unless it doubles a placeholder's own, as in `{name}}`.
-- A blank original needs no translation.
+- A line is blank if it has only spaces and invisible characters, such as a zero-width space or a
+  mark of direction.
 - An id that the map doesn't have is pointed out, and counts for nothing.
 - A translation can't be read if it repeats an id, or has a value that isn't text or null. Nor can a
   map that repeats an id or a scene, has an unknown field, or leads to a scene that it doesn't have.

@@ -37,7 +37,11 @@ pub fn find_flaw(original: Str, translated: Str) -> Flaw? {
   :placeholders(mismatch)
 }
 
-fn is_blank(text: Str) -> Bool { unicode.trim(text).is_empty() }
+fn is_blank(text: Str) -> Bool { unicode.trim_where(text, is_invisible).is_empty() }
+
+fn is_invisible(char: Char) -> Bool {
+  char.is_space() or unicode.is_default_ignorable(char) or unicode.category(char) is :control
+}
 
 // Order is ignored, since languages put their words in different orders.
 fn compare(wanted: [Text], found: [Text]) -> Mismatch {
