@@ -173,6 +173,31 @@ test "a narrow screen still has the scenes' names, and their lines below" {
   expect screen.row_with("│f1") == `f1: missing {fare}, extra {tarifa}`
 }
 
+test "a long misspelled id doesn't take the room of the ranking or the charts" {
+  var screen = Screen.new()
+  screen.save("es", ["f1"], [("The original's words, used as an id. ".repeat(30), "x")])
+  expect screen.row_with("│ferry").starts_with("ferry 1 6 lines")
+  expect screen.after().contains("Save by save")
+}
+
+test "the last good ranking stays while both the map and the translation are half saved" {
+  var screen = Screen.new()
+  screen.save("es", [], [("f1", "Paga."), ("f2", "Sit."), ("ferry.3", "Ya.")])
+  screen.save("it", [])
+  problem = Problem {
+    message: "line 12: must be JSON, but has a syntax error at line 12, column 3",
+  }
+
+  screen.board.update_story(:bad(problem))
+  screen.board.update_language("es", :bad(problem))
+  expect screen.row_with("│ferry").starts_with("ferry 1 6 lines")
+}
+
+test "a small pane has the ranking before it has a scene's lines" {
+  var screen = Screen.new((60, 16))
+  expect screen.row_with("│ferry") == "ferry 1 6 lines"
+}
+
 fn Screen.of_model(drawn: Model) -> Screen {
   var screen = Screen { board: Board.new(), session: ui.Session.new((120, 40), theme) }
   screen.board.update_story(:good(Frozen.of(Story.parse(drawn.map_file()))))
