@@ -198,6 +198,55 @@ test "a small pane has the ranking before it has a scene's lines" {
   expect screen.row_with("│ferry") == "ferry 1 6 lines"
 }
 
+// Each number is the length in words of something that the screen has to say, if it has to.
+data Clutter {
+  more_languages: u8,
+  unknown_id: u8?,
+  map_problem: u8?,
+  file_problem: u8?,
+  folder_problem: u8?,
+  has_line_breaks: Bool,
+}
+
+fn Clutter.text(self, words: u8) -> Text {
+  (if @has_line_breaks { "word\n" } else { "word " }).repeat(words)
+}
+
+fn Clutter.problem(self, words: u8) -> Problem { Problem { message: @text(words) } }
+
+fn Screen.clutter(edit self, clutter: Clutter) {
+  for number in 0..clutter.more_languages % 8 { @save("x{number}", []) }
+  if clutter.unknown_id is some(words) { @save("es", ["f1"], [(clutter.text(words), "x")]) }
+  if clutter.map_problem is some(words) { @board.update_story(:bad(clutter.problem(words))) }
+  if clutter.file_problem is some(words) {
+    @board.update_language("es", :bad(clutter.problem(words)))
+  }
+
+  @board.set_folder_problem(clutter.folder_problem.map(words => clutter.problem(words)))
+}
+
+test "whatever else there is to say, the best scene shows at 80 by 24, and is the last panel to go" (
+  clutter: Clutter,
+) {
+  var screen = Screen.new()
+  screen.clutter(clutter)
+  is_old = clutter.map_problem is not none or clutter.file_problem is not none
+  for columns in [30, 69, 70, 80, 130] {
+    for rows in 1..=30 {
+      screen.session.resize((columns, rows))
+      shown = screen.after()
+      has_others = shown.contains("Save by save") or shown.contains(" ferry ─")
+      if has_others or (columns >= 80 and rows >= 24) {
+        expect (columns, rows, shown.contains("│ferry ")) == (columns, rows, true)
+      }
+
+      if ["%", "es: ", "│ferry "].any(figure => shown.contains(figure)) {
+        expect (columns, rows, shown.contains("OLD")) == (columns, rows, is_old)
+      }
+    }
+  }
+}
+
 fn Screen.of_model(drawn: Model) -> Screen {
   var screen = Screen { board: Board.new(), session: ui.Session.new((120, 40), theme) }
   screen.board.update_story(:good(Frozen.of(Story.parse(drawn.map_file()))))
