@@ -49,4 +49,6 @@
   another can take 2 seconds more to show.
 - The history isn't kept from one run to the next.
 - If the map or the folder is missing at the start, or there's no terminal, it exits with 1.
-- The charts need a screen of 70 columns and 23 rows.
+- The charts need a screen of 70 columns and 23 rows. When room is short they shrink and then go, and
+  then so do a scene's lines, before the ranking does. At 80 by 24, its selected scene always shows.
+- A message is cut off after two rows, or four on a screen of under 70 columns.

@@ -13,6 +13,9 @@ const columns = [
   ui.TableColumn { title: "Opens up", width: :fixed(13), align: :right },
 ]
 
+// The ranking needs a border, a header and one scene. The lines are left out unless it has those.
+const min_panel_rows = 4
+
 // `scene` names the selected scene. While it's none, the selection stays on the best one.
 pub fn show(jobs: [Job], edit scene: Text?, is_wide: Bool) {
   if jobs.is_empty() {
@@ -20,14 +23,16 @@ pub fn show(jobs: [Job], edit scene: Text?, is_wide: Bool) {
     return
   }
 
-  if is_wide {
-    ui.row(height: :fill, () => both_panels(jobs, edit scene))
-  } else {
-    ui.column(height: :fill, () => both_panels(jobs, edit scene))
-  }
+  ui.with_size((_, rows) => {
+    if is_wide {
+      ui.row(height: :fill, () => panels(jobs, edit scene, has_details: rows >= min_panel_rows))
+    } else {
+      panels(jobs, edit scene, has_details: rows >= 2 * min_panel_rows)
+    }
+  })
 }
 
-fn both_panels(jobs: [Job], edit scene: Text?) {
+fn panels(jobs: [Job], edit scene: Text?, has_details: Bool) {
   was = jobs.find_where(job => job.name == scene) else 0
   var selected = was
   ui.panel("Finish next", width: :weighted(5), () => {
@@ -37,7 +42,10 @@ fn both_panels(jobs: [Job], edit scene: Text?) {
   })
 
   job = jobs[selected]
-  ui.panel(job.name, width: :weighted(6), () => ui.component(job.name, () => details(job)))
+  if has_details {
+    ui.panel(job.name, width: :weighted(6), () => ui.component(job.name, () => details(job)))
+  }
+
   scene = if selected == 0 { none } else { job.name }
 }
 

@@ -25,6 +25,10 @@ const min_wide_columns = 70
 // On a lower screen, the ranking needs the room.
 const min_rows_for_charts = 22
 
+// When messages take up rows, the charts shrink so as to leave the ranking this many, and then go.
+const rows_kept_for_ranking = 6
+const min_chart_height = 4
+
 // The OLD mark comes before the figures, since a narrow screen cuts columns off from the right.
 const language_columns = [
   ui.TableColumn { title: "Language", width: :at_most(20) },
@@ -43,13 +47,17 @@ pub fn show(board: Board, edit choices: Choices) {
     } else {
       name = language_table(board, edit choices, max_rows: max(rows / 6, 2))
       language = board.languages[name]
-      language_report(board, name, language)
+      language_report(board, name, language, is_wide)
       if language.figures is some(figures) {
-        if not choices.hides_charts and is_wide and rows >= min_rows_for_charts {
-          charts(figures, language.history, board.is_old(language), height: min(rows / 4 + 1, 12))
-        }
+        wants_charts = not choices.hides_charts and is_wide and rows >= min_rows_for_charts
+        ui.with_size((_, rows_left) => {
+          height = min(min(rows / 4 + 1, 12), rows_left - rows_kept_for_ranking)
+          if wants_charts and height >= min_chart_height {
+            charts(figures, language.history, board.is_old(language), height)
+          }
 
-        job_panels.show(figures.jobs, edit choices.scene, is_wide)
+          job_panels.show(figures.jobs, edit choices.scene, is_wide)
+        })
       }
     }
   })
@@ -57,6 +65,11 @@ pub fn show(board: Board, edit choices: Choices) {
   if ui.is_pressed(:char('g')) { choices.hides_charts = not choices.hides_charts }
   if ui.is_pressed(:char('q')) { ui.quit() }
   ui.label("↑↓ move   ←→ language   Tab next panel   g graphs   q quit", style: Style { dim: true })
+}
+
+// A message can quote any amount of a file, so it's cut off before it takes the ranking's room.
+fn message(text: Str, style: Style, is_wide: Bool) {
+  ui.column(height: :at_most(if is_wide { 2 } else { 4 }), () => ui.text(text, style: style))
 }
 
 fn heading(board: Board, is_wide: Bool) {
@@ -77,11 +90,11 @@ fn heading(board: Board, is_wide: Bool) {
 
   if board.story_problem is some(problem) {
     prefix = if board.story is none { "Waiting for the map" } else { "OLD: can't read the map" }
-    ui.text("{prefix}: {problem.message}", style: alarm)
+    message("{prefix}: {problem.message}", alarm, is_wide)
   }
 
   if board.folder_problem is some(problem) {
-    ui.text("Can't look for translations: {problem.message}", style: alarm)
+    message("Can't look for translations: {problem.message}", alarm, is_wide)
   }
 }
 
@@ -133,17 +146,17 @@ fn language_cell(board: Board, name: Str, column: Size, is_selected: Bool) {
   }
 }
 
-fn language_report(board: Board, name: Str, language: Language) {
+fn language_report(board: Board, name: Str, language: Language, is_wide: Bool) {
   if language.problem is some(problem) {
     prefix = if language.figures is none { "Can't read" } else { "OLD: can't read" }
-    ui.text("{prefix} {name}.json: {problem.message}", style: alarm)
+    message("{prefix} {name}.json: {problem.message}", alarm, is_wide)
   }
 
   story = board.story else return
   figures = language.figures else return
-  ui.text("{name}: {how_far(story, figures)}", style: bold)
+  message("{name}: {how_far(story, figures)}", bold, is_wide)
   remarks = list_remarks(figures)
-  if not remarks.is_empty() { ui.text(remarks.join(" "), style: warning) }
+  if not remarks.is_empty() { message(remarks.join(" "), warning, is_wide) }
 }
 
 fn how_far(story: Story, figures: Figures) -> Text {
