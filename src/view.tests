@@ -117,6 +117,15 @@ test "Tab and the arrows choose a scene, which stays chosen until it's finished"
   expect screen.after().contains("Every line is finished.")
 }
 
+test "a chosen scene stays chosen after it has been the best for a while" {
+  var screen = Screen.new()
+  expect screen.after("\t{down}").contains("m1: not translated")
+  screen.save("es", ["m1"])
+  expect screen.after().contains("m1: not translated")
+  screen.save("es", ["m1", "f1"])
+  expect screen.after().contains("m1: not translated")
+}
+
 test "Left and Right change the language from any panel, and go back to its best scene" {
   var screen = Screen.new()
   screen.save("fr", ["q2", "m1"])
