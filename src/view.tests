@@ -126,6 +126,38 @@ test "a chosen scene stays chosen after it has been the best for a while" {
   expect screen.after().contains("m1: not translated")
 }
 
+type Move = up | down | save(without: [Bool; 4])
+
+test "the selected scene is the one that was moved to until it's finished, and else the best" (
+  moves: [Move; 30],
+) {
+  var screen = Screen.new(), chosen: Text? = none
+  screen.save("es", ["m1", "f1", "a1"])
+  _ = screen.after("\t")
+  for move in moves {
+    if move is :save(without) {
+      ids = List.filled_by(4, at => if without[at] { ["q1", "m1", "f1", "t1"][at] } else { "" })
+      screen.save("es", ids + ["a1"])
+    }
+
+    ranked =
+      screen.board.languages["es"].figures?.jobs.map(job => job.name) else panic("no figures")
+    if not ranked.any(name => name == chosen) { chosen = none }
+    was = ranked.find_where(name => name == chosen) else 0
+    (key, at) = match move {
+      :up => ("\x1b[A", max(was - 1, 0))
+      :down => (down, min(was + 1, ranked.size - 1))
+      :save(_) => ("", was)
+    }
+
+    if at != was {
+      chosen = if at == 0 { none } else { ranked[at] }
+    }
+
+    expect ui.highlighted_text(screen.frame_after(key)).words().list() == ["es", ranked[at]]
+  }
+}
+
 test "Left and Right change the language from any panel, and go back to its best scene" {
   var screen = Screen.new()
   screen.save("fr", ["q2", "m1"])
