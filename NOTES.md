@@ -27,6 +27,8 @@
 ## Other rules
 - Ties in the ranking go first to a scene that a player can get to now, then to the one that's fewer
   choices from the start, then to the one with fewer lines to do, and then by the map's order.
+- A scene that the user has moved to stays selected until it's finished. At the start, and after a
+  move to the top or to another language, the selection follows the best scene.
 - Percentages round down, so 100% means that nothing is left.
 - A scene that nothing leads to counts in the totals, is never playable, and is pointed out.
 - Any choice can be taken. The map has no conditions, such as needing a key.

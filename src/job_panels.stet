@@ -33,7 +33,8 @@ pub fn show(jobs: [Job], edit scene: Text?, is_wide: Bool) {
 }
 
 fn panels(jobs: [Job], edit scene: Text?, has_details: Bool) {
-  was = jobs.find_where(job => job.name == scene) else 0
+  chosen = jobs.find_where(job => job.name == scene)
+  was = chosen else 0
   var selected = was
   ui.panel("Finish next", width: :weighted(5), () => {
     selected = ui.table_list("scenes", columns, jobs.size, was, (row, column) => {
@@ -46,7 +47,9 @@ fn panels(jobs: [Job], edit scene: Text?, has_details: Bool) {
     ui.panel(job.name, width: :weighted(6), () => ui.component(job.name, () => details(job)))
   }
 
-  scene = if selected == 0 { none } else { job.name }
+  if selected != was or chosen is none {
+    scene = if selected == 0 { none } else { job.name }
+  }
 }
 
 fn job_cell(job: Job, column: Size, is_selected: Bool) {
