@@ -114,6 +114,9 @@ pub fn Memory.may_have_looked(edit self) {
   for file in File.all {
     edit held = @held[Int(file)]
     for was in copy held { held.push_unique(after_look(file, was)) }
+
+    // A new file may be listed now, and be gone by the time that it's read.
+    if held.has(:nothing) and file.on_disk() != :nothing { held.push_unique(:name_only) }
   }
 }
 

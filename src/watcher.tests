@@ -73,6 +73,20 @@ test "a file that's gone is old at first, and is forgotten if it doesn't come ba
   })
 }
 
+test "a new file that goes between the listing and the read has no figures, and is forgotten" {
+  var watcher = Watcher {
+    project: Project { map: "story.json", folder: "languages", map_names: [] },
+  }
+
+  _ = watcher.check_map()
+  _ = watcher.check_folder()
+  io.remove("languages/es.json")
+  expect watcher.check_language("es") and summary(watcher.board) == "es - old"
+
+  for _ in 0..=looks_to_forget { _ = watcher.check_folder() }
+  expect summary(watcher.board) == ""
+}
+
 test "while the whole folder is away, its figures stay" {
   while_watching(() => {
     expect shown_after(1s) == "es 4"
