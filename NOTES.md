@@ -1,15 +1,26 @@
 # Notes
 
 ## Open questions about the spec
-- **Which file formats?** SPEC.md names none. The map and the translations are JSON, because half
-  of a JSON file is never valid, so a save in progress can't pass for a shorter translation.
-- **What does a placeholder look like?** Anything in braces, such as `{name}` or `{0}`. `%s` is
-  plain text, and isn't checked. One that holds others, such as `{gold:{width}}`, is one placeholder,
-  so words inside braces, as in an ICU plural, can't be translated.
+- **Which file formats?** SPEC.md names none. The map and the translations are JSON, because the
+  first part of a JSON file is never valid, so a save in progress can't pass for a shorter one.
+- **Does anyone's tool write over a file without emptying it first,** as `rsync --inplace` does? If
+  it stalls halfway, the new start and the old end can make valid JSON. That can't be told from a
+  whole file, so its figures show as fresh until the save ends, against rule 3. Waiting for a file to
+  keep still would make this rarer, and every save slower to show.
+- **What does a placeholder look like?** Anything in braces, such as `{name}` or `{0}`. The
+  alternative is the game's own syntax, which would settle these:
+  - `%s` and `%d` are plain text, so a line that loses them counts as finished.
+  - All that's inside the outermost braces has to match, as in `{gold:{width}}`. So a line never
+    counts as finished if it translates the words of an ICU plural, or of an escaped `{{help}}`.
+  - A half-typed extra, as in `Salut {name} {coins`, counts as finished, though a game may refuse it.
 - **Is a line that's the same as the original translated?** It counts as translated, since "OK" and
   "{name}!" often are. The screen says how many there are, which gives away a copied file.
+  Otherwise such lines could count as unfinished, and translators would need a way to mark them.
 - **What does a scene "open up"?** The finished lines that would become playable if that scene alone
   were finished, its own included. So a scene behind another unfinished one opens nothing yet.
+  The alternative is to share out what several scenes would open together.
+- **May a translation be a link to a file elsewhere?** It can't be read, since the meter only reads
+  what its command line names. Allowing it would let a link in a shared folder show any JSON file.
 
 ## Rules that must always hold
 1. A scene is never called playable unless a player can get there from the start, and through it,
@@ -45,8 +56,7 @@
 - A language whose file is gone is old for 30 seconds, and is then dropped. Time doesn't count while
   the whole folder is gone, or while the meter is suspended or measuring.
 - Hidden files, subfolders' contents and names that don't end in .json are ignored, and so is the
-  map, under any name that it has in the folder at the start. A link that leads out of the folder
-  can't be read.
+  map, under any name that it has in the folder at the start.
 - Files are checked five times a second. On a disk that keeps coarse times, a save just after
   another can take 2 seconds more to show.
 - The history isn't kept from one run to the next.

@@ -76,10 +76,14 @@ screen is handed. They cover calls that return, so they don't rule out a panic.
 - **That no save is missed** is tested by running the whole program on a simulated machine, through
   generated mixes of saves, half saves, renames and deletions. After each rest of 3 s or more, the
   languages' shares and OLD marks have to agree with the files.
-- **That half a file can't be read,** that no screen is too narrow for the OLD mark, and how the
-  charts are drawn, are tested on examples.
-- **The built program** is run by two scripts. One has 20,000 scenes and 200,000 lines, in the shape
-  that's slowest to rank, which takes about a second for each language.
+- **When a language is dropped** is tested in the same way, with the meter held up and the file or
+  the folder moved away. Telling the map from the languages is tried with each kind of link.
+- **That the ranking and the OLD mark stay on the screen** is tested with generated messages at many
+  sizes, and which scene is selected with generated keys and saves.
+- **That the first part of a file can't be read,** that a choice's label is one of its scene's lines,
+  what's blank, what goes in the history, and how the charts are drawn, are tested on examples.
+- **The built program** is run by two scripts. One has 20,000 scenes and 200,000 lines, in a shape
+  that's slow to rank, which takes about a second for each language. More choices would take longer.
 
 ## What's checked as it runs
 Every choice leads to a scene that the map has. No count has more that's playable than finished, or

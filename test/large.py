@@ -1,5 +1,5 @@
 #!/usr/bin/env python3
-"""Runs a story of 200,000 lines in 8 languages, in the shape that's slowest to rank.
+"""Runs a story of 200,000 lines in 8 languages, in a shape that's slow to rank.
 
 The opening leads to half of the scenes, and each of those to one chain through all the others.
 """
