@@ -1,26 +1,7 @@
 # Notes
 
 ## Open questions about the spec
-- **Which file formats?** SPEC.md names none. The map and the translations are JSON, because the
-  first part of a JSON file is never valid, so a save in progress can't pass for a shorter one.
-- **Does anyone's tool write over a file without emptying it first,** as `rsync --inplace` does? If
-  it stalls halfway, the new start and the old end can make valid JSON. That can't be told from a
-  whole file, so its figures show as fresh until the save ends, against rule 3. Waiting for a file to
-  keep still would make this rarer, and every save slower to show.
-- **What does a placeholder look like?** Anything in braces, such as `{name}` or `{0}`. The
-  alternative is the game's own syntax, which would settle these:
-  - `%s` and `%d` are plain text, so a line that loses them counts as finished.
-  - All that's inside the outermost braces has to match, as in `{gold:{width}}`. So a line never
-    counts as finished if it translates the words of an ICU plural, or of an escaped `{{help}}`.
-  - A half-typed extra, as in `Salut {name} {coins`, counts as finished, though a game may refuse it.
-- **Is a line that's the same as the original translated?** It counts as translated, since "OK" and
-  "{name}!" often are. The screen says how many there are, which gives away a copied file.
-  Otherwise such lines could count as unfinished, and translators would need a way to mark them.
-- **What does a scene "open up"?** The finished lines that would become playable if that scene alone
-  were finished, its own included. So a scene behind another unfinished one opens nothing yet.
-  The alternative is to share out what several scenes would open together.
-- **May a translation be a link to a file elsewhere?** It can't be read, since the meter only reads
-  what its command line names. Allowing it would let a link in a shared folder show any JSON file.
+None.
 
 ## Rules that must always hold
 1. A scene is never called playable unless a player can get there from the start, and through it,
@@ -28,7 +9,7 @@
 2. A line that has lost or gained a placeholder never counts as finished. Nor does a blank one,
    unless the original is blank too.
 3. A file that's caught halfway through saving never wipes or changes the figures. They stay on the
-   screen, marked as old, until it can be read again.
+   screen, marked as old, until it can be read again. One that's valid JSON counts as whole.
 4. No save is missed. Once it has been measured, figures that aren't marked as old are those of the
    latest files.
 5. What a scene is said to open up is what finishing it would open up, and no scene is ranked below
@@ -36,6 +17,10 @@
 6. The meter never changes anyone's files.
 
 ## Other rules
+- A line that's the same as its original counts as translated, and is pointed out.
+- A scene opens up the finished lines that would become playable if it alone were finished, its own
+  included. So a scene behind another unfinished one opens nothing yet.
+- A translation that's a link out of the folder can't be read.
 - Ties in the ranking go first to a scene that a player can get to now, then to the one that's fewer
   choices from the start, then to the one with fewer lines to do, and then by the map's order.
 - A scene that the user has moved to stays selected until it's finished. At the start, and after a

@@ -20,7 +20,9 @@ In the demo, French is 93% finished and 0% playable. Press ← to see why, then 
 Bars and charts count lines. █ is playable, ▒ is finished but locked away, and · is unfinished.
 "Along the story" has a bar for each number of choices from the start, and "Save by save" has one
 for each change since the meter started. While a file can't be read, as happens halfway through a
-save, the last good figures stay, marked OLD.
+save, the last good figures stay, marked OLD. But a half-overwritten file that is valid JSON counts
+as a whole one. A tool that writes over a file without emptying it, as `rsync --inplace` does, can
+leave one until its save ends.
 
 ## The files
 The first argument is the developer's map. Each line has an id that's unique in the whole story. A
