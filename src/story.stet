@@ -1,6 +1,7 @@
 // The developer's map of scenes and choices, and how it's read from its file.
 import json { Json }
 import ./json_file { Problem }
+import ./markup { Style }
 import ./routes { Routes }
 
 // Something that a player reads. A translation refers to it by its id.
@@ -12,13 +13,20 @@ pub data Scene { name: Text, lines: List<Line> }
 // `routes` and `distances` number the scenes by their positions in `scenes`.
 pub data Story {
   title: Text,
+  style: Style,
   scenes: List<Scene>,
   routes: Routes,
   line_ids: Set<Text>,
   distances: List<Int?>,
 } where routes.exits.size == distances.size == scenes.size
 
-data MapFile is Json { title: Text = "", start: Text, scenes: Map<Text, SceneEntry> }
+data MapFile is Json {
+  title: Text = "",
+  placeholders: Style = :braces,
+  start: Text,
+  scenes: Map<Text, SceneEntry>,
+}
+
 data SceneEntry is Json { lines: Map<Text, Text> = Map(), choices: List<ChoiceEntry> = [] }
 
 // A choice with no label is a step that the game takes by itself.
@@ -42,7 +50,14 @@ pub fn Story.parse(bytes: [u8]) -> Story {
 
   line_ids = distinct_ids(scenes)
   routes = Routes { start, exits }
-  Story { title: file.title, scenes, line_ids, distances: routes.distances(), routes }
+  Story {
+    title: file.title,
+    style: file.placeholders,
+    scenes,
+    line_ids,
+    distances: routes.distances(),
+    routes,
+  }
 }
 
 pub spec fn Story.numbers(self) -> [Int] { range_list(0, @scenes.size) }

@@ -40,6 +40,22 @@ test "a slip that would lose lines is refused, with its place" {
   expect problem(ferry[..90]) == "line 2: must be JSON, but ends too soon"
 }
 
+fn with_style(value: Str) -> Text {
+  ferry.replace(`"start"`, `"placeholders": ` + value + `, "start"`)
+}
+
+test "a map may name its style of placeholder, and has braces otherwise" {
+  expect Story.parse(ferry).style == :braces
+  for style in Style.all {
+    expect Story.parse(with_style("\"{style.name}\"")).style == style
+  }
+}
+
+test "any other style is refused, with the field's name" {
+  value = each(`"printf"`, `"Percent"`, `""`, "null", "1", `["percent"]`, `{"percent": []}`)
+  expect problem(with_style(value)).starts_with("line 1: placeholders")
+}
+
 test "no part of a map passes for a whole one" {
   for size in 0..ferry.size { expect Story.parse(ferry[..size]) fails Problem { .. } }
 }
