@@ -1,5 +1,5 @@
 import ./model { Model }
-import ./samples { ferry, translation_without }
+import ./samples { ferry, translation_without, verdict }
 
 test "one choice's label in the opening keeps all the rest from being played" {
   figures = Figures.of(ferry(), translation_without(["q2"]))
@@ -24,6 +24,30 @@ test "a copied line is finished, a misspelled id is not, and both are pointed ou
   figures = Figures.of(ferry(), translation_without(["c1"], [("m1", "Eels!"), ("cl", "Oscuro.")]))
   expect figures.lines.finished == 11 and figures.damaged_lines == 0
   expect figures.copied_lines == 1 and figures.unknown_ids == ["cl"]
+}
+
+test "in the percent style, names and numbers have to survive, each in its position" {
+  expect verdict("Hi %s, %d coins", "Salut", :percent) == :damaged
+  expect verdict("Hi %s, %d coins", "Salut %s, %d pièces", :percent) == :finished
+  expect verdict("Hi %s, %d coins", "%d pièces, %s", :percent) == :damaged
+  expect verdict("Hi %s, %d coins", "%2$d pièces, %1$s", :percent) == :finished
+  expect verdict("%(who)s is 100%%sure, 50% done", "%(who)s en est sûr", :percent) == :finished
+  expect verdict("%.2f kg", "%f kg", :percent) == :damaged
+}
+
+test "in the bracket style, names have to survive, and so does what's in braces" {
+  tagged = `{i}Hi{/i} [name]`
+  expect verdict("Hi [name]", "Salut", :brackets) == :damaged
+  expect verdict("Hi [name]", "Salut [nom]", :brackets) == :damaged
+  expect verdict(tagged, "Salut [name]", :brackets) == :damaged
+  expect verdict("{tagged} [[sighs]", `[name], {i}salut{/i} [[soupire]`, :brackets) == :finished
+}
+
+test "a style that the map doesn't name is plain text" {
+  expect verdict("Quite sure", "100%ig sicher") == :finished
+  expect verdict("Quite sure", "100%ig sicher", :brackets) == :finished
+  expect verdict("[Leave]", "[Partir]") == :finished
+  expect verdict("[Leave]", "[Partir]", :percent) == :finished
 }
 
 fn Tally.counts(self) -> (Int, Int, Int) { (@playable, @finished, @total) }

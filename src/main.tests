@@ -4,7 +4,7 @@ import server/scenarios {
   CommandResult, HostProcess, becomes_true, main_host, remove_file, run_command, start_command,
   wait, write_file,
 }
-import ./samples { ferry_map, file_without }
+import ./samples { ferry_map, file_without, one_line_file, one_line_map }
 import ./saves { Event, File, Memory, link, move }
 
 fn screen(meter: HostProcess) -> Text {
@@ -145,6 +145,26 @@ test "a mistyped name, or having no terminal, ends it with a message" with scena
 fn row_of(meter: HostProcess, language: Str) -> Text {
   row = screen(meter).lines().first_where(line => line.starts_with("│{language} ")) else ""
   row.replace("│", " ").words().filter(word => word.is_ascii()).join(" ")
+}
+
+test "every language follows the style of the last good map, with no save of its own"
+    with scenarios {
+  scenarios.run(main, autostart: false, () => {
+    write_file("story.json", one_line_map("Hi %s"))
+    write_file("languages/de.json", one_line_file("Hallo"))
+    write_file("languages/fr.json", one_line_file("Hallo"))
+    meter = start_command("story.json languages", has_terminal: true)
+    wait(3s)
+    expect row_of(meter, "de") == "de 100% 100%" and row_of(meter, "fr") == "fr 100% 100%"
+
+    for (style, shown) in [("percent", "0% 0%"), ("printf", "OLD 0% 0%"), ("braces", "100% 100%")] {
+      write_file("story.json", one_line_map("Hi %s", :percent).replace("percent", style))
+      wait(3s)
+      expect row_of(meter, "de") == "de {shown}" and row_of(meter, "fr") == "fr {shown}"
+      expect screen(meter).contains("OLD: can't read the map: line 1: placeholders")
+        == (style == "printf")
+    }
+  })
 }
 
 // A few events, close enough together that the meter may not look in between, and then a rest.
