@@ -1,4 +1,7 @@
 import ./json_file { Problem }
+import ./line_model { model_is_finished, model_placeholders }
+import ./markup { Style }
+import ./samples { Verdict, verdict }
 
 fn mismatch(take missing: List<Text>, take extra: List<Text>) -> Flaw {
   :placeholders(Mismatch { missing, extra })
@@ -89,29 +92,6 @@ test "a line is finished when it's written and no placeholder's count has change
   expect (flaw is none) == (is_written and counts_agree)
 }
 
-// A slow model of placeholders, written from NOTES.md. It calls nothing of the code's.
-fn partner_of(text: Str, open: Size) -> Size? {
-  if text[open] != '{' { return none }
-  for close in open..text.size {
-    between = text.bytes[open..=close]
-    if between.count(byte => byte == '{') == between.count(byte => byte == '}') { return close }
-  }
-
-  none
-}
-
-fn model_placeholders(text: Str) -> List<Text> {
-  for open in 0..text.size {
-    close = partner_of(text, open) else continue
-    var from = open, to = close + 1
-    while text.get(from - 1) == '{' { from -= 1 }
-    while text.get(to) == '}' { to += 1 }
-    return [copy text[from..to]] + model_placeholders(text[to..])
-  }
-
-  []
-}
-
 test "every short text of braces and letters has the model's placeholders" {
   var texts: List<Text> = [""]
   for _ in 0..9 {
@@ -158,6 +138,46 @@ test "among stray and nested braces, just what's lost or gained is named" (
   } else {
     expect flaw is some(:placeholders(named))
       and (named.missing.sorted(), named.extra.sorted()) == (missing, extra)
+  }
+}
+
+// Whole placeholders of each style, their parts, and what's easily taken for one.
+const bits: List<Text> = (
+  `%s %s %d %1$s %2$d %2$s %(who)s %-05.2f %#x %% % s 2$ ( `
+    + `[name] [é] [[ [ ] {name} {%s[a]} # né`
+).words().map(word => copy word) + [" "]
+
+type Slip = change(at: u8, bit: u8) | drop(at: u8) | swap(u8, u8)
+
+fn slipped(parts: [Text], slips: [Slip?]) -> Text {
+  var changed = copy parts
+  for slip in slips.filter_map(slip => slip) {
+    match slip {
+      :change(at, bit) => changed[at % parts.size] = bits[bit % bits.size]
+      :drop(at) => changed[at % parts.size] = ""
+      :swap(first, second) => changed.swap(first % parts.size, second % parts.size)
+    }
+  }
+
+  changed.join("")
+}
+
+test "in every style, a line is finished just when the model says so" (
+  drawn: [u8; 6],
+  slips: [Slip?; 2],
+) {
+  parts = drawn.map(bit => copy bits[bit % bits.size])
+  original = parts.join("") + "."
+  translated = slipped(parts, slips) + "!"
+  for style in Style.all {
+    expected: Verdict = if model_is_finished(original, translated, style) {
+      :finished
+    } else {
+      :damaged
+    }
+
+    expect (style, original, translated, verdict(original, translated, style))
+      == (style, original, translated, expected)
   }
 }
 
