@@ -6,8 +6,8 @@ None.
 ## Rules that must always hold
 1. A scene is never called playable unless a player can get there from the start, and through it,
    without meeting an unfinished line. Every scene for which they can is called playable.
-2. A line that has lost or gained a placeholder never counts as finished. Nor does a blank one,
-   unless the original is blank too.
+2. A line that has lost or gained a placeholder, in braces or in the map's style, never counts as
+   finished. Nor does a blank one, unless the original is blank too.
 3. A file that's caught halfway through saving never wipes or changes the figures. They stay on the
    screen, marked as old, until it can be read again. One that's valid JSON counts as whole.
 4. No save is missed. Once it has been measured, figures that aren't marked as old are those of the
@@ -15,6 +15,8 @@ None.
 5. What a scene is said to open up is what finishing it would open up, and no scene is ranked below
    one that opens less.
 6. The meter never changes anyone's files.
+7. A line that's the same as its original always counts as finished.
+8. Figures follow the style of the last good map, in every language.
 
 ## Other rules
 - A line that's the same as its original counts as translated, and is pointed out.
@@ -30,6 +32,9 @@ None.
 - Any choice can be taken. The map has no conditions, such as needing a key.
 - A placeholder has to match exactly, so `{Name}`, `{ name }` and `{{name}}` don't pass for `{name}`.
   A brace with no partner is plain text, unless it doubles a placeholder's own, as in `{name}}`.
+- The name in `%(gold)s` is one or more characters that aren't parentheses.
+- The panel names a percent placeholder with its position if only the order is wrong, or if the
+  original or the translation gives a position itself.
 - A line is blank if it has only spaces and invisible characters, such as a zero-width space or a
   mark of direction.
 - An id that the map doesn't have is pointed out, and counts for nothing.

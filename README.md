@@ -44,8 +44,21 @@ The second is a folder with a UTF-8 file for each language, such as fr.json:
 
     { "quay.1": "{name}, tu as {coins} pièces.", "quay.board": "Monter à bord", "deck.1": "" }
 
+## When a line is finished
 A line is unfinished if it's left out, null or blank, or if it doesn't have each of the original's
-`{placeholders}` exactly as many times. They may be in any order.
+placeholders exactly as many times. They may be in any order. The scene's panel says what to mend.
+
+Anything in braces, such as `{name}` or `{{help}}`, is a placeholder. If the game has another style
+too, the map says `"placeholders": "percent"` or `"brackets"` beside its `"start"`, and that style is
+checked outside the braces. The default is `"braces"`, and any other value makes the map unreadable.
+- **percent:** `%`, an optional position (`2$`) or name (`(gold)`), any of the flags `-+0#`, an
+  optional width (`5`) and precision (`.2`), and one of `s d i u f x @`. `%%` and any other `%` are
+  plain text. Those with no position or name are numbered from 1 in order, so `%s %d` means
+  `%1$s %2$d`. To swap them, write `%2$d %1$s`.
+- **brackets:** `[`, one or more characters that aren't brackets or braces, and `]`. `[[` is plain
+  text.
+
+Other syntaxes, such as the `$` of `${name}`, are plain text, so losing them isn't noticed.
 
 ## What's proved
 The proofs start from a map and a translation that have been read, and stop at the figures that the

@@ -38,7 +38,8 @@ pub fn Figures.of(story: Story, translation: Translation) -> Figures {
   }
 
   claim result.scenes.total == story.scenes.size
-  claim result.scenes.finished == story.scenes.count(scene => is_translated(scene, translation))
+  claim result.scenes.finished
+    == story.scenes.count(scene => is_translated(scene, translation, story.style))
   claim result.scenes.playable
     == story.numbers().count(number => is_playable(story, translation, number))
 
@@ -48,7 +49,7 @@ pub fn Figures.of(story: Story, translation: Translation) -> Figures {
   claim every job in result.jobs {
     story.scenes.get(job.scene) is some(scene)
       and job.name == scene.name
-      and lists_unfinished(job.lines, scene, translation)
+      and lists_unfinished(job.lines, scene, translation, story.style)
       and job.opens_as_said(
         story,
         translated_flags(story, translation),
@@ -126,7 +127,11 @@ spec fn Tally.counts_lines_in(
 }
 
 spec fn finished_in(story: Story, translation: Translation, number: Int) -> Int {
-  if story.scenes.get(number) is some(scene) { count_finished(scene, translation) } else { 0 }
+  if story.scenes.get(number) is some(scene) {
+    count_finished(scene, translation, story.style)
+  } else {
+    0
+  }
 }
 
 spec fn finished_counts(story: Story, translation: Translation) -> [Int] {

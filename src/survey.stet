@@ -1,5 +1,6 @@
 // Sets a translation beside the story, to find which lines are unfinished and which scenes can be
 // played.
+import ./markup { Style }
 import ./story { Line, Scene, Story }
 import ./translation { Flaw, Translation, find_flaw }
 
@@ -16,9 +17,10 @@ pub fn Survey.of(story: Story, translation: Translation) -> Survey {
   claim result.unfinished.size == result.is_finished.size == story.scenes.size
   claim result.is_finished == translated_flags(story, translation)
   claim every number, scene in story.scenes {
-    result.is_finished[number] == is_translated(scene, translation)
-      and lists_unfinished(result.unfinished[number], scene, translation)
-      and result.unfinished[number].size == scene.lines.size - count_finished(scene, translation)
+    result.is_finished[number] == is_translated(scene, translation, story.style)
+      and lists_unfinished(result.unfinished[number], scene, translation, story.style)
+      and result.unfinished[number].size
+        == scene.lines.size - count_finished(scene, translation, story.style)
   }
 
   claim every number: Size {
@@ -31,9 +33,11 @@ pub fn Survey.of(story: Story, translation: Translation) -> Survey {
   claim result.fits(story)
 
   // A player who keeps to the playable scenes never meets an unfinished line.
-  claim every number in result.playable { is_translated(story.scenes[number], translation) }
+  claim every number in result.playable {
+    is_translated(story.scenes[number], translation, story.style)
+  }
 
-  unfinished = story.scenes.map(scene => unfinished_lines(scene, translation))
+  unfinished = story.scenes.map(scene => unfinished_lines(scene, translation, story.style))
   is_finished = unfinished.map(lines => lines.is_empty())
   playable = story.routes.playable(is_finished)
   Survey { unfinished, is_finished, playable }
@@ -56,20 +60,20 @@ pub spec fn Survey.finished_counts(self, story: Story) -> [Int] {
   story.numbers().map(number => story.size_of(number) - (@unfinished.get(number)?.size else 0))
 }
 
-pub spec fn flaw_in(line: Line, translation: Translation) -> Flaw? {
-  find_flaw(line.original, translation.text_of(line.id))
+pub spec fn flaw_in(line: Line, translation: Translation, style: Style) -> Flaw? {
+  find_flaw(line.original, translation.text_of(line.id), style)
 }
 
-pub spec fn is_translated(scene: Scene, translation: Translation) -> Bool {
-  every line in scene.lines { flaw_in(line, translation) is none }
+pub spec fn is_translated(scene: Scene, translation: Translation, style: Style) -> Bool {
+  every line in scene.lines { flaw_in(line, translation, style) is none }
 }
 
-pub spec fn count_finished(scene: Scene, translation: Translation) -> Int {
-  scene.lines.count(line => flaw_in(line, translation) is none)
+pub spec fn count_finished(scene: Scene, translation: Translation, style: Style) -> Int {
+  scene.lines.count(line => flaw_in(line, translation, style) is none)
 }
 
 pub spec fn translated_flags(story: Story, translation: Translation) -> [Bool] {
-  story.scenes.map(scene => is_translated(scene, translation))
+  story.scenes.map(scene => is_translated(scene, translation, story.style))
 }
 
 pub spec fn is_playable(story: Story, translation: Translation, number: Int) -> Bool {
@@ -81,27 +85,29 @@ pub spec fn lists_unfinished(
   list: [UnfinishedLine],
   scene: Scene,
   translation: Translation,
+  style: Style,
 ) -> Bool {
-  flawed = scene.lines.filter(line => flaw_in(line, translation) is not none)
-  list.size == flawed.size and every at, item in list { item.describes(flawed[at], translation) }
+  flawed = scene.lines.filter(line => flaw_in(line, translation, style) is not none)
+  list.size == flawed.size
+    and every at, item in list { item.describes(flawed[at], translation, style) }
 }
 
-spec fn UnfinishedLine.describes(self, line: Line, translation: Translation) -> Bool {
+spec fn UnfinishedLine.describes(self, line: Line, translation: Translation, style: Style) -> Bool {
   @id == line.id
     and @original == line.original
     and @translated == translation.text_of(line.id)
-    and flaw_in(line, translation) == @flaw
+    and flaw_in(line, translation, style) == @flaw
 }
 
-fn unfinished_lines(scene: Scene, translation: Translation) -> List<UnfinishedLine> {
-  claim result.is_empty() == is_translated(scene, translation)
-  claim result.size == scene.lines.size - count_finished(scene, translation)
-  claim lists_unfinished(result, scene, translation)
+fn unfinished_lines(scene: Scene, translation: Translation, style: Style) -> List<UnfinishedLine> {
+  claim result.is_empty() == is_translated(scene, translation, style)
+  claim result.size == scene.lines.size - count_finished(scene, translation, style)
+  claim lists_unfinished(result, scene, translation, style)
 
   var unfinished = List<UnfinishedLine>()
   for line in scene.lines {
     translated = translation.text_of(line.id)
-    if find_flaw(line.original, translated) is some(flaw) {
+    if find_flaw(line.original, translated, style) is some(flaw) {
       unfinished.push(UnfinishedLine { id: line.id, original: line.original, translated, flaw })
     }
   }

@@ -1,6 +1,7 @@
 // A translator's file, and the rule for when one of its lines is finished.
 import unicode
 import ./json_file
+import ./markup { Markup, Style, without_position }
 
 // The translated text for each line's id. A null stands for a line that's still to do.
 pub data Translation { texts: Map<Text, Text?> }
@@ -25,17 +26,21 @@ pub type Flaw = untranslated | placeholders(Mismatch)
 pub data Mismatch { missing: List<Text>, extra: List<Text> }
 
 // Returns none if the line is finished.
-pub fn find_flaw(original: Str, translated: Str) -> Flaw? {
+pub fn find_flaw(original: Str, translated: Str, style: Style) -> Flaw? {
   // A line is finished exactly when it's written and has each placeholder as often as the original.
   claim (result is none)
     == ((is_blank(original) or not is_blank(translated))
-      and is_permutation(placeholders(original), placeholders(translated)))
+      and is_permutation(
+        Markup.of(original, style).placeholders,
+        Markup.of(translated, style).placeholders,
+      ))
 
   if is_blank(translated) and not is_blank(original) { return :untranslated }
-  mismatch = compare(placeholders(original), placeholders(translated))
-  if mismatch.missing.is_empty() and mismatch.extra.is_empty() { return none }
-  :placeholders(mismatch)
+  mismatch = compare_placeholders(Markup.of(original, style), Markup.of(translated, style))
+  if mismatch.is_empty() { none } else { :placeholders(mismatch) }
 }
+
+fn Mismatch.is_empty(self) -> Bool { @missing.is_empty() and @extra.is_empty() }
 
 fn is_blank(text: Str) -> Bool { unicode.trim_where(text, is_invisible).is_empty() }
 
@@ -43,9 +48,20 @@ fn is_invisible(char: Char) -> Bool {
   char.is_space() or unicode.is_default_ignorable(char) or unicode.category(char) is :control
 }
 
+// Losing one %s moves all those after it, which would hide the one to mend. So positions are left
+// out of the answer, unless they're all that's wrong or one of the lines gives them.
+fn compare_placeholders(wanted: Markup, found: Markup) -> Mismatch {
+  claim result.is_empty() == is_permutation(wanted.placeholders, found.placeholders)
+
+  exact = compare(wanted.placeholders, found.placeholders)
+  if exact.is_empty() or wanted.gives_positions or found.gives_positions { return exact }
+  bare = compare(exact.missing.map(without_position), exact.extra.map(without_position))
+  if bare.is_empty() { exact } else { bare }
+}
+
 // Order is ignored, since languages put their words in different orders.
 fn compare(wanted: [Text], found: [Text]) -> Mismatch {
-  claim (result.missing.is_empty() and result.extra.is_empty()) == is_permutation(wanted, found)
+  claim result.is_empty() == is_permutation(wanted, found)
 
   var missing = copy wanted, extra = List<Text>()
   for done, placeholder in found {
@@ -60,28 +76,4 @@ fn compare(wanted: [Text], found: [Text]) -> Mismatch {
   }
 
   Mismatch { missing, extra }
-}
-
-data Span { from: Size, to: Size }
-
-// Returns each piece of text that's in an outermost pair of braces, along with all the braces on
-// either side, so that {name} doesn't pass for {name}}. Any other brace is plain text.
-fn placeholders(text: Str) -> List<Text> {
-  // For each { that has no partner yet, `unclosed` holds where its run of braces starts.
-  var spans = List<Span>(), unclosed = List<Size>(), run_start: Size = 0
-  for at, byte in text.bytes {
-    if byte == '{' {
-      if text.get(at - 1) != '{' { run_start = at }
-      unclosed.push(run_start)
-    } else if byte == '}' {
-      if unclosed.pop() is some(from) {
-        while spans.last() is some(inner) and inner.from >= from { _ = spans.pop() }
-        spans.push(Span { from, to: at + 1 })
-      } else if edit spans.last() is some(span) and span.to == at {
-        span.to += 1
-      }
-    }
-  }
-
-  spans.map(span => copy text[span.from..span.to])
 }

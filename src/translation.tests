@@ -1,7 +1,10 @@
 import ./json_file { Problem }
 import ./line_model { model_is_finished, model_placeholders }
-import ./markup { Style }
 import ./samples { Verdict, verdict }
+
+fn flaw_of(original: Str, translated: Str, style: Style = :braces) -> Flaw? {
+  find_flaw(original, translated, style)
+}
 
 fn mismatch(take missing: List<Text>, take extra: List<Text>) -> Flaw {
   :placeholders(Mismatch { missing, extra })
@@ -10,7 +13,7 @@ fn mismatch(take missing: List<Text>, take extra: List<Text>) -> Flaw {
 test "a line that's left out, null or blank is untranslated" {
   french = Translation.parse(`{"null": null, "empty": "", "spaces": " \t\u00a0\u3000"}`)
   id = each("absent", "null", "empty", "spaces")
-  expect find_flaw("Hello", french.text_of(id)) == :untranslated
+  expect flaw_of("Hello", french.text_of(id)) == :untranslated
 }
 
 // A zero-width space, a byte-order mark, marks of direction, a soft hyphen, a filler and a NUL.
@@ -26,47 +29,51 @@ const invisible = [
 
 test "a line in which a player would see nothing is untranslated, and one letter is enough" {
   for first in invisible {
-    expect find_flaw("Hello", first) == :untranslated
+    expect flaw_of("Hello", first) == :untranslated
     for second in invisible {
-      expect find_flaw("Hello", "{first} {second}") == :untranslated
-      expect find_flaw("Hello", "{first}و{second}") is none
-      expect find_flaw(first, second) is none
+      expect flaw_of("Hello", "{first} {second}") == :untranslated
+      expect flaw_of("Hello", "{first}و{second}") is none
+      expect flaw_of(first, second) is none
     }
   }
 }
 
 test "a blank original needs no translation, but can't gain a placeholder" {
-  expect find_flaw("", "") is none
-  expect find_flaw("", `{name}`) == mismatch([], [`{name}`])
+  expect flaw_of("", "") is none
+  expect flaw_of("", `{name}`) == mismatch([], [`{name}`])
 }
 
 test "placeholders may move" {
-  expect find_flaw(`{name} pays {0} coins`, `{0}枚、{name}が払う`) is none
+  expect flaw_of(`{name} pays {0} coins`, `{0}枚、{name}が払う`) is none
 }
 
 test "a placeholder that's lost, added, repeated or altered is named" {
-  expect find_flaw(`Hi {name}`, "Salut") == mismatch([`{name}`], [])
-  expect find_flaw("Hi", `Salut {name}`) == mismatch([], [`{name}`])
-  expect find_flaw(`{n} by {n}`, `{n} sur`) == mismatch([`{n}`], [])
-  expect find_flaw(`{n}`, `{n} {n}`) == mismatch([], [`{n}`])
+  expect flaw_of(`Hi {name}`, "Salut") == mismatch([`{name}`], [])
+  expect flaw_of("Hi", `Salut {name}`) == mismatch([], [`{name}`])
+  expect flaw_of(`{n} by {n}`, `{n} sur`) == mismatch([`{n}`], [])
+  expect flaw_of(`{n}`, `{n} {n}`) == mismatch([], [`{n}`])
   for altered in [`{имя}`, `{Name}`, `{ name }`, `{{name}}`, `{name}}`] {
-    expect find_flaw(`Hi {name}`, "Hoi {altered}") == mismatch([`{name}`], [altered])
+    expect flaw_of(`Hi {name}`, "Hoi {altered}") == mismatch([`{name}`], [altered])
   }
 
   for broken in [`{name`, `name}`, "\u{ff5b}name\u{ff5d}", "(name)"] {
-    expect find_flaw(`Hi {name}`, "Hoi {broken}") == mismatch([`{name}`], [])
+    expect flaw_of(`Hi {name}`, "Hoi {broken}") == mismatch([`{name}`], [])
   }
 }
 
-test "placeholders are found side by side, and after a stray brace" {
-  expect placeholders(`{a}{b:N0} :-} {oops {{c}} {`) == [`{a}`, `{b:N0}`, `{{c}}`]
+test "a placeholder that holds another has to survive whole" {
+  expect flaw_of(`{gold:{width}}`, `{or:{width}}`) == mismatch([`{gold:{width}}`], [`{or:{width}}`])
+  expect flaw_of(`{gold:{width}d}`, `{width}`) == mismatch([`{gold:{width}d}`], [`{width}`])
+  expect flaw_of(`Pay {gold:{width}d}.`, `Paie {gold:{width}d}.`) is none
 }
 
-test "a placeholder that holds another has to survive whole" {
-  expect find_flaw(`{gold:{width}}`, `{or:{width}}`)
-    == mismatch([`{gold:{width}}`], [`{or:{width}}`])
-  expect find_flaw(`{gold:{width}d}`, `{width}`) == mismatch([`{gold:{width}d}`], [`{width}`])
-  expect find_flaw(`Pay {gold:{width}d}.`, `Paie {gold:{width}d}.`) is none
+test "a percent placeholder is named with its position if only that's wrong, or a line gives it" {
+  expect flaw_of("%s has %d", "a", :percent) == mismatch(["%s", "%d"], [])
+  expect flaw_of("%s has %d", "%d", :percent) == mismatch(["%s"], [])
+  expect flaw_of("%s has %d", "%i %s %d", :percent) == mismatch([], ["%i"])
+  expect flaw_of("%s has %d", "%d %s", :percent) == mismatch(["%1$s", "%2$d"], ["%1$d", "%2$s"])
+  expect flaw_of("%s and %s", "%2$s", :percent) == mismatch(["%1$s"], [])
+  expect flaw_of("%1$s and %2$s", "%s", :percent) == mismatch(["%2$s"], [])
 }
 
 type Piece = name | gold | doubled | word | space
@@ -88,18 +95,8 @@ test "a line is finished when it's written and no placeholder's count has change
     original.count(piece => piece == kind) == translated.count(piece => piece == kind)
   })
 
-  flaw = find_flaw(original.map(spelling).join(""), translated.map(spelling).join(""))
+  flaw = flaw_of(original.map(spelling).join(""), translated.map(spelling).join(""))
   expect (flaw is none) == (is_written and counts_agree)
-}
-
-test "every short text of braces and letters has the model's placeholders" {
-  var texts: List<Text> = [""]
-  for _ in 0..9 {
-    texts = texts.flat_map(text => [text + `{`, text + `}`, text + "é"])
-    for text in texts {
-      expect (text, placeholders(text)) == (text, model_placeholders(text))
-    }
-  }
 }
 
 table Scrap | text: Str {
@@ -132,7 +129,7 @@ test "among stray and nested braces, just what's lost or gained is named" (
   translated = slipped.map(scrap => scrap.text).join("") + "!"
   missing = surplus(model_placeholders(original), model_placeholders(translated))
   extra = surplus(model_placeholders(translated), model_placeholders(original))
-  flaw = find_flaw(original, translated)
+  flaw = flaw_of(original, translated)
   if missing.is_empty() and extra.is_empty() {
     expect flaw is none
   } else {
@@ -181,8 +178,8 @@ test "in every style, a line is finished just when the model says so" (
   }
 }
 
-test "any text is a sound translation of itself" (text: Text) {
-  expect find_flaw(text, text) is none
+test "any text is a sound translation of itself" (text: Text, style: Style) {
+  expect flaw_of(text, text, style) is none
 }
 
 test "no part of a file passes for a whole one" {
