@@ -50,6 +50,14 @@ test "a style that the map doesn't name is plain text" {
   expect verdict("[Leave]", "[Partir]", :percent) == :finished
 }
 
+test "a translation can't have more partnerless braces than its original" {
+  expect verdict(`Hi {name}`, `Salut {name} {coins`) == :damaged
+  expect verdict(`Hi {name}`, `Salut {name} coins}`) == :damaged
+  expect verdict(`Press { now`, `Appuie sur {`) == :finished
+  expect verdict(`Press { now`, "Appuie") == :finished
+  expect verdict(`Press { now`, `Appuie sur { ou {`) == :damaged
+}
+
 fn Tally.counts(self) -> (Int, Int, Int) { (@playable, @finished, @total) }
 
 fn figures_from_files(drawn: Model) -> Figures {
