@@ -85,8 +85,16 @@ pub fn model_placeholders(text: Str, style: Style = :braces) -> List<Text> {
   })
 }
 
+// Returns the braces that are left once every pair has been struck out.
+pub fn model_strays(text: Str) -> Text {
+  var braces = text.bytes.filter(byte => byte is '{' | '}').into_text() else panic("it's ASCII")
+  while braces.contains(`{}`) { braces = braces.replace(`{}`, "") }
+  braces
+}
+
 pub fn model_is_finished(original: Str, translated: Str, style: Style) -> Bool {
   (original.is_blank() or not translated.is_blank())
+    and model_strays(translated).size <= model_strays(original).size
     and model_placeholders(original, style).sorted()
       == model_placeholders(translated, style).sorted()
 }

@@ -141,7 +141,7 @@ test "among stray and nested braces, just what's lost or gained is named" (
 // Whole placeholders of each style, their parts, and what's easily taken for one.
 const bits: List<Text> = (
   `%s %s %d %1$s %2$d %2$s %(who)s %-05.2f %#x %% % s 2$ ( `
-    + `[name] [é] [[ [ ] {name} {%s[a]} # né`
+    + `[name] [é] [[ [ ] {name} {%s[a]} { } # né`
 ).words().map(word => copy word) + [" "]
 
 type Slip = change(at: u8, bit: u8) | drop(at: u8) | swap(u8, u8)
@@ -175,6 +175,22 @@ test "in every style, a line is finished just when the model says so" (
 
     expect (style, original, translated, verdict(original, translated, style))
       == (style, original, translated, expected)
+  }
+}
+
+test "no brace that's typed into a sound translation, or deleted from it, goes unnoticed" (
+  pieces: [Piece; 4],
+  place: u8,
+) {
+  original = pieces.map(spelling).join("") + "."
+  chars = original.char_list().map(char => "{char}")
+  at = place % chars.size
+  before = chars[..at].join("")
+  for brace in [`{`, `}`] {
+    expect verdict(original, before + brace + chars[at..].join("")) == :damaged
+    if chars[at] == brace {
+      expect verdict(original, before + chars[at + 1..].join("")) == :damaged
+    }
   }
 }
 
