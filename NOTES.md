@@ -31,7 +31,8 @@ None.
 - A scene that nothing leads to counts in the totals, is never playable, and is pointed out.
 - Any choice can be taken. The map has no conditions, such as needing a key.
 - A placeholder has to match exactly, so `{Name}`, `{ name }` and `{{name}}` don't pass for `{name}`.
-  A brace with no partner is plain text, unless it doubles a placeholder's own, as in `{name}}`.
+  Nor does `{name}}`, even if the original has a partnerless brace elsewhere.
+- Partnerless braces are counted together, whichever way they face.
 - The name in `%(gold)s` is one or more characters that aren't parentheses.
 - The panel names a percent placeholder with its position if only the order is wrong, or if the
   original or the translation gives a position itself.

@@ -46,7 +46,9 @@ The second is a folder with a UTF-8 file for each language, such as fr.json:
 
 ## When a line is finished
 A line is unfinished if it's left out, null or blank, or if it doesn't have each of the original's
-placeholders exactly as many times. They may be in any order. The scene's panel says what to mend.
+placeholders exactly as many times. They may be in any order. It's also unfinished if it has more
+partnerless braces than the original, as `Salut {name} {coins` does. The scene's panel says what to
+mend.
 
 Anything in braces, such as `{name}` or `{{help}}`, is a placeholder. If the game has another style
 too, the map says `"placeholders": "percent"` or `"brackets"` beside its `"start"`, and that style is

@@ -101,5 +101,6 @@ fn describe(flaw: Flaw) -> Text {
   var parts = List<Text>()
   if not mismatch.missing.is_empty() { parts.push("missing {mismatch.missing.join(" ")}") }
   if not mismatch.extra.is_empty() { parts.push("extra {mismatch.extra.join(" ")}") }
+  if not mismatch.strays.is_empty() { parts.push("stray {mismatch.strays}") }
   parts.join(", ")
 }

@@ -6,6 +6,8 @@ pub type Style = braces | percent | brackets
 pub data Markup {
   // Each of these has to survive exactly. A bare %s is listed with its position, as %1$s.
   placeholders: List<Text> = [],
+  // The braces that have no partner.
+  strays: Text = "",
   // How many percent placeholders have neither a position nor a name.
   bare_count: Size = 0,
   // Whether the line itself gives any of them a position.
@@ -19,8 +21,9 @@ const parentheses = ascii_set("()")
 const brackets_and_braces = ascii_set(`[]{}`)
 
 pub fn Markup.of(text: Str, style: Style) -> Markup {
-  var markup = Markup {}, done: Size = 0
-  for pair in outermost_pairs(text) {
+  (pairs, strays) = pair_braces(text)
+  var markup = Markup { strays }, done: Size = 0
+  for pair in pairs {
     // A placeholder takes the braces on either side, so that {name} doesn't pass for {name}}.
     from = text[..pair.from].trim_end_chars(`{`).size
     markup.read_words(text[done..from], style)
@@ -40,19 +43,21 @@ pub fn without_position(placeholder: Str) -> Text {
 
 data Span { from: Size, to: Size }
 
-// Returns each pair of braces that's in no other pair, with what's between them.
-fn outermost_pairs(text: Str) -> List<Span> {
-  var pairs = List<Span>(), unclosed = List<Size>()
+// Returns each pair of braces that's in no other pair, and the braces that have no partner.
+fn pair_braces(text: Str) -> (List<Span>, Text) {
+  var pairs = List<Span>(), unclosed = List<Size>(), strays = ""
   for at, byte in text.bytes {
     if byte == '{' {
       unclosed.push(at)
     } else if byte == '}' and unclosed.pop() is some(from) {
       while pairs.last() is some(inner) and inner.from > from { _ = pairs.pop() }
       pairs.push(Span { from, to: at + 1 })
+    } else if byte == '}' {
+      strays.push('}')
     }
   }
 
-  pairs
+  (pairs, strays + `{`.repeat(unclosed.size))
 }
 
 // Reads a stretch of the line that's outside the placeholders in braces.

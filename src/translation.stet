@@ -23,24 +23,33 @@ pub fn Translation.text_of(self, id: Str) -> Str {
 // What keeps a line from being finished.
 pub type Flaw = untranslated | placeholders(Mismatch)
 
-pub data Mismatch { missing: List<Text>, extra: List<Text> }
+// `strays` has the translation's partnerless braces, if there are more than the original's.
+pub data Mismatch { missing: List<Text>, extra: List<Text>, strays: Text = "" }
 
 // Returns none if the line is finished.
 pub fn find_flaw(original: Str, translated: Str, style: Style) -> Flaw? {
-  // A line is finished exactly when it's written and has each placeholder as often as the original.
+  // A line is finished exactly when it's written, has each placeholder as often as the original,
+  // and has no more partnerless braces.
   claim (result is none)
     == ((is_blank(original) or not is_blank(translated))
-      and is_permutation(
-        Markup.of(original, style).placeholders,
-        Markup.of(translated, style).placeholders,
-      ))
+      and keeps_markup(Markup.of(original, style), Markup.of(translated, style)))
 
   if is_blank(translated) and not is_blank(original) { return :untranslated }
-  mismatch = compare_placeholders(Markup.of(original, style), Markup.of(translated, style))
+  wanted = Markup.of(original, style)
+  found = Markup.of(translated, style)
+  var mismatch = compare_placeholders(wanted, found)
+  if found.strays.size > wanted.strays.size { mismatch.strays = found.strays }
   if mismatch.is_empty() { none } else { :placeholders(mismatch) }
 }
 
-fn Mismatch.is_empty(self) -> Bool { @missing.is_empty() and @extra.is_empty() }
+spec fn keeps_markup(wanted: Markup, found: Markup) -> Bool {
+  is_permutation(wanted.placeholders, found.placeholders)
+    and found.strays.size <= wanted.strays.size
+}
+
+fn Mismatch.is_empty(self) -> Bool {
+  @missing.is_empty() and @extra.is_empty() and @strays.is_empty()
+}
 
 fn is_blank(text: Str) -> Bool { unicode.trim_where(text, is_invisible).is_empty() }
 

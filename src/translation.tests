@@ -1,13 +1,13 @@
 import ./json_file { Problem }
-import ./line_model { model_is_finished, model_placeholders }
+import ./line_model { model_is_finished, model_placeholders, model_strays }
 import ./samples { Verdict, verdict }
 
 fn flaw_of(original: Str, translated: Str, style: Style = :braces) -> Flaw? {
   find_flaw(original, translated, style)
 }
 
-fn mismatch(take missing: List<Text>, take extra: List<Text>) -> Flaw {
-  :placeholders(Mismatch { missing, extra })
+fn mismatch(take missing: List<Text>, take extra: List<Text>, strays: Str = "") -> Flaw {
+  :placeholders(Mismatch { missing, extra, strays })
 }
 
 test "a line that's left out, null or blank is untranslated" {
@@ -52,11 +52,14 @@ test "a placeholder that's lost, added, repeated or altered is named" {
   expect flaw_of("Hi", `Salut {name}`) == mismatch([], [`{name}`])
   expect flaw_of(`{n} by {n}`, `{n} sur`) == mismatch([`{n}`], [])
   expect flaw_of(`{n}`, `{n} {n}`) == mismatch([], [`{n}`])
-  for altered in [`{имя}`, `{Name}`, `{ name }`, `{{name}}`, `{name}}`] {
+  for altered in [`{имя}`, `{Name}`, `{ name }`, `{{name}}`] {
     expect flaw_of(`Hi {name}`, "Hoi {altered}") == mismatch([`{name}`], [altered])
   }
 
-  for broken in [`{name`, `name}`, "\u{ff5b}name\u{ff5d}", "(name)"] {
+  expect flaw_of(`Hi {name}`, `Hoi {name}}`) == mismatch([`{name}`], [`{name}}`], `}`)
+  expect flaw_of(`Hi {name}`, `Hoi {name`) == mismatch([`{name}`], [], `{`)
+  expect flaw_of(`Hi {name}`, `Hoi name}`) == mismatch([`{name}`], [], `}`)
+  for broken in ["\u{ff5b}name\u{ff5d}", "(name)"] {
     expect flaw_of(`Hi {name}`, "Hoi {broken}") == mismatch([`{name}`], [])
   }
 }
@@ -130,11 +133,13 @@ test "among stray and nested braces, just what's lost or gained is named" (
   missing = surplus(model_placeholders(original), model_placeholders(translated))
   extra = surplus(model_placeholders(translated), model_placeholders(original))
   flaw = flaw_of(original, translated)
-  if missing.is_empty() and extra.is_empty() {
+  has_more_strays = model_strays(translated).size > model_strays(original).size
+  strays = if has_more_strays { model_strays(translated) } else { "" }
+  if missing.is_empty() and extra.is_empty() and not has_more_strays {
     expect flaw is none
   } else {
     expect flaw is some(:placeholders(named))
-      and (named.missing.sorted(), named.extra.sorted()) == (missing, extra)
+      and (named.missing.sorted(), named.extra.sorted(), named.strays) == (missing, extra, strays)
   }
 }
 

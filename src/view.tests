@@ -105,6 +105,13 @@ test "the best scene is selected, with what's wrong with its lines" {
   expect screen.after().contains(`Pay {fare}.`) and screen.after().contains(`→ Paga {tarifa}.`)
 }
 
+test "a stray brace is pointed out" {
+  var screen = Screen.new()
+  screen.save("es", [], [("f1", `Paga {fare} {coins`)])
+  expect screen.after().contains(`f1: stray {`)
+  expect screen.after().contains("1 line has wrong placeholders.")
+}
+
 test "Tab and the arrows choose a scene, which stays chosen until it's finished" {
   var screen = Screen.new()
   expect screen.after("\t{down}").contains("m1: not translated")
