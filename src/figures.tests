@@ -50,6 +50,45 @@ test "a style that the map doesn't name is plain text" {
   expect verdict("[Leave]", "[Partir]", :percent) == :finished
 }
 
+const coins = `{n, plural, one {a coin} other {# coins}}`
+
+test "a plural's words may be translated, and it may add or drop labels" {
+  expect verdict(
+    `{n, plural, one {# coin} other {# coins}}`,
+    `{n, plural, one {# pièce} other {# pièces}}`,
+  ) == :finished
+  expect verdict(coins, `{n,plural,one{# moneta} few{# monety} other{# monet}}`) == :finished
+  expect verdict(coins, `{n, plural, other {#枚}}`) == :finished
+}
+
+test "a plural can't lose its number, translate a label or leave a branch blank" {
+  expect verdict(coins, `{n, plural, one {# pièce} other {des pièces}}`) == :damaged
+  expect verdict(coins, `{n, plural, un {# pièce} other {# pièces}}`) == :damaged
+  expect verdict(coins, `{n, plural, one {} other {# pièces}}`) == :damaged
+}
+
+test "a branch that the original doesn't have needs the placeholders of its other" {
+  original = `{n, plural, one {{who} has one} other {{who} has #}}`
+  polish = `{n, plural, one {{who} ma jedną} few {{who} ma #} other {{who} ma #}}`
+  expect verdict(original, polish) == :finished
+  expect verdict(original, polish.replace(`few {{who} ma`, `few {ma`)) == :damaged
+  expect verdict(
+    `{n, plural, other {[who] has #}}`,
+    `{n, plural, one {une} other {[who] en a #}}`,
+    :brackets,
+  ) == :damaged
+}
+
+test "a select keeps its labels, and may hold a plural" {
+  pronoun = `{g, select, male {He} other {They}}`
+  expect verdict(pronoun, `{g, select, other {Iel} male {Il}}`) == :finished
+  expect verdict(pronoun, `{g, select, homme {Il} other {Iel}}`) == :damaged
+  expect verdict(
+    `{g, select, other {{n, plural, other {# cats}}}}`,
+    `{g, select, other {{n, plural, one {un chat} other {# chats}}}}`,
+  ) == :finished
+}
+
 test "a translation can't have more partnerless braces than its original" {
   expect verdict(`Hi {name}`, `Salut {name} {coins`) == :damaged
   expect verdict(`Hi {name}`, `Salut {name} coins}`) == :damaged
