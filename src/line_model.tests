@@ -65,20 +65,54 @@ fn in_style(text: Str, style: Style) -> List<Text> {
   in_style(text[cuts(text)[1]..], style)
 }
 
-fn as_written(text: Str, style: Style) -> List<Text> {
+data ModelBranching { text: Text, name: Text, kind: Text, branches: List<(Text, Text)> }
+
+fn is_word(text: Str) -> Bool { text != "" and not text.bytes.any(byte => " \t\n,\{}".has(byte)) }
+
+fn branches_of(text: Str) -> List<(Text, Text)>? {
+  if text.trim() == "" { return [] }
+  open = try text.find('{')
+  close = try partner_of(text, open)
+  [(copy text[..open].trim(), copy text[open + 1..close])] + try branches_of(text[close + 1..])
+}
+
+fn as_branching(text: Str) -> ModelBranching? {
+  [name, kind, rest] = text[1..text.size - 1].split_n(',', 3).map(part => part.trim())
+    else return none
+  if not is_word(name) or not ["plural", "selectordinal", "select"].has(kind) { return none }
+  branches = try branches_of(rest)
+  labels = branches.map(branch => branch.0)
+  for label in labels {
+    is_count = ["zero", "one", "two", "few", "many", "other"].has(label)
+      or is_number(label.strip_prefix("=") else "")
+    if not is_word(label) or not (is_count or kind == "select") { return none }
+    if labels.count(each => each == label) > 1 { return none }
+  }
+
+  if labels.has("other") { ModelBranching { text, name, kind, branches } } else { none }
+}
+
+// Returns the placeholders that have to match exactly, and the branching ones.
+fn as_written(text: Str, style: Style) -> (List<Text>, List<ModelBranching>) {
   for open in 0..text.size {
     close = partner_of(text, open) else continue
+    if as_branching(text[open..=close]) is some(branching) {
+      (exact, branchings) = as_written(text[close + 1..], style)
+      return (in_style(text[..open], style) + exact, [branching] + branchings)
+    }
+
     var from = open, to = close + 1
     while text.get(from - 1) == '{' { from -= 1 }
     while text.get(to) == '}' { to += 1 }
-    return in_style(text[..from], style) + [copy text[from..to]] + as_written(text[to..], style)
+    (exact, branchings) = as_written(text[to..], style)
+    return (in_style(text[..from], style) + [copy text[from..to]] + exact, branchings)
   }
 
-  in_style(text, style)
+  (in_style(text, style), [])
 }
 
 pub fn model_placeholders(text: Str, style: Style = :braces) -> List<Text> {
-  all = as_written(text, style)
+  all = as_written(text, style).0
   List.filled_by(all.size, at => {
     position = all[..=at].count(is_bare_percent)
     if is_bare_percent(all[at]) { "%{position}${all[at][1..]}" } else { all[at] }
@@ -92,9 +126,48 @@ pub fn model_strays(text: Str) -> Text {
   braces
 }
 
+fn ModelBranching.words(self, label: Str) -> Text {
+  branch = @branches.first_where(branch => branch.0 == label) else return @words("other")
+  branch.1
+}
+
+fn ModelBranching.labels(self) -> List<Text> { @branches.map(branch => branch.0).sorted() }
+
+// A # that's part of another placeholder doesn't show the number, but one in a select's branch does.
+fn has_number(text: Str, style: Style) -> Bool {
+  (exact, branchings) = as_written(text, style)
+  taken = exact + branchings.map(branching => branching.text)
+  text.count("#") > taken.sum(placeholder => placeholder.count("#")) or branchings.any(branching => {
+    branching.kind == "select" and branching.branches.any(branch => has_number(branch.1, style))
+  })
+}
+
+fn are_partners(original: ModelBranching, translated: ModelBranching, style: Style) -> Bool {
+  fits_kind = if original.kind == "select" {
+    original.labels() == translated.labels()
+  } else {
+    has_number(translated.words("other"), style) or not has_number(original.words("other"), style)
+  }
+
+  (original.name, original.kind) == (translated.name, translated.kind)
+    and fits_kind
+    and translated.branches.all(((label, words)) => {
+      model_is_finished(original.words(label), words, style)
+    })
+}
+
+// The sort is stable, so those with the same name and kind stay in order.
+fn sorted_branchings(text: Str, style: Style) -> List<ModelBranching> {
+  as_written(text, style).1.sorted_by(branching => (branching.name[..], branching.kind[..]))
+}
+
 pub fn model_is_finished(original: Str, translated: Str, style: Style) -> Bool {
+  wanted = sorted_branchings(original, style)
+  found = sorted_branchings(translated, style)
   (original.is_blank() or not translated.is_blank())
     and model_strays(translated).size <= model_strays(original).size
     and model_placeholders(original, style).sorted()
       == model_placeholders(translated, style).sorted()
+    and wanted.size == found.size
+    and List.filled_by(found.size, at => are_partners(wanted[at], found[at], style)).all(fits => fits)
 }

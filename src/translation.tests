@@ -1,3 +1,5 @@
+import random
+import ./drawn_lines { draw_line }
 import ./json_file { Problem }
 import ./line_model { model_is_finished, model_placeholders, model_strays }
 import ./samples { Verdict, verdict }
@@ -181,6 +183,22 @@ test "in every style, a line is finished just when the model says so" (
     expect (style, original, translated, verdict(original, translated, style))
       == (style, original, translated, expected)
   }
+}
+
+test "with branches at any depth, a line is finished just when the model says so" (seed: u64) {
+  var rng = random.new(seed), finished_count = 0
+  for number in 0..120 {
+    line = draw_line(edit rng, depth: 1 + number % 3)
+    style = Style.all[rng.below(3)]
+    is_finished = verdict(line.original, line.translated, style) == :finished
+    expect (style, line, is_finished)
+      == (style, line, model_is_finished(line.original, line.translated, style))
+    expect verdict(line.translated, line.translated, style) == :finished
+    if is_finished { finished_count += 1 }
+  }
+
+  // The test would show little if nearly all the lines had the same verdict.
+  expect 12 <= finished_count <= 108
 }
 
 test "no brace that's typed into a sound translation, or deleted from it, goes unnoticed" (
