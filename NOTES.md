@@ -1,13 +1,16 @@
 # Notes
 
 ## Open questions about the spec
-None.
+- **Which `#` is a plural's own?** The translation's `other` needs a `#` if the original's has one.
+  One in its words counts, and so does one in any branch of a `select` inside it. One in a further
+  plural, or in a placeholder such as `{x:#}` or `%#x`, doesn't, since it wouldn't show this number.
+  Counting every `#` would pass a line that has lost its number.
 
 ## Rules that must always hold
 1. A scene is never called playable unless a player can get there from the start, and through it,
    without meeting an unfinished line. Every scene for which they can is called playable.
-2. A line that has lost or gained a placeholder, in braces or in the map's style, never counts as
-   finished. Nor does a blank one, unless the original is blank too.
+2. A line that has lost or gained a placeholder, in braces, in the map's style or in any branch,
+   never counts as finished. Nor does a blank one, unless the original is blank too.
 3. A file that's caught halfway through saving never wipes or changes the figures. They stay on the
    screen, marked as old, until it can be read again. One that's valid JSON counts as whole.
 4. No save is missed. Once it has been measured, figures that aren't marked as old are those of the
@@ -34,6 +37,9 @@ None.
   Nor does `{name}}`, even if the original has a partnerless brace elsewhere.
 - Partnerless braces are counted together, whichever way they face.
 - The name in `%(gold)s` is one or more characters that aren't parentheses.
+- A branching placeholder's name, and a `select`'s label, is one word with no comma or brace.
+- Bare percent placeholders are numbered afresh in each branch.
+- A branch that a plural drops isn't checked, even if it had a placeholder that no other branch has.
 - The panel names a percent placeholder with its position if only the order is wrong, or if the
   original or the translation gives a position itself.
 - A line is blank if it has only spaces and invisible characters, such as a zero-width space or a

@@ -60,7 +60,23 @@ checked outside the braces. The default is `"braces"`, and any other value makes
 - **brackets:** `[`, one or more characters that aren't brackets or braces, and `]`. `[[` is plain
   text.
 
-Other syntaxes, such as the `$` of `${name}`, are plain text, so losing them isn't noticed.
+In every style, the words in a branching placeholder are there to be translated. That's
+`{NAME, KIND, LABEL {words} LABEL {words} …}`, as in `{n, plural, one {a coin} other {# coins}}`,
+where KIND is `plural`, `selectordinal` or `select`. It has an `other` branch, and no label twice.
+Except in a `select`, the labels are `zero`, `one`, `two`, `few`, `many`, `other`, or `=` and digits.
+Spaces between the parts don't matter. Anything else in braces has to match exactly.
+- Each needs a partner in the translation with the same name and kind, with none left over. Several
+  with the same name and kind pair up in order.
+- A `select` must keep exactly its labels. The other kinds may add or drop labels, since languages
+  count differently.
+- Each translated branch must be finished as a line of its own would be, against the original's
+  branch with that label, or else the original's `other`. Branches may hold branching placeholders.
+- Except in a `select`, if the original's `other` has a `#`, so must the translation's `other`.
+  Elsewhere `#` is free.
+
+These rules have limits. Other syntaxes, such as the `$` of `${name}`, are plain text, so losing them
+isn't noticed. A plural's `offset:` isn't understood, so a plural that has one has to match exactly.
+Nor is apostrophe quoting, so the brace in `'{'` counts like any other.
 
 ## What's proved
 The proofs start from a map and a translation that have been read, and stop at the figures that the

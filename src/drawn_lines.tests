@@ -9,7 +9,11 @@ fn pick(edit rng: Rng, choices: [Str]) -> Text { choices[rng.below(choices.size)
 fn happens(edit rng: Rng, one_in: Int) -> Bool { rng.below(one_in) == 0 }
 
 const words = ["#", "#", "word", "word", " ", `{who}`, `{n:#}`, "%s", "%#x", "[who]", "[#]"]
-const labels = ["zero", "one", "two", "few", "many", "=0", "=12", "other", "male", "=", "offset:1 one"]
+
+const labels = [
+  "zero", "one", "two", "few", "many", "=0", "=12", "other", "male", "=", "offset:1 one",
+]
+
 const kinds = ["plural", "selectordinal", "select"]
 
 pub fn draw_line(edit rng: Rng, depth: Size) -> DrawnLine {

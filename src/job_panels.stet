@@ -3,7 +3,7 @@ import extra/term_ui as ui
 import extra/tui { Style }
 import ./ranking { Job }
 import ./survey { UnfinishedLine }
-import ./translation { Flaw }
+import ./translation { Flaw, Mismatch }
 
 const muted = Style { dim: true }
 
@@ -97,10 +97,16 @@ fn unfinished_line(line: UnfinishedLine) {
 }
 
 fn describe(flaw: Flaw) -> Text {
-  :placeholders(mismatch) = flaw else return "not translated"
+  :placeholders(mismatches) = flaw else return "not translated"
+  mismatches.map(describe_mismatch).join("; ")
+}
+
+fn describe_mismatch(mismatch: Mismatch) -> Text {
   var parts = List<Text>()
+  if mismatch.is_blank { parts.push("no words") }
   if not mismatch.missing.is_empty() { parts.push("missing {mismatch.missing.join(" ")}") }
   if not mismatch.extra.is_empty() { parts.push("extra {mismatch.extra.join(" ")}") }
   if not mismatch.strays.is_empty() { parts.push("stray {mismatch.strays}") }
-  parts.join(", ")
+  place = if mismatch.place.is_empty() { "" } else { "in {mismatch.place}: " }
+  place + parts.join(", ")
 }

@@ -67,7 +67,9 @@ fn in_style(text: Str, style: Style) -> List<Text> {
 
 data ModelBranching { text: Text, name: Text, kind: Text, branches: List<(Text, Text)> }
 
-fn is_word(text: Str) -> Bool { text != "" and not text.bytes.any(byte => " \t\n,\{}".has(byte)) }
+fn is_word(text: Str) -> Bool {
+  text != "" and not text.bytes.any(byte => " \t\n,\{}".has(byte))
+}
 
 fn branches_of(text: Str) -> List<(Text, Text)>? {
   if text.trim() == "" { return [] }
@@ -77,8 +79,8 @@ fn branches_of(text: Str) -> List<(Text, Text)>? {
 }
 
 fn as_branching(text: Str) -> ModelBranching? {
-  [name, kind, rest] = text[1..text.size - 1].split_n(',', 3).map(part => part.trim())
-    else return none
+  [name, kind, rest] =
+    text[1..text.size - 1].split_n(',', 3).map(part => part.trim()) else return none
   if not is_word(name) or not ["plural", "selectordinal", "select"].has(kind) { return none }
   branches = try branches_of(rest)
   labels = branches.map(branch => branch.0)
@@ -133,13 +135,15 @@ fn ModelBranching.words(self, label: Str) -> Text {
 
 fn ModelBranching.labels(self) -> List<Text> { @branches.map(branch => branch.0).sorted() }
 
-// A # that's part of another placeholder doesn't show the number, but one in a select's branch does.
+// A # that's part of another placeholder doesn't show the number, but one in a select's branch
+// does.
 fn has_number(text: Str, style: Style) -> Bool {
   (exact, branchings) = as_written(text, style)
   taken = exact + branchings.map(branching => branching.text)
-  text.count("#") > taken.sum(placeholder => placeholder.count("#")) or branchings.any(branching => {
-    branching.kind == "select" and branching.branches.any(branch => has_number(branch.1, style))
-  })
+  text.count("#") > taken.sum(placeholder => placeholder.count("#"))
+    or branchings.any(branching => {
+      branching.kind == "select" and branching.branches.any(branch => has_number(branch.1, style))
+    })
 }
 
 fn are_partners(original: ModelBranching, translated: ModelBranching, style: Style) -> Bool {
@@ -169,5 +173,7 @@ pub fn model_is_finished(original: Str, translated: Str, style: Style) -> Bool {
     and model_placeholders(original, style).sorted()
       == model_placeholders(translated, style).sorted()
     and wanted.size == found.size
-    and List.filled_by(found.size, at => are_partners(wanted[at], found[at], style)).all(fits => fits)
+    and List
+      .filled_by(found.size, at => are_partners(wanted[at], found[at], style))
+      .all(fits => fits)
 }

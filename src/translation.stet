@@ -1,7 +1,7 @@
 // A translator's file, and the rule for when one of its lines is finished.
 import unicode
 import ./json_file
-import ./markup { Markup, Style, without_position }
+import ./markup { Branches, Heading, Markup, Style, shows_number, without_position }
 
 // The translated text for each line's id. A null stands for a line that's still to do.
 pub data Translation { texts: Map<Text, Text?> }
@@ -21,34 +21,213 @@ pub fn Translation.text_of(self, id: Str) -> Str {
 }
 
 // What keeps a line from being finished.
-pub type Flaw = untranslated | placeholders(Mismatch)
+pub type Flaw = untranslated | placeholders(List<Mismatch>)
 
-// `strays` has the translation's partnerless braces, if there are more than the original's.
-pub data Mismatch { missing: List<Text>, extra: List<Text>, strays: Text = "" }
+// What's wrong in one part of a line.
+pub data Mismatch {
+  // Such as "branch few of {n, plural, …}". It's empty for what's outside the branches.
+  place: Text = "",
+  is_blank: Bool = false,
+  missing: List<Text> = [],
+  extra: List<Text> = [],
+  // The translation's partnerless braces, if there are more than the original's.
+  strays: Text = "",
+}
 
-// Returns none if the line is finished.
-pub fn find_flaw(original: Str, translated: Str, style: Style) -> Flaw? {
-  // A line is finished exactly when it's written, has each placeholder as often as the original,
-  // and has no more partnerless braces.
-  claim (result is none)
-    == ((is_blank(original) or not is_blank(translated))
-      and keeps_markup(Markup.of(original, style), Markup.of(translated, style)))
+// A whole line or one of its branches, beside the part of the original that it translates.
+data Passage { place: Text = "", original: Text, translated: Text, needs_number: Bool = false }
 
-  if is_blank(translated) and not is_blank(original) { return :untranslated }
+// The rule for a line, and for each of its branches at any depth. A branch is always shorter than
+// its line, and saying so here shows that the recursion ends.
+spec fn is_finished(original: Str, translated: Str, style: Style) -> Bool {
+  decreases translated.size
+
   wanted = Markup.of(original, style)
   found = Markup.of(translated, style)
-  var mismatch = compare_placeholders(wanted, found)
-  if found.strays.size > wanted.strays.size { mismatch.strays = found.strays }
-  if mismatch.is_empty() { none } else { :placeholders(mismatch) }
+  (is_blank(original) or not is_blank(translated))
+    and keeps_markup(wanted, found)
+    and keeps_labels(wanted, found)
+    and every heading, branches in found.branchings {
+      if wanted.branchings.get(heading) is some(originals) {
+        every label, words in branches.words {
+          words.size < translated.size
+            and is_finished(originals.words_for(label), words, style)
+            and keeps_number(heading, label, originals.words_for(label), words, style)
+        }
+      }
+    }
 }
 
 spec fn keeps_markup(wanted: Markup, found: Markup) -> Bool {
   is_permutation(wanted.placeholders, found.placeholders)
+    and (every heading: Heading {
+      wanted.branchings.has(heading) == found.branchings.has(heading)
+    })
     and found.strays.size <= wanted.strays.size
 }
 
+spec fn keeps_labels(wanted: Markup, found: Markup) -> Bool {
+  every heading, branches in found.branchings {
+    if heading.kind == :select and wanted.branchings.get(heading) is some(originals) {
+      every label: Text { originals.words.has(label) == branches.words.has(label) }
+    }
+  }
+}
+
+spec fn keeps_number(
+  heading: Heading,
+  label: Str,
+  original: Str,
+  words: Str,
+  style: Style,
+) -> Bool {
+  if heading.kind != :select and label == "other" and shows_number(original, style) {
+    shows_number(words, style)
+  } else {
+    true
+  }
+}
+
+spec fn Passage.is_sound(self, style: Style) -> Bool {
+  is_finished(@original, @translated, style)
+    and (not @needs_number or shows_number(@translated, style))
+}
+
+spec fn Passage.is_copy(self, style: Style) -> Bool {
+  @original == @translated and (not @needs_number or shows_number(@original, style))
+}
+
+// Returns none if the line is finished.
+pub fn find_flaw(original: Str, translated: Str, style: Style) -> Flaw? {
+  claim (result is none) == is_finished(original, translated, style)
+
+  // A line that's the same as its original is always finished.
+  claim if original == translated { result is none }
+
+  if is_left_blank(original, translated) { return :untranslated }
+
+  // Branches wait in a list, since a file could nest them too deeply for recursion.
+  var mismatches = List<Mismatch>(), pending: List<Passage> = [Passage { original, translated }]
+  while pending.pop() is some(passage) {
+    invariant is_finished(original, translated, style)
+      == (mismatches.is_empty() and every waiting in pending { waiting.is_sound(style) })
+
+    invariant if original == translated {
+      mismatches.is_empty() and every waiting in pending { waiting.is_copy(style) }
+    }
+
+    wanted = Markup.of(passage.original, style)
+    found = Markup.of(passage.translated, style)
+    mismatch = passage.mismatch(wanted, found, style)
+    if not mismatch.is_empty() { mismatches.push(mismatch) }
+    mismatches += label_mismatches(passage.place, wanted, found)
+    pending += pair_branches(passage.place, wanted, found, style).reversed()
+  }
+
+  if mismatches.is_empty() { none } else { :placeholders(mismatches) }
+}
+
+// Returns what's wrong with the passage, apart from what's in its branching placeholders.
+fn Passage.mismatch(self, wanted: Markup, found: Markup, style: Style) -> Mismatch {
+  claim result.is_empty()
+    == ((is_blank(@original) or not is_blank(@translated))
+      and keeps_markup(wanted, found)
+      and (not @needs_number or shows_number(@translated, style)))
+
+  exact = compare_placeholders(wanted, found)
+  var missing = exact.missing + without_partner(wanted, found)
+  if @needs_number and not shows_number(@translated, style) { missing.push("#") }
+  Mismatch {
+    place: @place,
+    is_blank: is_left_blank(@original, @translated),
+    missing,
+    extra: exact.extra + without_partner(found, wanted),
+    strays: if found.strays.size > wanted.strays.size { found.strays } else { "" },
+  }
+}
+
+fn without_partner(these: Markup, those: Markup) -> List<Text> {
+  claim result.is_empty() == every heading, _ in these.branchings { those.branchings.has(heading) }
+
+  these.branchings.keys().filter(heading => not those.branchings.has(heading)).map(describe)
+}
+
+// A select has to keep its labels. The other kinds needn't, since languages count differently.
+fn label_mismatches(place: Str, wanted: Markup, found: Markup) -> List<Mismatch> {
+  claim result.is_empty() == keeps_labels(wanted, found)
+
+  var mismatches = List<Mismatch>()
+  for heading, branches in found.branchings {
+    originals = wanted.branchings.get(heading) else continue
+    if heading.kind != :select { continue }
+    mismatch = Mismatch {
+      place: inside(place, describe(heading)),
+      missing: labels_only_in(originals, branches),
+      extra: labels_only_in(branches, originals),
+    }
+
+    if not mismatch.is_empty() { mismatches.push(mismatch) }
+  }
+
+  mismatches
+}
+
+fn labels_only_in(these: Branches, those: Branches) -> List<Text> {
+  claim result.is_empty() == every label, _ in these.words { those.words.has(label) }
+
+  these.words.keys().filter(label => not those.words.has(label)).map(label => "{label} \{…}")
+}
+
+// Sets each translated branch beside the original's with its label, or else the original's other.
+fn pair_branches(place: Str, wanted: Markup, found: Markup, style: Style) -> List<Passage> {
+  claim (every passage in result { passage.is_sound(style) })
+    == every heading, branches in found.branchings {
+      if wanted.branchings.get(heading) is some(originals) {
+        every label, words in branches.words {
+          is_finished(originals.words_for(label), words, style)
+            and keeps_number(heading, label, originals.words_for(label), words, style)
+        }
+      }
+    }
+
+  claim if identical(wanted, found) {
+    every passage in result { passage.is_copy(style) }
+  }
+
+  var passages = List<Passage>()
+  for heading, branches in found.branchings {
+    originals = wanted.branchings.get(heading) else continue
+    for label, translated in branches.words {
+      original = originals.words_for(label)
+      passages.push(Passage {
+        place: inside(place, "branch {label} of {describe(heading)}"),
+        original,
+        translated,
+        needs_number: heading.kind != :select
+          and label == "other"
+          and shows_number(original, style),
+      })
+    }
+  }
+
+  passages
+}
+
+fn describe(heading: Heading) -> Text {
+  nth = if heading.nth > 1 { " no. {heading.nth}" } else { "" }
+  "\{{heading.name}, {heading.kind.name}, …}{nth}"
+}
+
+fn inside(outer: Str, inner: Str) -> Text {
+  if outer.is_empty() { inner } else { "{inner} in {outer}" }
+}
+
 fn Mismatch.is_empty(self) -> Bool {
-  @missing.is_empty() and @extra.is_empty() and @strays.is_empty()
+  not @is_blank and @missing.is_empty() and @extra.is_empty() and @strays.is_empty()
+}
+
+fn is_left_blank(original: Str, translated: Str) -> Bool {
+  is_blank(translated) and not is_blank(original)
 }
 
 fn is_blank(text: Str) -> Bool { unicode.trim_where(text, is_invisible).is_empty() }
@@ -60,7 +239,8 @@ fn is_invisible(char: Char) -> Bool {
 // Losing one %s moves all those after it, which would hide the one to mend. So positions are left
 // out of the answer, unless they're all that's wrong or one of the lines gives them.
 fn compare_placeholders(wanted: Markup, found: Markup) -> Mismatch {
-  claim result.is_empty() == is_permutation(wanted.placeholders, found.placeholders)
+  claim (result.missing.is_empty() and result.extra.is_empty())
+    == is_permutation(wanted.placeholders, found.placeholders)
 
   exact = compare(wanted.placeholders, found.placeholders)
   if exact.is_empty() or wanted.gives_positions or found.gives_positions { return exact }
@@ -70,7 +250,7 @@ fn compare_placeholders(wanted: Markup, found: Markup) -> Mismatch {
 
 // Order is ignored, since languages put their words in different orders.
 fn compare(wanted: [Text], found: [Text]) -> Mismatch {
-  claim result.is_empty() == is_permutation(wanted, found)
+  claim (result.missing.is_empty() and result.extra.is_empty()) == is_permutation(wanted, found)
 
   var missing = copy wanted, extra = List<Text>()
   for done, placeholder in found {

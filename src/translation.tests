@@ -9,7 +9,7 @@ fn flaw_of(original: Str, translated: Str, style: Style = :braces) -> Flaw? {
 }
 
 fn mismatch(take missing: List<Text>, take extra: List<Text>, strays: Str = "") -> Flaw {
-  :placeholders(Mismatch { missing, extra, strays })
+  :placeholders([Mismatch { missing, extra, strays }])
 }
 
 test "a line that's left out, null or blank is untranslated" {
@@ -81,6 +81,56 @@ test "a percent placeholder is named with its position if only that's wrong, or 
   expect flaw_of("%1$s and %2$s", "%s", :percent) == mismatch(["%2$s"], [])
 }
 
+test "a plural that has lost its partner, or gained one, is named" {
+  cats = `{n, plural, other {# cats}}`
+  expect flaw_of(cats, `{m, plural, other {# chats}}`)
+    == mismatch([`{n, plural, …}`], [`{m, plural, …}`])
+  expect flaw_of(cats, `{n, selectordinal, other {#e}}`)
+    == mismatch([`{n, plural, …}`], [`{n, selectordinal, …}`])
+  expect flaw_of(cats, `{n, plural, …}`) == mismatch([`{n, plural, …}`], [`{n, plural, …}`])
+  expect flaw_of(cats, cats + cats) == mismatch([], [`{n, plural, …} no. 2`])
+  expect flaw_of(cats, cats + "}") == mismatch([], [], "}")
+}
+
+test "plurals with the same name and kind pair up in order" {
+  (first, second) = (`{n, plural, other {{a}}}`, `{n, plural, other {{b}}}`)
+  elsewhere = `{m, plural, other {x}}`
+  expect flaw_of(first + elsewhere + second, elsewhere + first + second) is none
+  expect flaw_of(first + second, second + first) is not none
+}
+
+test "what only looks like a branching placeholder has to match exactly" {
+  original = each(
+    `{{help}}`,
+    `{{n, plural, other {help}}}`,
+    `{n, plural, one {help}}`,
+    `{n, plural, other {help} other {help}}`,
+    `{n, plural, =x {help} other {help}}`,
+    `{n, plural, offset:1 other {help}}`,
+    `{n, plural, other {help} more}`,
+    `{n, choice, other {help}}`,
+  )
+
+  translated = original.replace("help", "aide")
+  expect flaw_of(original, translated) == mismatch([original], [translated])
+  expect flaw_of("See {original}", "Voir {original}") is none
+}
+
+fn in_plural(words: Str) -> Text { `{n, plural, other {` + words + `}}` }
+
+test "a plural's # may be in a select, but not in another plural or placeholder" {
+  lost = Mismatch { place: `branch other of {n, plural, …}`, missing: ["#"] }
+  for kept in [`{m, plural, other {#}}`, `{x:#}`, "%#x"] {
+    expect flaw_of(in_plural("# {kept}"), in_plural(kept), :percent) == :placeholders([lost])
+  }
+
+  (numbered, bare) = (`{g, select, other {# cats}}`, `{g, select, other {chats}}`)
+  expect flaw_of(in_plural(numbered), in_plural(bare)) == :placeholders([lost])
+  expect flaw_of(in_plural(numbered), in_plural("# {bare}")) is none
+  expect flaw_of(in_plural("cats"), in_plural("# chats")) is none
+  expect flaw_of(numbered, bare) is none
+}
+
 type Piece = name | gold | doubled | word | space
 
 table spelling(piece: Piece) -> Str {
@@ -140,7 +190,7 @@ test "among stray and nested braces, just what's lost or gained is named" (
   if missing.is_empty() and extra.is_empty() and not has_more_strays {
     expect flaw is none
   } else {
-    expect flaw is some(:placeholders(named))
+    expect flaw is some(:placeholders([named]))
       and (named.missing.sorted(), named.extra.sorted(), named.strays) == (missing, extra, strays)
   }
 }
@@ -199,6 +249,21 @@ test "with branches at any depth, a line is finished just when the model says so
 
   // The test would show little if nearly all the lines had the same verdict.
   expect 12 <= finished_count <= 108
+}
+
+test "losing or gaining one placeholder anywhere in a line leaves it unfinished" (seed: u64) {
+  var rng = random.new(seed)
+  for (style, placeholder) in [(Style.braces, `{who}`), (:percent, "%s"), (:brackets, "[who]")] {
+    for _ in 0..10 {
+      original = draw_line(edit rng, depth: 2).original
+      parts = original.split_text(placeholder)
+      for at in 1..parts.size {
+        (before, after) = (parts[..at].join(placeholder), parts[at..].join(placeholder))
+        expect flaw_of(original, before + "x" + after, style) is not none
+        expect flaw_of(original, before + placeholder + placeholder + after, style) is not none
+      }
+    }
+  }
 }
 
 test "no brace that's typed into a sound translation, or deleted from it, goes unnoticed" (

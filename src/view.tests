@@ -1,8 +1,9 @@
 // A Session runs the view with no terminal.
 import extra/tui { Frame }
 import ./json_file { Problem }
+import ./markup
 import ./model { Model, ModelJob }
-import ./samples { ferry, translation_without }
+import ./samples { ferry, one_line_file, one_line_map, translation_without }
 import ./translation { Translation }
 
 const down = "\x1b[B"
@@ -110,6 +111,33 @@ test "a stray brace is pointed out" {
   screen.save("es", [], [("f1", `Paga {fare} {coins`)])
   expect screen.after().contains(`f1: stray {`)
   expect screen.after().contains("1 line has wrong placeholders.")
+}
+
+// Returns what the scene's panel says to mend in a story of one line.
+fn advice(original: Str, translated: Str, style: markup.Style? = none) -> Text {
+  var screen = Screen { board: Board.new(), session: ui.Session.new((400, 24), theme) }
+  screen.board.update_story(:good(Frozen.of(Story.parse(one_line_map(original, style)))))
+  screen.board.update_language("pl", :good(Frozen.of(Translation.parse(one_line_file(translated)))))
+  expect screen.after().contains("1 line has wrong placeholders.")
+  panel_rows(screen.after(), 1)[1].trim_prefix("a: ")
+}
+
+test "the panel names each branch that's at fault, and what's wrong in it" {
+  original = `{n, plural, one {{who} has one} other {{who} has #}}`
+  expect advice(original, `{n, plural, one {{who} ma jedną} few {ma #} other {{who} ma #}}`)
+    == `in branch few of {n, plural, …}: missing {who}`
+  expect advice(original, `%s {n, plural, one {} other {{who} ma}}`, :percent)
+    == `extra %s; in branch one of {n, plural, …}: no words, missing {who}; `
+      + `in branch other of {n, plural, …}: missing #`
+  expect advice(`{g, select, male {He} other {They}}`, `{g, select, homme {Il} other {Iel}}`)
+    == `in {g, select, …}: missing male {…}, extra homme {…}`
+  expect advice(
+    `{g, select, other {{n, plural, other {%s %d}}}}`,
+    `{g, select, other {{n, plural, one {%d %s} other {%s %d}}}}`,
+    :percent,
+  )
+    == `in branch one of {n, plural, …} in branch other of {g, select, …}: `
+      + "missing %1$s %2$d, extra %1$d %2$s"
 }
 
 test "Tab and the arrows choose a scene, which stays chosen until it's finished" {
