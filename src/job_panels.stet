@@ -1,6 +1,7 @@
 // The ranking of unfinished scenes, beside the lines that are left to do in the selected one.
 import extra/term_ui as ui
 import extra/tui { Style }
+import ./markup { find_label_slip }
 import ./ranking { Job }
 import ./survey { UnfinishedLine }
 import ./translation { Flaw, Mismatch }
@@ -105,8 +106,24 @@ fn describe_mismatch(mismatch: Mismatch) -> Text {
   var parts = List<Text>()
   if mismatch.is_blank { parts.push("no words") }
   if not mismatch.missing.is_empty() { parts.push("missing {mismatch.missing.join(" ")}") }
-  if not mismatch.extra.is_empty() { parts.push("extra {mismatch.extra.join(" ")}") }
+  if not mismatch.extra.is_empty() {
+    parts.push("extra {mismatch.extra.map(describe_extra).join(" ")}")
+  }
+
   if not mismatch.strays.is_empty() { parts.push("stray {mismatch.strays}") }
   place = if mismatch.place.is_empty() { "" } else { "in {mismatch.place}: " }
   place + parts.join(", ")
+}
+
+// A plural with a wrong label isn't a plural at all, so it's among the extras, and needs
+// explaining.
+fn describe_extra(placeholder: Str) -> Text {
+  slip = find_label_slip(placeholder) else return placeholder
+  reason = match slip {
+    :unknown(label) => "{label} isn't one of a plural's labels"
+    :repeated(label) => "it has two branches labeled {label}"
+    :no_other => "it needs a branch labeled other"
+  }
+
+  "{placeholder} ({reason})"
 }

@@ -54,7 +54,7 @@ pub fn Markup.of(text: Str, style: Style) -> Markup {
 
     markup.read_words(text[done..pair.from], style)
     done = pair.to
-    if parse_branching(text[pair.from..pair.to]) is some(parsed) and parsed.has_sound_labels() {
+    if parse_branching(text[pair.from..pair.to]) is some(parsed) and parsed.label_slip() is none {
       edit nth = counts.get_or_insert((parsed.name, parsed.kind), 0)
       nth += 1
       heading = Heading { name: parsed.name, kind: parsed.kind, nth }
@@ -124,7 +124,8 @@ fn parse_branching(placeholder: Str) -> Branching? {
     every branch in parsed.branches { branch.1.size < placeholder.size }
   }
 
-  (name, some(after_name)) = placeholder[1..placeholder.size - 1].cut(',') else return none
+  inside = try placeholder.strip_prefix(`{`)?.strip_suffix(`}`)
+  (name, some(after_name)) = inside.cut(',') else return none
   (kind_name, some(body)) = after_name.cut(',') else return none
   var branching = Branching {
     name: try one_word(name),
@@ -147,13 +148,21 @@ fn one_word(text: Str) -> Str? {
   if word.is_empty() or word.bytes.find_in(separators) is not none { none } else { word }
 }
 
-fn Branching.has_sound_labels(self) -> Bool {
+pub type LabelSlip = unknown(Text) | repeated(Text) | no_other
+
+// If only its labels keep a placeholder from being a branching one, says what's wrong with them.
+pub fn find_label_slip(placeholder: Str) -> LabelSlip? {
+  parse_branching(placeholder)?.label_slip()
+}
+
+fn Branching.label_slip(self) -> LabelSlip? {
   var seen = Set<Text>()
   for (label, _) in @branches {
-    if not seen.add(label) or (@kind != :select and not is_plural_label(label)) { return false }
+    if @kind != :select and not is_plural_label(label) { return :unknown(label) }
+    if not seen.add(label) { return :repeated(label) }
   }
 
-  seen.has("other")
+  if seen.has("other") { none } else { :no_other }
 }
 
 fn is_plural_label(label: Str) -> Bool {

@@ -140,6 +140,17 @@ test "the panel names each branch that's at fault, and what's wrong in it" {
       + "missing %1$s %2$d, extra %1$d %2$s"
 }
 
+test "the panel says which label keeps a plural from being one" {
+  (translated, reason) = each(
+    (`{n, plural, un {# pièce} other {# pièces}}`, "un isn't one of a plural's labels"),
+    (`{n, plural, one {a} one {b} other {#}}`, "it has two branches labeled one"),
+    (`{n, plural, one {# pièce}}`, "it needs a branch labeled other"),
+  )
+
+  expect advice(`{n, plural, one {a coin} other {# coins}}`, translated)
+    == `missing {n, plural, …}, ` + "extra {translated} ({reason})"
+}
+
 test "Tab and the arrows choose a scene, which stays chosen until it's finished" {
   var screen = Screen.new()
   expect screen.after("\t{down}").contains("m1: not translated")
