@@ -5,6 +5,9 @@
   One in its words counts, and so does one in any branch of a `select` inside it. One in a further
   plural, or in a placeholder such as `{x:#}` or `%#x`, doesn't, since it wouldn't show this number.
   Counting every `#` would pass a line that has lost its number.
+- **May a plural drop the only branch that has some placeholder,** as in `=0 {{who} has none}`? It
+  may, since languages count differently, and only the translated branches are judged. Otherwise a
+  language with no use for that label could never finish the line.
 
 ## Rules that must always hold
 1. A scene is never called playable unless a player can get there from the start, and through it,
@@ -39,7 +42,6 @@
 - The name in `%(gold)s` is one or more characters that aren't parentheses.
 - A branching placeholder's name, and a `select`'s label, is one word with no comma or brace.
 - Bare percent placeholders are numbered afresh in each branch.
-- A branch that a plural drops isn't checked, even if it had a placeholder that no other branch has.
 - The panel names a percent placeholder with its position if only the order is wrong, or if the
   original or the translation gives a position itself.
 - A line is blank if it has only spaces and invisible characters, such as a zero-width space or a

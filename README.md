@@ -81,8 +81,10 @@ Nor is apostrophe quoting, so the brace in `'{'` counts like any other.
 ## What's proved
 The proofs start from a map and a translation that have been read, and stop at the figures that the
 screen is handed. They cover calls that return, so they don't rule out a panic.
-- A line is finished exactly when it has the original's placeholders and isn't blank, unless the
-  original is. Finding the placeholders in a text, and telling what's blank, are only tested.
+- A line is finished exactly when it meets the rules above, in every branch at every depth. Finding a
+  text's placeholders, branches, `#` and partnerless braces is only tested. So are numbering its
+  percent placeholders and its branching ones, and telling what's blank.
+- A line that's the same as its original is finished.
 - A scene is found to be playable exactly when some series of choices leads to it from the start,
   and every line is finished in it and in each scene on the way.
 - The counts of playable, finished and total lines and scenes are exact. So are the counts of lines
@@ -95,14 +97,16 @@ screen is handed. They cover calls that return, so they don't rule out a panic.
 - The share behind a percentage or a bar rounds down, and is only full when nothing is left.
 - A file that can't be read leaves the figures as they were, and makes them old. They're fresh again
   as soon as both the map and the translation have been read.
-- Figures always follow from the last good map and translation. Reading or dropping one language's
-  file never changes another's figures, or whether they're old.
+- Figures always follow from the last good map, in its style, and the last good translation. Reading
+  or dropping one language's file never changes another's figures, or whether they're old.
 - The meter does nothing to files but read them.
 
 ## What's only tested
-- **Placeholders** are compared with a slow model, on every text of up to nine braces and letters,
-  and on generated lines with stray and nested braces. Those lines also check which placeholders are
-  named as missing or extra.
+- **Placeholders** are compared with a slow model, on every short text of braces, of brackets, and of
+  a percent placeholder's parts. So are the verdicts on generated lines in each style, with stray
+  braces and with branches three deep. Other generated lines lose or gain one placeholder or brace.
+- **What the panel says to mend** is tested on generated lines for braces, and on examples for
+  positions, branches and labels. Reading the map's style is tested on examples.
 - **Reading the files, the distances and the screen** are compared with a slow model that tries
   every way through generated stories of seven scenes. That covers the percentages, each language's
   bar, the nearest gap, the ranking, the counts of damaged and copied lines, and unknown ids.
@@ -115,9 +119,10 @@ screen is handed. They cover calls that return, so they don't rule out a panic.
   sizes, and which scene is selected with generated keys and saves.
 - **That the first part of a file can't be read,** that a choice's label is one of its scene's lines,
   what's blank, what goes in the history, and how the charts are drawn, are tested on examples.
-- **The built program** is run by two scripts. One has 20,000 scenes and 200,000 lines, in a shape
-  that's slow to rank, which takes about a second for each language. More choices would take longer.
+- **The built program** is run by three scripts. One has 20,000 scenes and 200,000 lines, in a shape
+  that's slow to rank, which takes a second or two for each language. More choices would take longer.
+  Another has branches 3,000 deep, which take about 3 s. That grows with the square of the depth.
 
 ## What's checked as it runs
 Every choice leads to a scene that the map has. No count has more that's playable than finished, or
-more that's finished than there is.
+more that's finished than there is. Every branching placeholder has an `other` branch.
