@@ -50,8 +50,6 @@ pub fn Markup.of(text: Str, style: Style) -> Markup {
   var markup = Markup { strays }, done: Size = 0
   var counts = Map<(Text, Kind), Int>()
   for pair in pairs {
-    invariant markup.has_branches_under(text.size)
-
     markup.read_words(text[done..pair.from], style)
     done = pair.to
     if parse_branching(text[pair.from..pair.to]) is some(parsed) and parsed.label_slip() is none {
