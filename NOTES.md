@@ -1,13 +1,7 @@
 # Notes
 
 ## Open questions about the spec
-- **Which `#` is a plural's own?** The translation's `other` needs a `#` if the original's has one.
-  One in its words counts, and so does one in any branch of a `select` inside it. One in a further
-  plural, or in a placeholder such as `{x:#}` or `%#x`, doesn't, since it wouldn't show this number.
-  Counting every `#` would pass a line that has lost its number.
-- **May a plural drop the only branch that has some placeholder,** as in `=0 {{who} has none}`? It
-  may, since languages count differently, and only the translated branches are judged. Otherwise a
-  language with no use for that label could never finish the line.
+None.
 
 ## Rules that must always hold
 1. A scene is never called playable unless a player can get there from the start, and through it,
@@ -23,6 +17,10 @@
 6. The meter never changes anyone's files.
 7. A line that's the same as its original always counts as finished.
 8. Figures follow the style of the last good map, in every language.
+9. Finishing a plan's steps makes its ending playable, and no smaller number of lines would.
+10. An ending is called playable exactly when a player can reach it and read it without meeting an
+    unfinished line.
+11. What a step is said to open is what finishing it would open, once the steps before it are done.
 
 ## Other rules
 - A line that's the same as its original counts as translated, and is pointed out.
@@ -33,6 +31,13 @@
   choices from the start, then to the one with fewer lines to do, and then by the map's order.
 - A scene that the user has moved to stays selected until it's finished. At the start, and after a
   move to the top or to another language, the selection follows the best scene.
+- The top ending is selected until the user moves. From then on the chosen one stays selected, even
+  if it's the top one, through saves, changes of language and `e`. Once it's no longer an ending, the
+  selection follows the top again. A key that leaves the selection where it was isn't a move.
+- `e` leaves the focus on the languages if it's there, and otherwise puts it on the new list.
+- A plan is shown from its first step whenever the ending or the language changes.
+- A scene whose only choice leads back to itself isn't an ending, unless the map names it.
+  `"endings": null` is the same as leaving the field out.
 - Percentages round down, so 100% means that nothing is left.
 - A scene that nothing leads to counts in the totals, is never playable, and is pointed out.
 - Any choice can be taken. The map has no conditions, such as needing a key.
@@ -41,6 +46,10 @@
 - Partnerless braces are counted together, whichever way they face.
 - The name in `%(gold)s` is one or more characters that aren't parentheses.
 - A branching placeholder's name, and a `select`'s label, is one word with no comma or brace.
+- A plural's own `#` is one in its words, or in any branch of a `select` inside it. One in a further
+  plural, or in a placeholder such as `{x:#}` or `%#x`, isn't, since it wouldn't show this number.
+- A plural may drop any branch but `other`, even the only one that has some placeholder, as in
+  `=0 {{who} has none}`.
 - Bare percent placeholders are numbered afresh in each branch.
 - The panel names a percent placeholder with its position if only the order is wrong, or if the
   original or the translation gives a position itself.
@@ -62,4 +71,7 @@
 - If the map or the folder is missing at the start, or there's no terminal, it exits with 1.
 - The charts need a screen of 70 columns and 23 rows. When room is short they shrink and then go, and
   then so do a scene's lines, before the ranking does. At 80 by 24, its selected scene always shows.
+  The same goes for a plan and the list of endings. At 80 by 24, the selected ending shows with a
+  step of its plan, unless messages need the room.
+- Under 70 columns, a plan is below the list of endings, and the key line leaves out `g`.
 - A message is cut off after two rows, or four on a screen of under 70 columns.
