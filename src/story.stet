@@ -8,7 +8,7 @@ import ./routes { Routes }
 pub data Line { id: Text, original: Text }
 
 // The labels of a scene's choices are among its lines, since a player has to read those too.
-pub data Scene { name: Text, lines: List<Line> }
+pub data Scene { name: Text, lines: List<Line>, is_ending: Bool }
 
 // `routes` and `distances` number the scenes by their positions in `scenes`.
 pub data Story {
@@ -24,6 +24,7 @@ data MapFile is Json {
   title: Text = "",
   placeholders: Style = :braces,
   start: Text,
+  endings: List<Text>?,
   scenes: Map<Text, SceneEntry>,
 }
 
@@ -41,9 +42,10 @@ pub fn Story.parse(bytes: [u8]) -> Story {
   start = numbers.get(file.start)
     else fail Problem { message: "it starts at \"{file.start}\", which isn't a scene" }
 
+  endings = file.ending_names()
   var scenes = List<Scene>(), exits = List<List<Size>>()
   for name, entry in file.scenes {
-    scenes.push(Scene { name, lines: entry.all_lines() })
+    scenes.push(Scene { name, lines: entry.all_lines(), is_ending: endings.has(name) })
     exits.push(entry.choices.map(choice => numbers.get(choice.to)
       else fail Problem { message: "\"{name}\" leads to \"{choice.to}\", which isn't a scene" }))
   }
@@ -65,6 +67,25 @@ pub spec fn Story.numbers(self) -> [Int] { range_list(0, @scenes.size) }
 pub spec fn Story.size_of(self, number: Int) -> Int { @scenes.get(number)?.lines.size else 0 }
 
 pub fn Story.line_count(self) -> Size { @line_ids.size }
+
+// The endings are the scenes with no choices, unless the map names them.
+fn MapFile.ending_names(self) -> Set<Text> {
+  named =
+    @endings else return Set.of(@scenes.keys().filter(name => @scenes[name].choices.is_empty()))
+
+  var names = Set<Text>()
+  for name in named {
+    if not @scenes.has(name) {
+      fail Problem { message: "it ends at \"{name}\", which isn't a scene" }
+    }
+
+    if not names.add(name) {
+      fail Problem { message: "it names the ending \"{name}\" twice" }
+    }
+  }
+
+  names
+}
 
 fn SceneEntry.all_lines(self) -> List<Line> {
   spoken = @lines.map((id, original) => Line { id, original })

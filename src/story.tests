@@ -20,6 +20,7 @@ test "a map gives the scenes in its order, with their choices' labels as lines" 
   expect story.scenes[1] == Scene {
     name: "quay",
     lines: [Line { id: "quay.1", original: "Hello." }, Line { id: "quay.go", original: "Board" }],
+    is_ending: false,
   }
 }
 
@@ -54,6 +55,30 @@ test "a map may name its style of placeholder, and has braces otherwise" {
 test "any other style is refused, with the field's name" {
   value = each(`"printf"`, `"Percent"`, `""`, "null", "1", `["percent"]`, `{"percent": []}`)
   expect problem(with_style(value)).starts_with("line 1: placeholders")
+}
+
+// Only b and d have no choices. The one in c has no label, and leads back to c.
+fn with_endings(value: Str?) -> Text {
+  field = if value is some(list) { "\"endings\": {list}, " } else { "" }
+  scenes = `"a": {"choices": [{"to": "b"}]}, "b": {}, "c": {"choices": [{"to": "c"}]},`
+  `{"start": "a", ` + field + `"scenes": {` + scenes + `"d": {"choices": []}}}`
+}
+
+fn endings_of(map: Str) -> List<Text> {
+  Story.parse(map).scenes.filter(scene => scene.is_ending).map(scene => scene.name)
+}
+
+test "the endings are the scenes with no choices, unless the map names them all" {
+  expect endings_of(with_endings(none)) == ["b", "d"]
+  expect endings_of(with_endings("null")) == ["b", "d"]
+  expect endings_of(with_endings(`["c", "a"]`)) == ["a", "c"]
+  expect endings_of(with_endings("[]")) == []
+}
+
+test "an ending that's repeated, or isn't a scene, is refused by name" {
+  expect problem(with_endings(`["b", "nowhere"]`)) == `it ends at "nowhere", which isn't a scene`
+  expect problem(with_endings(`["b", "a", "b"]`)) == `it names the ending "b" twice`
+  expect problem(with_endings(each(`"b"`, "[1]", "[null]"))).starts_with("line 1: endings")
 }
 
 test "no part of a map passes for a whole one" {
