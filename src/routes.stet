@@ -11,14 +11,18 @@ pub data Routes { start: Size, exits: List<List<Size>> }
     }
 
 // Returns the fewest choices that take a player from the start to each scene, if any do.
-pub fn Routes.distances(self) -> List<Int?> {
-  var edges = List<(Int, Int)>()
+pub fn Routes.distances(self) -> List<Int?> { @least_costs(_ => 1) }
+
+// Returns the least that it costs to get from the start to each scene, if a player can.
+pub fn Routes.least_costs(self, cost_to_leave: fn(Size) -> u32) -> List<Int?> {
+  var edges = List<(Int, Int)>(), costs = List<u32>()
   for scene, targets in @exits {
     for target in targets { edges.push((scene, target)) }
+    costs.grow_by(targets.size, cost_to_leave(scene))
   }
 
   network = Network.from_edges(@exits.size, edges) else panic("a map can't hold 2^30 choices")
-  paths = network.shortest_paths([@start], List.filled(edges.size, u32(1)))
+  paths = network.shortest_paths([@start], costs)
   List.filled_by(@exits.size, scene => paths.cost(scene))
 }
 
