@@ -1,11 +1,13 @@
 // All that the screen says about one language.
 import ./counting { sum_of_members }
+import ./endings { Ending }
 import ./ranking { Job, is_most_first, lists_each_once }
 import ./story { Story }
 import ./survey {
   Survey, count_finished, is_playable, is_translated, lists_unfinished, translated_flags,
 }
 import ./translation { Translation }
+import ./ways
 
 // Whatever is playable is finished too.
 pub data Tally { playable: Size = 0, finished: Size = 0, total: Size = 0 }
@@ -24,6 +26,7 @@ pub data Figures {
   unknown_ids: List<Text>,
   // The unfinished scenes, with the one that opens the most first.
   jobs: List<Job>,
+  endings: List<Ending>,
 }
 
 pub fn Figures.of(story: Story, translation: Translation) -> Figures {
@@ -111,6 +114,10 @@ pub fn Figures.of(story: Story, translation: Translation) -> Figures {
     copied_lines: count_copies(story, translation),
     unknown_ids: unknown_ids(story, translation),
     jobs: ranking.rank(story, survey),
+    endings: endings.list(
+      story,
+      ways.find_cheapest(story.routes, survey.unfinished.map(each => each.size)),
+    ),
   }
 }
 

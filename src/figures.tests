@@ -126,3 +126,17 @@ test "the ranking agrees with trying every way, down to the order of ties" (draw
     expect (job.standing == :cut_off) == (expected.distance is none)
   }
 }
+
+test "the list of endings agrees with trying every way" (drawn: Model) {
+  listed = figures_from_files(drawn).endings
+  expected = drawn.list_of_endings()
+  expect listed.map(ending => ending.name) == expected.map(ending => ending.name)
+  for at, ending in expected {
+    expect "s{listed[at].scene}" == ending.name
+    match listed[at].outlook {
+      :work(cost, steps) => expect cost == ending.cost and steps == ending.steps.size and steps > 0
+      :playable => expect ending.is_playable
+      :no_way_in => expect ending.cost is none
+    }
+  }
+}

@@ -3,7 +3,7 @@
 pub type Place = Int where 0 <= it < 7
 pub type LineState = done | copied | absent | blank | misspelled_id | lost_name | extra_name
 pub data ModelScene { lines: List<LineState>, is_all_done: Bool, exits: [Place?; 3] }
-pub data Model { scenes: [ModelScene; 7], start: Place }
+pub data Model { scenes: [ModelScene; 7], start: Place, named_endings: [Bool; 7]? }
 
 pub data ModelJob {
   name: Text,
@@ -28,7 +28,10 @@ pub fn Model.map_file(self) -> Text {
     "\"s{place}\": \{\"lines\": \{{lines.join(",")}}, \"choices\": [{choices.join(",")}]}"
   })
 
-  "\{\"start\": \"s{@start}\", \"scenes\": \{{entries.join(",")}}}"
+  // The list is backward, since its order mustn't matter.
+  names = @endings().reversed().map(place => "\"s{place}\"")
+  endings = if @named_endings is none { "" } else { "\"endings\": [{names.join(",")}], " }
+  "\{\"start\": \"s{@start}\", {endings}\"scenes\": \{{entries.join(",")}}}"
 }
 
 pub fn Model.translation_file(self) -> Text {
@@ -157,4 +160,50 @@ fn ModelJob.beats(self, other: ModelJob) -> Bool {
 pub fn Model.ranking(self) -> List<ModelJob> {
   jobs = places.filter(place => not @finished().has(place)).map(place => @job(place))
   jobs.sorted_by(job => jobs.count(other => other.beats(job)))
+}
+
+fn Model.endings(self) -> List<Int> {
+  named = @named_endings
+    else return places.filter(place => @scenes[place].exits.all(exit => exit is none))
+  places.filter(place => named[place])
+}
+
+fn Model.cost(self, scenes: [Int]) -> Int { scenes.sum(place => @to_do(place).size) }
+
+// Returns which choice the way takes in each scene.
+fn Model.choices_on(self, way: [Int]) -> List<Int> {
+  List.filled_by(way.size - 1, at => {
+    @scenes[way[at]].exits.find_where(exit => exit == way[at + 1]) else panic("it isn't a way")
+  })
+}
+
+fn Model.best_way(self, goal: Int) -> List<Int>? {
+  @ways_to(goal).min_by(way => (@cost(way), way.size, @choices_on(way)))
+}
+
+// `cost` is none if there's no way in.
+pub data ModelEnding { name: Text, is_playable: Bool, cost: Int?, steps: List<ModelStep> }
+pub data ModelStep { name: Text, line_ids: List<Text>, opens_lines: Int }
+
+fn Model.ending(self, place: Int) -> ModelEnding {
+  way = @best_way(place)
+  var finished = @finished(), steps = List<ModelStep>()
+  for scene in way else [] {
+    if finished.has(scene) { continue }
+    before = @playable(finished)
+    finished.push(scene)
+    opened = @playable(finished).filter(other => not before.has(other))
+    opens_lines = opened.sum(other => @done_lines(other))
+    steps.push(ModelStep { name: "s{scene}", line_ids: @to_do(scene), opens_lines })
+  }
+
+  is_playable = @playable(@finished()).has(place)
+  ModelEnding { name: "s{place}", is_playable, cost: way.map(scenes => @cost(scenes)), steps }
+}
+
+pub fn Model.list_of_endings(self) -> List<ModelEnding> {
+  all = @endings().map(place => @ending(place))
+  all.filter(ending => not ending.steps.is_empty()).sorted_by(ending => ending.cost else 0)
+    + all.filter(ending => ending.is_playable)
+    + all.filter(ending => ending.cost is none)
 }
