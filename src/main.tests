@@ -117,10 +117,10 @@ test "however the map is named and whatever is linked, the languages are the oth
 
     meter = start_command("{named} game", has_terminal: true)
     wait(1s)
-    expect row_of(meter, "es") == "es 33% 91%" and row_of(meter, "tale") == ""
+    expect row_of(meter, "es") == "es 33% 91% 1/3" and row_of(meter, "tale") == ""
     expect row_of(meter, "story") == match target {
       :map if map.starts_with("game/") => ""
-      :translation => "story 33% 91%"
+      :translation => "story 33% 91% 1/3"
       else => "story no figures yet"
     }
   })
@@ -155,9 +155,13 @@ test "every language follows the style of the last good map, with no save of its
     write_file("languages/fr.json", one_line_file("Hallo"))
     meter = start_command("story.json languages", has_terminal: true)
     wait(3s)
-    expect row_of(meter, "de") == "de 100% 100%" and row_of(meter, "fr") == "fr 100% 100%"
+    expect row_of(meter, "de") == "de 100% 100% 1/1" and row_of(meter, "fr") == "fr 100% 100% 1/1"
 
-    for (style, shown) in [("percent", "0% 0%"), ("printf", "OLD 0% 0%"), ("braces", "100% 100%")] {
+    for (style, shown) in [
+      ("percent", "0% 0% 0/1"),
+      ("printf", "OLD 0% 0% 0/1"),
+      ("braces", "100% 100% 1/1"),
+    ] {
       write_file("story.json", one_line_map("Hi %s", :percent).replace("percent", style))
       wait(3s)
       expect row_of(meter, "de") == "de {shown}" and row_of(meter, "fr") == "fr {shown}"
@@ -231,7 +235,7 @@ test "a language is dropped just when the meter has watched its file stay away f
       if was == :in_place { seen_missing = 0s }
       if was == :file_aside { seen_missing += 7s * spell.sevens }
       mark = if was == :in_place { "" } else { " OLD" }
-      expect row_of(meter, "es") == if seen_missing > 30s { "" } else { "es{mark} 33% 91%" }
+      expect row_of(meter, "es") == if seen_missing > 30s { "" } else { "es{mark} 33% 91% 1/3" }
     }
   })
 }

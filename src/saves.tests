@@ -29,17 +29,17 @@ pub fn File.text(self, version: Version) -> Text {
   " ".repeat(300 - text.size) + text
 }
 
-// The playable and finished shares, worked out by hand.
+// The playable and finished shares and the endings, worked out by hand.
 table shares(map: Version, translation: Version) -> Str {
-  :first  | :first  => "33% 91%"
-  :first  | :second => "66% 83%"
-  :first  | :third  => "91% 100%"
-  :second | :first  => "0% 91%"
-  :second | :second => "33% 83%"
-  :second | :third  => "58% 100%"
-  :third  | :first  => "41% 91%"
-  :third  | :second => "16% 83%"
-  :third  | :third  => "41% 100%"
+  :first  | :first  => "33% 91% 1/3"
+  :first  | :second => "66% 83% 1/3"
+  :first  | :third  => "91% 100% 2/3"
+  :second | :first  => "0% 91% 0/3"
+  :second | :second => "33% 83% 0/3"
+  :second | :third  => "58% 100% 1/3"
+  :third  | :first  => "41% 91% 1/3"
+  :third  | :second => "16% 83% 0/3"
+  :third  | :third  => "41% 100% 1/3"
 }
 
 pub type Event =

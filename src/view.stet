@@ -35,6 +35,7 @@ const language_columns = [
   ui.TableColumn { title: "", width: :fixed(3) },
   ui.TableColumn { title: "Playable", width: :fixed(8), align: :right },
   ui.TableColumn { title: "Finished", width: :fixed(8), align: :right },
+  ui.TableColumn { title: "Endings", width: :fit, align: :right },
   ui.TableColumn { title: "Lines" },
 ]
 
@@ -136,12 +137,16 @@ fn language_cell(board: Board, name: Str, column: Size, is_selected: Bool) {
   language = board.languages[name]
   is_old = board.is_old(language)
   if column == 0 { return ui.label(name, style: Style { reverse: is_selected }) }
-  lines =
-    language.figures?.lines else return ui.label(if column == 4 { "no figures yet" } else { "" })
+  figures = language.figures else return ui.label(if column == 5 { "no figures yet" } else { "" })
+  lines = figures.lines
   match column {
     1 => ui.label(if is_old { "OLD" } else { "" }, style: alarm)
     2 => ui.label(percent(lines.playable, lines.total), style: bold, align: :right)
     3 => ui.label(percent(lines.finished, lines.total), align: :right)
+    4 => {
+      playable = figures.endings.count(ending => ending.outlook is :playable)
+      ui.label("{playable}/{figures.endings.size}", align: :right)
+    }
     else => ui.canvas(height: :fixed(1), (edit frame) => graphs.draw_bar(edit frame, lines, is_old))
   }
 }

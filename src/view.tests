@@ -36,11 +36,12 @@ fn Screen.row_with(edit self, text: Str) -> Text {
   row.replace("│", " ").words().list().join(" ")
 }
 
-test "each language has its playable and finished shares, and a bar" {
+test "each language has its playable and finished shares, its endings and a bar" {
   var screen = Screen.new()
   expect screen.row_with("Ferry").starts_with("Ferry: 7 scenes, 12 lines")
-  expect screen.row_with("│es").starts_with("es 16% 83% ███████▒")
-  expect screen.row_with("│fr").starts_with("fr 0% 91% ▒")
+  expect screen.row_with("│Language") == "Language Playable Finished Endings Lines"
+  expect screen.row_with("│es").starts_with("es 16% 83% 0/3 ██████▒")
+  expect screen.row_with("│fr").starts_with("fr 0% 91% 0/3 ▒")
 }
 
 test "it says how far a player gets in the selected language" {
@@ -64,12 +65,12 @@ test "likely slips are pointed out" {
 test "old figures stay, and are marked, whichever language is selected" {
   var screen = Screen.new()
   screen.board.update_language("fr", :bad(Problem { message: "it's empty" }))
-  expect screen.row_with("│fr").starts_with("fr OLD 0% 91% ▒")
+  expect screen.row_with("│fr").starts_with("fr OLD 0% 91% 0/3 ▒")
   expect not screen.row_with("│es").contains("OLD")
   expect screen.after(down).contains("OLD: can't read fr.json: it's empty")
 
   screen.board.update_story(:bad(Problem { message: "it's missing" }))
-  expect screen.row_with("│es").starts_with("es OLD 16% 83% █")
+  expect screen.row_with("│es").starts_with("es OLD 16% 83% 0/3 █")
   expect screen.after().contains("OLD: can't read the map: it's missing")
 }
 
@@ -372,7 +373,10 @@ test "a language's shares, bar, counts and nearest gap are the model's" (drawn: 
   )
 
   (shares, some(bar)) = screen.row_with("│fr").cut_last(' ') else panic("French has no row")
-  expect shares == "fr {model_percent(playable, total)} {model_percent(finished, total)}"
+  endings = drawn.list_of_endings()
+  expect shares
+    == "fr {model_percent(playable, total)} {model_percent(finished, total)} "
+      + "{endings.count(ending => ending.is_playable)}/{endings.size}"
   if total > 0 {
     expect bar.count("█") == bar.char_count() * playable / total
     expect bar.count("█") + bar.count("▒") == bar.char_count() * finished / total
