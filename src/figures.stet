@@ -1,13 +1,13 @@
 // All that the screen says about one language.
 import ./counting { sum_of_members }
 import ./endings { Ending }
+import ./plans { Planner }
 import ./ranking { Job, is_most_first, lists_each_once }
 import ./story { Story }
 import ./survey {
   Survey, count_finished, is_playable, is_translated, lists_unfinished, translated_flags,
 }
 import ./translation { Translation }
-import ./ways
 
 // Whatever is playable is finished too.
 pub data Tally { playable: Size = 0, finished: Size = 0, total: Size = 0 }
@@ -27,6 +27,7 @@ pub data Figures {
   // The unfinished scenes, with the one that opens the most first.
   jobs: List<Job>,
   endings: List<Ending>,
+  planner: Planner,
 }
 
 pub fn Figures.of(story: Story, translation: Translation) -> Figures {
@@ -102,6 +103,7 @@ pub fn Figures.of(story: Story, translation: Translation) -> Figures {
     }
   }
 
+  planner = Planner.of(story, survey)
   Figures {
     lines,
     scenes: Tally {
@@ -114,10 +116,8 @@ pub fn Figures.of(story: Story, translation: Translation) -> Figures {
     copied_lines: count_copies(story, translation),
     unknown_ids: unknown_ids(story, translation),
     jobs: ranking.rank(story, survey),
-    endings: endings.list(
-      story,
-      ways.find_cheapest(story.routes, survey.unfinished.map(each => each.size)),
-    ),
+    endings: endings.list(story, planner.ways),
+    planner,
   }
 }
 

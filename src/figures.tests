@@ -140,3 +140,12 @@ test "the list of endings agrees with trying every way" (drawn: Model) {
     }
   }
 }
+
+test "each ending's steps agree with trying every way, and finishing them in turn" (drawn: Model) {
+  figures = figures_from_files(drawn)
+  for at, ending in drawn.list_of_endings() {
+    steps = figures.planner.steps_to(figures.endings[at].scene)
+    expect steps.map(step => ("s{step.scene}", Int(step.to_do), Int(step.opens_lines)))
+      == ending.steps.map(step => (step.name, Int(step.line_ids.size), step.opens_lines))
+  }
+}

@@ -99,7 +99,7 @@ fn list_jobs(story: Story, survey: Survey) -> List<Job> {
   claim is_in_map_order(result)
 
   is_met = met_flags(story, survey)
-  is_waiting = waiting_flags(survey)
+  is_waiting = survey.waiting_flags()
   var jobs = List<Job>()
   for scene, lines in survey.unfinished {
     invariant lists_each_once(jobs, survey.is_finished[..scene]), is_in_map_order(jobs)
@@ -153,18 +153,6 @@ fn met_flags(story: Story, survey: Survey) -> List<Bool> {
     for target in story.routes.exits[scene] { flags[target] = true }
   }
 
-  flags
-}
-
-// Marks the scenes that are finished, but can't be played yet.
-fn waiting_flags(survey: Survey) -> List<Bool> {
-  claim result.size == survey.is_finished.size
-  claim every scene, is_waiting in result {
-    is_waiting == (survey.is_finished[scene] and not survey.playable.has(scene))
-  }
-
-  var flags = copy survey.is_finished
-  for scene in survey.playable { flags[scene] = false }
   flags
 }
 

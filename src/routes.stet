@@ -84,7 +84,18 @@ pub fn Routes.explore(self, from: Size, is_open: [Bool]) -> List<Size> {
   claim every scene in result { scene < is_open.size and (scene == from or is_open[scene]) }
   claim result.all_distinct(scene => scene)
 
-  var found: List<Size> = [from], is_left = copy is_open, done: Size = 0
+  var is_left = copy is_open
+  @explore_and_close(from, edit is_left)
+}
+
+// It also closes the scenes that it returns, so that a later search only takes time for what's new.
+pub fn Routes.explore_and_close(self, from: Size, edit is_left: [Bool]) -> List<Size> {
+  require from < @exits.size, is_left.size == @exits.size
+  claim every scene: Size { result.has(scene) == @can_walk(from, scene, old is_left) }
+  claim @is_partial_search(from, old is_left, result, is_left)
+
+  spec is_open = is_left
+  var found: List<Size> = [from], done: Size = 0
   is_left[from] = false
   prove @is_walk(Walk { scenes: [from] }.scenes, from, from, is_open)
   while done < found.size {
@@ -111,7 +122,7 @@ pub fn Routes.explore(self, from: Size, is_open: [Bool]) -> List<Size> {
 }
 
 // Each scene in `found` can be reached, and `is_left` marks the open ones that aren't there yet.
-spec fn Routes.is_partial_search(
+pub spec fn Routes.is_partial_search(
   self,
   from: Size,
   is_open: [Bool],

@@ -23,3 +23,10 @@ test "a scene's distance is that of the shortest way to it" {
   routes = Routes { start: 1, exits: [[1], [2, 3], [3], [4, 1], []] }
   expect routes.distances() == [none, 0, 1, 1, 2]
 }
+
+test "a search that closes what it finds leaves the rest for the next" {
+  routes = Routes { start: 0, exits: [[1, 2], [0], [1, 3], []] }
+  var is_open: List<Bool> = [false, true, false, true]
+  expect routes.explore_and_close(0, edit is_open) == [0, 1]
+  expect routes.explore_and_close(2, edit is_open) == [2, 3]
+}

@@ -125,6 +125,18 @@ pub fn Survey.playable_flags(self) -> List<Bool> {
   flags
 }
 
+// Marks the scenes that are finished, but can't be played yet.
+pub fn Survey.waiting_flags(self) -> List<Bool> {
+  claim result.size == @is_finished.size
+  claim every scene, is_waiting in result {
+    is_waiting == (@is_finished[scene] and not @playable.has(scene))
+  }
+
+  var flags = copy @is_finished
+  for scene in @playable { flags[scene] = false }
+  flags
+}
+
 pub fn Survey.finished_lines(self, story: Story, scene: Size) -> Size {
   story.scenes[scene].lines.size - @unfinished[scene].size
 }

@@ -1,0 +1,34 @@
+// Stories that are written in a line, such as "a 0 → b c, b 3 → c, c 1". Each scene has five lines,
+// and the number says how many are unfinished. The first scene is the start.
+import json
+
+data Sketch { name: Text, to_do: Int, exits: List<Text> }
+
+fn read_sketch(sketch: Str) -> List<Sketch> {
+  sketch.split(',').map(part => {
+    words = part.words().map(word => copy word)
+    to_do = words[1].to_int() else panic("a scene needs its number")
+    Sketch { name: words[0], to_do, exits: copy words[min(3, words.size)..] }
+  })
+}
+
+fn Sketch.lines_from(self, first: Int, text: Str) -> List<Text> {
+  List.filled_by(5 - first, at => "\"{@name}.{first + at + 1}\": \"{text}\"")
+}
+
+pub fn sketch_map(sketch: Str, endings: List<Text>? = none) -> Text {
+  scenes = read_sketch(sketch)
+  entries = scenes.map(scene => {
+    lines = scene.lines_from(0, "Hello").join(",")
+    choices = scene.exits.map(exit => "\{\"to\": \"{exit}\"}").join(",")
+    "\"{scene.name}\": \{\"lines\": \{{lines}}, \"choices\": [{choices}]}"
+  })
+
+  field = if endings is some(names) { "\"endings\": {json.encode(names)}, " } else { "" }
+  "\{\"start\": \"{scenes[0].name}\", {field}\"scenes\": \{{entries.join(",")}}}"
+}
+
+// A scene's unfinished lines are its first ones.
+pub fn sketch_translation(sketch: Str) -> Text {
+  "\{{read_sketch(sketch).flat_map(scene => scene.lines_from(scene.to_do, "Salut")).join(",")}}"
+}
