@@ -5,10 +5,17 @@ import ./board { Board, Language }
 import ./figures { Figures, Tally }
 import ./graphs { percent }
 import ./job_panels
+import ./plan_panels
 import ./story { Story }
 
 // What the user has chosen. It goes by names, since a save can move things up and down their lists.
-pub type Choices { language: Text? = none, scene: Text? = none, hides_charts: Bool = false }
+pub type Choices {
+  language: Text? = none,
+  scene: Text? = none,
+  ending: Text? = none,
+  shows_endings: Bool = false,
+  hides_charts: Bool = false,
+}
 
 pub fn Choices.new() -> Choices { Choices {} }
 
@@ -40,6 +47,7 @@ const language_columns = [
 ]
 
 pub fn show(board: Board, edit choices: Choices) {
+  choices.forget_lost_ending(board)
   ui.with_size((columns, rows) => {
     is_wide = columns >= min_wide_columns
     heading(board, is_wide)
@@ -57,15 +65,49 @@ pub fn show(board: Board, edit choices: Choices) {
             charts(figures, language.history, board.is_old(language), height)
           }
 
-          job_panels.show(figures.jobs, edit choices.scene, is_wide)
+          lower_panels(figures, edit choices, is_wide)
         })
       }
     }
   })
 
+  if ui.is_pressed(:char('e')) { choices.swap_lists() }
   if ui.is_pressed(:char('g')) { choices.hides_charts = not choices.hides_charts }
   if ui.is_pressed(:char('q')) { ui.quit() }
-  ui.label("↑↓ move   ←→ language   Tab next panel   g graphs   q quit", style: Style { dim: true })
+  key_line(choices.shows_endings)
+}
+
+// A save can take an ending away while the list is out of sight.
+fn Choices.forget_lost_ending(edit self, board: Board) {
+  (some(story), some(name)) = (board.story, @ending) else return
+  if not story.scenes.any(scene => scene.is_ending and scene.name == name) { @ending = none }
+}
+
+fn Choices.swap_lists(edit self) {
+  @shows_endings = not @shows_endings
+  if not ui.has_focus("languages") {
+    ui.focus(if @shows_endings { "endings" } else { "scenes" })
+  }
+}
+
+fn lower_panels(figures: Figures, edit choices: Choices, is_wide: Bool) {
+  if not choices.shows_endings {
+    return job_panels.show(figures.jobs, edit choices.scene, is_wide)
+  }
+
+  // The chosen scene can be finished while the ranking is out of sight.
+  if not figures.jobs.any(job => job.name == choices.scene) { choices.scene = none }
+  plan_panels.show(figures, edit choices.ending)
+}
+
+// A narrow screen has no charts to hide, and no room to say so.
+fn key_line(shows_endings: Bool) {
+  ui.with_size(height: :fixed(1), (columns, _) => {
+    swap = if shows_endings { "e ranking" } else { "e endings" }
+    hide = if columns >= min_wide_columns { "g graphs   " } else { "" }
+    keys = "↑↓ move   ←→ language   Tab next panel   {swap}   {hide}q quit"
+    ui.label(keys, style: Style { dim: true })
+  })
 }
 
 // A message can quote any amount of a file, so it's cut off before it takes the ranking's room.

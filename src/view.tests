@@ -4,6 +4,7 @@ import ./json_file { Problem }
 import ./markup
 import ./model { Model, ModelJob }
 import ./samples { ferry, one_line_file, one_line_map, translation_without }
+import ./sketches { sketch_map, sketch_translation }
 import ./translation { Translation }
 
 const down = "\x1b[B"
@@ -405,9 +406,11 @@ fn model_gain(job: ModelJob) -> (Text, Text) {
   (lines, "Opens {lines.replace(" ", " finished ")}, and {scenes}.")
 }
 
-// Returns the words of each row that has any, in the ranking's panel (0) or the one beside it (1).
+// Returns the words of each row that has any, in the list's panel (0) or the one beside it (1).
 fn panel_rows(shown: Str, panel: Size) -> List<Text> {
-  below = shown.cut_text("Finish next").1 else panic("the ranking isn't on the screen")
+  below = shown.cut_text("Finish next").1
+    else shown.cut_text(" Endings ─").1
+    else panic("neither list is on the screen")
   below.lines().filter_map(line => {
     words = (try line.split_text("│").get(2 * panel + 1)).words().list()
     if words.is_empty() { none } else { words.join(" ") }
@@ -425,5 +428,136 @@ test "the ranking's rows, and each scene's panel, are the model's" (drawn: Model
     details = panel_rows(screen.after(if at == 0 { "\t" } else { down }), 1)
     expect details[0] == model_gain(job).1
     expect details.filter(row => row.contains(":")).map(row => copy row.cut(':').0) == job.line_ids
+  }
+}
+
+const up = "\x1b[A"
+const right = "\x1b[C"
+
+// Its languages are de and fr, and the sketch is that of both.
+fn Screen.of_sketch(sketch: Str, size: (Int, Int) = (80, 24)) -> Screen {
+  var screen = Screen { board: Board.new(), session: ui.Session.new(size, theme) }
+  screen.save_map(sketch)
+  for name in ["de", "fr"] { screen.save_sketch(name, sketch) }
+  screen
+}
+
+fn Screen.save_map(edit self, sketch: Str, endings: List<Text>? = none) {
+  @board.update_story(:good(Frozen.of(Story.parse(sketch_map(sketch, endings)))))
+}
+
+fn Screen.save_sketch(edit self, name: Str, sketch: Str) {
+  @board.update_language(name, :good(Frozen.of(Translation.parse(sketch_translation(sketch)))))
+}
+
+// Returns the selected language, and the selected scene or ending.
+fn Screen.selected_after(edit self, keys: Str = "") -> Text {
+  ui.highlighted_text(@frame_after(keys)).words().list().join(" ")
+}
+
+const four_endings = "a 0 → w x y, v 0, w 0, x 2, y 1"
+
+test "e swaps the ranking for the endings and back, from any panel" {
+  var screen = Screen.new()
+  ranking = screen.after("\t".repeat(each(0..3)))
+  expect ranking.contains("Finish next") and ranking.contains("e endings   g graphs   q quit")
+
+  endings = screen.after("e")
+  expect panel_rows(endings, 0)
+    == ["Ending To do Steps", "cave 1 1", "tower 1 1", "attic no way in"]
+  expect not endings.contains("Finish next") and endings.contains("e ranking")
+  expect screen.after("e") == ranking
+}
+
+test "the key line fits a screen that's too narrow for charts" {
+  var screen = Screen.new((60, 24))
+  expect screen.after().contains("e endings   q quit")
+}
+
+test "after e, the arrows move in the new list, unless they were moving among the languages" {
+  var screen = Screen.new()
+  tabs = each(0..3)
+  _ = screen.after("\t".repeat(tabs))
+  expect screen.selected_after("e{down}") == if tabs == 0 { "fr cave" } else { "es tower" }
+  expect screen.selected_after("e{down}") == if tabs == 0 { "fr quay" } else { "es market" }
+}
+
+test "a map with no endings says so, and a finished translation still has its list" {
+  var screen = Screen.of_sketch("a 0 → b, b 0 → a")
+  expect screen.row_with("│de").starts_with("de 100% 100% 0/0 ")
+  expect panel_rows(screen.after("e"), 0) == ["The map has no endings."]
+  screen.save_map("a 0 → b, b 0")
+  expect panel_rows(screen.after(), 0) == ["Ending To do Steps", "b playable"]
+}
+
+test "the chosen ending stays selected through a save, a change of language and e" {
+  var screen = Screen.of_sketch(four_endings)
+  expect screen.row_with("│de").contains(" 1/4 ")
+  expect panel_rows(screen.after("e"), 0)[1..] == ["y 1 1", "x 2 1", "w playable", "v no way in"]
+  expect screen.selected_after("\t{down}") == "de x"
+
+  screen.save_sketch("de", four_endings.replace("x 2", "x 0"))
+  expect screen.row_with("│de").contains(" 2/4 ")
+  expect panel_rows(screen.after(), 0)[1..] == ["y 1 1", "w playable", "x playable", "v no way in"]
+  expect screen.selected_after() == "de x"
+  expect screen.selected_after(right) == "fr x"
+  expect screen.selected_after("ee") == "fr x"
+}
+
+test "a scene that's finished while the ranking is hidden is no longer the chosen one" {
+  var screen = Screen.new()
+  expect screen.selected_after("\t{down}") == "es market"
+  _ = screen.after("e")
+  screen.save("es", ["f1"])
+  _ = screen.after()
+  screen.save("es", ["f1", "m1"])
+  expect screen.selected_after("e") == "es ferry"
+}
+
+type ToDo = Int where 0 <= it <= 2
+
+type EndingMove =
+  | up
+  | down
+  | swap
+  | language
+  | save(to_do: [ToDo; 3])
+  | name(has_x: Bool, has_y: Bool)
+
+test "the selected ending is the one that was moved to while it's an ending, and else the top" (
+  moves: [EndingMove; 30],
+) {
+  var screen = Screen.of_sketch(four_endings), chosen: Text? = none
+  var language = "de", is_shown = true
+  _ = screen.after("\te")
+  for move in moves {
+    match move {
+      :swap => is_shown = not is_shown
+      :language => language = if language == "de" { "fr" } else { "de" }
+      // v is never finished, since an empty ranking would hand the focus to the languages.
+      :save([w, x, y]) => screen.save_sketch(language, "a 0, v 1, w {w}, x {x}, y {y}")
+      :name(has_x, has_y) => {
+        names: List<Text> = ["v", "w", "x", "y"]
+        kept = names.filter(name => (has_x or name != "x") and (has_y or name != "y"))
+        screen.save_map(four_endings, kept)
+      }
+      :up | :down => {}
+    }
+
+    figures = screen.board.languages[language].figures else panic("no figures")
+    listed = figures.endings.map(ending => ending.name)
+    if not listed.any(name => name == chosen) { chosen = none }
+    was = listed.find_where(name => name == chosen) else 0
+    (key, at) = match move {
+      :up => (up, max(was - 1, 0))
+      :down => (down, min(was + 1, listed.size - 1))
+      :swap => ("e", was)
+      :language => (right, was)
+      :save(_) | :name(_, _) => ("", was)
+    }
+
+    shown = screen.selected_after(key)
+    if is_shown and at != was { chosen = listed[at] }
+    if is_shown { expect shown == "{language} {listed[at]}" }
   }
 }
