@@ -24,11 +24,16 @@ pub fn show(jobs: [Job], edit scene: Text?, is_wide: Bool) {
     return
   }
 
+  lay_out(is_wide, has_details => panels(jobs, edit scene, has_details))
+}
+
+// Puts a list beside or above its details. `draw` is told whether there's room for those.
+pub fn lay_out(is_wide: Bool, draw: fn(Bool)) {
   ui.with_size((_, rows) => {
     if is_wide {
-      ui.row(height: :fill, () => panels(jobs, edit scene, has_details: rows >= min_panel_rows))
+      ui.row(height: :fill, () => draw(rows >= min_panel_rows))
     } else {
-      panels(jobs, edit scene, has_details: rows >= 2 * min_panel_rows)
+      draw(rows >= 2 * min_panel_rows)
     }
   })
 }
@@ -85,7 +90,7 @@ fn details(job: Job) {
   ui.scroll_list("lines", job.lines.size, at => unfinished_line(job.lines[at]))
 }
 
-fn unfinished_line(line: UnfinishedLine) {
+pub fn unfinished_line(line: UnfinishedLine) {
   is_damaged = line.flaw is :placeholders(_)
   ui.text("{line.id}: {describe(line.flaw)}", style: Style {
     color: if is_damaged { :red } else { :cyan },

@@ -3,7 +3,10 @@ import extra/term_ui as ui
 import extra/tui { Style }
 import ./endings { Ending }
 import ./figures { Figures }
+import ./job_panels { lay_out, unfinished_line }
+import ./plans { Step }
 
+const bold = Style { bold: true }
 const muted = Style { dim: true }
 
 const columns = [
@@ -13,13 +16,18 @@ const columns = [
 ]
 
 // `chosen` names the selected ending. While it's none, the selection stays on the top one.
-pub fn show(figures: Figures, edit chosen: Text?) {
+pub fn show(language: Str, figures: Figures, edit chosen: Text?, is_wide: Bool) {
   if figures.endings.is_empty() {
     ui.panel("Endings", height: :fill, () => ui.text("The map has no endings."))
     return
   }
 
-  _ = ending_list(figures.endings, edit chosen)
+  lay_out(is_wide, has_plan => {
+    ending = figures.endings[ending_list(figures.endings, edit chosen)]
+    if has_plan {
+      ui.panel("Plan for {ending.name}", width: :weighted(6), () => plan(language, figures, ending))
+    }
+  })
 }
 
 // Returns the position of the selected ending.
@@ -48,4 +56,40 @@ fn ending_cell(ending: Ending, column: Size, is_selected: Bool) {
     1 => ui.label(to_do, style: style, align: :right)
     else => ui.label(steps, style: style, align: :right)
   }
+}
+
+fn plan(language: Str, figures: Figures, ending: Ending) {
+  match ending.outlook {
+    :playable => ui.text("It's playable, so there's nothing to do.", style: muted)
+    :no_way_in => ui.text("No way leads here from the start.", style: muted)
+    :work(_, _) => {
+      step_list(figures, figures.planner.steps_to(ending.scene))
+      if ui.has_changed("plan", "{language}/{ending.name}") { ui.scroll_to("steps", 0) }
+    }
+  }
+}
+
+// The list has an item for each line, so that only those in sight are drawn however long a step is.
+fn step_list(figures: Figures, steps: [Step]) {
+  var first_items = List<Size>(), count: Size = 0
+  for step in steps {
+    first_items.push(count)
+    count += step.to_do
+  }
+
+  ui.scroll_list("steps", count, item => {
+    at = first_items.partition_point(first => first <= item) - 1
+    step = steps[at]
+    job = figures.jobs.first_where(job => job.scene == step.scene)
+      else panic("each unfinished scene has a job")
+    if item == first_items[at] {
+      to_do = step.to_do.with_noun("line", "lines")
+      ui.text(
+        "{at + 1}. {job.name}: {to_do} to do, opens {step.opens_lines.with_commas()}",
+        style: bold,
+      )
+    }
+
+    unfinished_line(job.lines[item - first_items[at]])
+  })
 }

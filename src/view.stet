@@ -65,7 +65,7 @@ pub fn show(board: Board, edit choices: Choices) {
             charts(figures, language.history, board.is_old(language), height)
           }
 
-          lower_panels(figures, edit choices, is_wide)
+          lower_panels(name, figures, edit choices, is_wide)
         })
       }
     }
@@ -90,14 +90,14 @@ fn Choices.swap_lists(edit self) {
   }
 }
 
-fn lower_panels(figures: Figures, edit choices: Choices, is_wide: Bool) {
+fn lower_panels(language: Str, figures: Figures, edit choices: Choices, is_wide: Bool) {
   if not choices.shows_endings {
     return job_panels.show(figures.jobs, edit choices.scene, is_wide)
   }
 
   // The chosen scene can be finished while the ranking is out of sight.
   if not figures.jobs.any(job => job.name == choices.scene) { choices.scene = none }
-  plan_panels.show(figures, edit choices.ending)
+  plan_panels.show(language, figures, edit choices.ending, is_wide)
 }
 
 // A narrow screen has no charts to hide, and no room to say so.
