@@ -6,6 +6,7 @@ import server/scenarios {
 }
 import ./samples { ferry_map, file_without, one_line_file, one_line_map }
 import ./saves { Event, File, Memory, link, move }
+import ./sketches { sketch_map, sketch_translation }
 
 fn screen(meter: HostProcess) -> Text {
   var pane = tui.Pane.new(80, 24, 0)
@@ -168,6 +169,65 @@ test "every language follows the style of the last good map, with no save of its
       expect screen(meter).contains("OLD: can't read the map: line 1: placeholders")
         == (style == "printf")
     }
+  })
+}
+
+// Returns the rows of the list of endings and of the plan, from left to right and then downward.
+// Untranslated lines are left out.
+fn plan_rows(meter: HostProcess) -> List<Text> {
+  below = screen(meter).cut_text("Steps").1 else return []
+  cells = below.split_text("│").map(cell => cell.words().list().join(" "))
+  cells.filter(cell => cell.is_ascii() and cell.contains(" ") and not cell.ends_with("translated"))
+}
+
+const ring = "a 0 → b, b 1 → c, c 1 → a"
+
+test "plans follow the map's list of endings, and stay as old ones while it's wrong"
+    with scenarios {
+  scenarios.run(main, autostart: false, () => {
+    write_file("story.json", sketch_map(ring))
+    write_file("languages/de.json", sketch_translation(ring))
+    meter = start_command("story.json languages", has_terminal: true)
+    expect comes_to_show(meter, "de: 1 of 3") and row_of(meter, "de") == "de 33% 86% 0/0"
+    meter.type_text("e\t")
+    expect comes_to_show(meter, "The map has no endings.")
+
+    first_step = "1. b: 1 line to do, opens 4"
+    write_file("story.json", sketch_map(ring, ["c", "b"]))
+    wait(3s)
+    expect row_of(meter, "de") == "de 33% 86% 0/2"
+    expect plan_rows(meter) == [first_step, "b 1 1", "c 2 2"]
+    meter.type_text("\t\x1b[B")
+    wait(1s)
+    plans: List<Text> = [first_step, "b 1 1", "c 2 2", "2. c: 1 line to do, opens 4"]
+    expect plan_rows(meter) == plans
+
+    for (name, problem) in [("nowhere", `ends at "nowhere"`), ("b", `names the ending "b" twice`)] {
+      write_file("story.json", sketch_map(ring, ["b", name]))
+      wait(3s)
+      expect screen(meter).contains("OLD: can't read the map: it {problem}")
+      expect row_of(meter, "de") == "de OLD 33% 86% 0/2" and plan_rows(meter) == plans
+    }
+
+    write_file("story.json", sketch_map(ring, ["a"]))
+    wait(3s)
+    expect row_of(meter, "de") == "de 33% 86% 1/1" and plan_rows(meter).has("a playable")
+    expect not screen(meter).contains("OLD")
+  })
+}
+
+test "a plan judges lines in the map's style" with scenarios {
+  scenarios.run(main, autostart: false, () => {
+    write_file("story.json", one_line_map("Hi %s"))
+    write_file("languages/de.json", one_line_file("Hallo"))
+    meter = start_command("story.json languages", has_terminal: true)
+    meter.type_text("e")
+    wait(3s)
+    expect plan_rows(meter).has("only playable")
+
+    write_file("story.json", one_line_map("Hi %s", :percent))
+    wait(3s)
+    expect plan_rows(meter)[..3] == ["1. only: 1 line to do, opens 0", "only 1 1", "a: missing %s"]
   })
 }
 

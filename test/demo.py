@@ -13,7 +13,22 @@ mended = broken.replace("{pièces}".encode(), b"{coins}")
 
 with Meter("demo/story.json", "demo/languages") as meter:
     meter.wait_for("de: 2 of 10 scenes playable", "93%")
+
+    # The plans follow a save, and stay while the file is cut off.
+    meter.press("e")
+    meter.wait_for("0/2", "Plan for dark", "1. ferry: 1 line to do, opens 10", "missing {name}")
+    german = Path("demo/languages/de.json")
+    with_name = german.read_text("utf-8").replace("{fare} Münzen.", "{fare} Münzen, {name}.").encode()
+    after = ["1/2", "Plan for dawn", "1. dawn: 1 line to do, opens 1 "]
+    german.write_bytes(with_name)
+    meter.wait_for(*after, without="OLD")
+    german.write_bytes(with_name[: len(with_name) // 2])
+    meter.wait_for(*after, "OLD: can't read de.json")
+    german.write_bytes(with_name)
     meter.press("\x1b[D")
+    meter.wait_for("1. quay: 1 line to do, opens 27", "missing {coins}, extra {pièces}")
+
+    meter.press("e")
     meter.wait_for("fr: 0 of 10 scenes playable", "missing {coins}, extra {pièces}")
 
     # Written in place, and caught halfway.
