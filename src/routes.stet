@@ -27,17 +27,17 @@ pub fn Routes.least_costs(self, cost_to_leave: fn(Size) -> u32) -> List<Int?> {
 }
 
 // A series of scenes, each of which has a choice that leads to the next.
-spec data Walk { scenes: List<Size> }
+pub spec data Walk { scenes: List<Size> }
 
 // The walk goes from `from` to `to`, and only enters scenes that are open.
-spec fn Routes.is_walk(self, walk: [Size], from: Int, to: Int, is_open: [Bool]) -> Bool {
+pub spec fn Routes.is_walk(self, walk: [Size], from: Int, to: Int, is_open: [Bool]) -> Bool {
   walk.size > 0
     and walk[0] == from
     and walk[walk.size - 1] == to
     and every step in 1..walk.size { @can_step(walk[step - 1], walk[step], is_open) }
 }
 
-spec fn Routes.can_step(self, from: Int, to: Size, is_open: [Bool]) -> Bool {
+pub spec fn Routes.can_step(self, from: Int, to: Size, is_open: [Bool]) -> Bool {
   0 <= from < @exits.size and @exits[from].has(to) and to < is_open.size and is_open[to]
 }
 

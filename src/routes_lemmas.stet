@@ -1,7 +1,7 @@
 // Lemmas about walks, and why one search from an unfinished scene finds all that it would open.
 part of routes
 
-proof fn walk_extends(routes: Routes, from: Size, last: Size, next: Size, is_open: [Bool]) {
+pub proof fn walk_extends(routes: Routes, from: Size, last: Size, next: Size, is_open: [Bool]) {
   require routes.can_walk(from, last, is_open), routes.can_step(last, next, is_open)
   claim routes.can_walk(from, next, is_open)
 
@@ -12,7 +12,7 @@ proof fn walk_extends(routes: Routes, from: Size, last: Size, next: Size, is_ope
   }
 }
 
-proof fn walk_starts(routes: Routes, from: Size, is_open: [Bool]) {
+pub proof fn walk_starts(routes: Routes, from: Size, is_open: [Bool]) {
   claim routes.can_walk(from, from, is_open)
 
   prove routes.is_walk(Walk { scenes: [from] }.scenes, from, from, is_open)

@@ -56,3 +56,12 @@ test "of all the ways through layers of scenes, it's the first of the cheapest" 
     expect best_route(exits, to_do, goal) == (first else [])
   }
 }
+
+test "the check finds a way that's dearer than it need be, and a scene that was missed" {
+  routes = Routes { start: 0, exits: [[1, 2], [2], []] }
+  to_do: List<Size> = [0, 1, 0]
+  var ways = find_cheapest(routes, to_do)
+  expect is_no_shortcut(0, ways, routes, to_do)
+  ways[2] = each(none, Way { from: 1, choices: 2, cost: 1, steps: 1 })
+  expect not is_no_shortcut(0, ways, routes, to_do)
+}
