@@ -1,6 +1,6 @@
 // All that the screen says about one language.
 import ./counting { sum_of_members }
-import ./endings { Ending }
+import ./endings { Ending, is_listing }
 import ./plans { Planner }
 import ./ranking { Job, is_most_first, lists_each_once }
 import ./story { Story }
@@ -8,6 +8,7 @@ import ./survey {
   Survey, count_finished, is_playable, is_translated, lists_unfinished, translated_flags,
 }
 import ./translation { Translation }
+import ./ways { free_means_playable }
 
 // Whatever is playable is finished too.
 pub data Tally { playable: Size = 0, finished: Size = 0, total: Size = 0 }
@@ -61,6 +62,14 @@ pub fn Figures.of(story: Story, translation: Translation) -> Figures {
       )
   }
 
+  // The plans are for this story and this translation, and each ending is listed with its plan's
+  // figures.
+  claim plans_for(result.planner, story, translation),
+    is_listing(result.endings, story, result.planner.ways)
+  claim every ending in result.endings {
+    (ending.outlook is :playable) == is_playable(story, translation, ending.scene)
+  }
+
   survey = Survey.of(story, translation)
   prove survey.finished_counts(story) == finished_counts(story, translation)
   proof sum_of_members(
@@ -104,6 +113,12 @@ pub fn Figures.of(story: Story, translation: Translation) -> Figures {
   }
 
   planner = Planner.of(story, survey)
+  prove every scene in 0..story.scenes.size {
+    (planner.ways[scene]?.cost == 0) == is_playable(story, translation, scene)
+  } by {
+    free_means_playable(planner.ways, story.routes, planner.to_do, planner.is_finished, scene)
+  }
+
   Figures {
     lines,
     scenes: Tally {
@@ -131,6 +146,16 @@ spec fn Tally.counts_lines_in(
   @total == numbers.sum(number => story.size_of(number))
     and @finished == numbers.sum(number => finished_in(story, translation, number))
     and @playable == numbers.sum(number => playable_in(story, translation, number))
+}
+
+spec fn plans_for(planner: Planner, story: Story, translation: Translation) -> Bool {
+  planner.routes == story.routes
+    and planner.is_finished == translated_flags(story, translation)
+    and every number in 0..story.scenes.size {
+      finished = finished_in(story, translation, number)
+      planner.finished_counts[number] == finished
+        and planner.to_do[number] == story.size_of(number) - finished
+    }
 }
 
 spec fn finished_in(story: Story, translation: Translation, number: Int) -> Int {

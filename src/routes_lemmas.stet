@@ -93,6 +93,23 @@ pub proof fn gap_opens_what_waits(
   })
 }
 
+// Finishing a scene never makes another unplayable.
+pub proof fn finishing_keeps_playable(routes: Routes, gap: Size, is_finished: [Bool]) {
+  require gap < is_finished.size
+  claim every scene: Size {
+    if routes.can_play(scene, is_finished) {
+      routes.can_play(scene, is_finished.with_item_at(gap, true))
+    }
+  }
+
+  after = is_finished.with_item_at(gap, true)
+  if is_finished.get(routes.start) == true {
+    walk_starts(routes, routes.start, after)
+    walks_extend(routes, routes.start, after)
+    walk_stays(routes, routes.start, is_finished, scene => routes.can_play(scene, after))
+  }
+}
+
 pub proof fn unmet_gap_opens_nothing(routes: Routes, gap: Size, is_finished: [Bool]) {
   require gap < routes.exits.size, routes.exits.size == is_finished.size
   require not routes.can_meet(gap, is_finished)
@@ -104,4 +121,12 @@ pub proof fn unmet_gap_opens_nothing(routes: Routes, gap: Size, is_finished: [Bo
     after = is_finished.with_item_at(gap, true)
     walk_stays(routes, routes.start, after, scene => routes.can_play(scene, is_finished))
   }
+}
+
+pub proof fn met_and_finished_is_playable(routes: Routes, scene: Size, is_finished: [Bool]) {
+  require routes.can_meet(scene, is_finished), is_finished.get(scene) == true
+  claim routes.can_play(scene, is_finished)
+
+  walk_starts(routes, routes.start, is_finished)
+  walks_extend(routes, routes.start, is_finished)
 }

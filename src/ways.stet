@@ -96,6 +96,14 @@ fn is_no_shortcut(scene: Size, ways: [Way?], routes: Routes, to_do: [Size]) -> B
   )
 }
 
+pub spec fn counts_choices(ways: [Way?]) -> Bool {
+  every found in ways {
+    if found is some(way) and way.from is some(from) {
+      ways.get(from) is some(some(before)) and way.choices == before.choices + 1
+    }
+  }
+}
+
 // Returns the scenes on the way to this one, from the start. It's empty if there's no way.
 pub fn route_to(ways: [Way?], scene: Size) -> List<Size> {
   claim match ways[scene] {
@@ -104,10 +112,19 @@ pub fn route_to(ways: [Way?], scene: Size) -> List<Size> {
   }
 
   claim every at in 1..result.size { ways[result[at]]?.from == result[at - 1] }
+  claim if counts_choices(ways) {
+    every at, each in result { ways.get(each) is some(some(way)) and way.choices == at }
+  }
 
   last = ways[scene] else return []
   var route = List.filled(last.choices + 1, scene)
   for at in reverse 0..last.choices {
+    invariant if counts_choices(ways) {
+      every done in at..route.size {
+        ways.get(route[done]) is some(some(way)) and way.choices == done
+      }
+    }
+
     route[at] = ways[route[at + 1]]?.from else panic("only the opening has no scene before it")
   }
 
