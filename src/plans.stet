@@ -97,8 +97,10 @@ pub fn Planner.steps_to(self, goal: Size) -> List<Step> {
   route = route_to(@ways, goal)
   var steps = List<Step>(), is_waiting = copy @is_waiting
   for passed, scene in route {
+    // What a step opens is no longer waiting, so no line is counted twice.
     invariant marks_waiting(is_waiting, @routes, @after(steps))
-    invariant every at, step in steps { @is_true_step(step, steps[..at]) }
+
+    // The route is playable this far.
     invariant if passed == 0 {
       steps.is_empty()
     } else {
@@ -120,11 +122,8 @@ pub fn Planner.steps_to(self, goal: Size) -> List<Step> {
       continue
     }
 
-    spec earlier = steps
     step = @take_step(scene, edit is_waiting, proof_only(steps))
     steps.push(step)
-    prove steps[..earlier.size] == earlier
-    prove every at in 0..earlier.size { steps[..at] == earlier[..at] }
   }
 
   steps

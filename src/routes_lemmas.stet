@@ -101,13 +101,6 @@ pub proof fn finishing_keeps_playable(routes: Routes, gap: Size, is_finished: [B
       routes.can_play(scene, is_finished.with_item_at(gap, true))
     }
   }
-
-  after = is_finished.with_item_at(gap, true)
-  if is_finished.get(routes.start) == true {
-    walk_starts(routes, routes.start, after)
-    walks_extend(routes, routes.start, after)
-    walk_stays(routes, routes.start, is_finished, scene => routes.can_play(scene, after))
-  }
 }
 
 pub proof fn unmet_gap_opens_nothing(routes: Routes, gap: Size, is_finished: [Bool]) {

@@ -58,8 +58,6 @@ pub fn find_cheapest(routes: Routes, to_do: [Size]) -> List<Way?> {
   opening = to_do[routes.start]
   ways[routes.start] = Way { from: none, choices: 0, cost: opening, steps: min(opening, 1) }
   while done < found.size {
-    invariant are_real(ways, routes, to_do)
-
     here = found[done]
     way = ways[here] else panic("a scene is found with its way")
     for target in routes.exits[here] {

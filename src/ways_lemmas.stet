@@ -40,10 +40,7 @@ proof fn no_walk_is_cheaper(
   } else {
     less = Effort { is_finished: effort.is_finished.with_item_at(goal, false) }
     one_scene_less(effort, less, to_do, goal)
-    if before.last() is some(last) {
-      prove routes.can_step(last, goal, effort.is_finished)
-      no_walk_is_cheaper(ways, routes, to_do, before, last, less)
-    }
+    if before.last() is some(last) { no_walk_is_cheaper(ways, routes, to_do, before, last, less) }
   }
 }
 
@@ -74,7 +71,6 @@ pub proof fn free_means_playable(
   decreases ways[goal]?.choices else 0
 
   no_effort_is_less(ways, routes, to_do, goal)
-  prove Effort { is_finished }.lines(to_do) == 0
   if ways[goal] is some(way) and way.cost == 0 {
     if way.from is some(from) {
       free_means_playable(ways, routes, to_do, is_finished, from)
