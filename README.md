@@ -1,7 +1,7 @@
 # Playable Translation Meter
 A terminal screen for game translators. It shows how far a player can get in each language before
 meeting an unfinished line, and which scene to finish next to open up the most finished work. It
-watches the files, and keeps up with each save.
+also plans the cheapest way to each ending. It watches the files, and keeps up with each save.
 
     stet build
     tmp/main demo/story.json demo/languages
@@ -13,7 +13,8 @@ In the demo, French is 93% finished and 0% playable. Press ← to see why, then 
 |-|-|
 | ↑ ↓, Page Up, Page Down, Home, End | Move in the current panel |
 | ← → | Change the language |
-| Tab | Go to the next panel: the languages, the scenes, or a scene's lines |
+| Tab | Go to the next panel: the languages, the scenes or endings, or a scene's lines or a plan |
+| e | Swap the ranking of scenes for the list of endings, and back |
 | g | Hide or show the charts |
 | q | Quit |
 
@@ -43,6 +44,32 @@ choice's label is a line of the scene that offers it, and a choice with only a `
 The second is a folder with a UTF-8 file for each language, such as fr.json:
 
     { "quay.1": "{name}, tu as {coins} pièces.", "quay.board": "Monter à bord", "deck.1": "" }
+
+## Endings and plans
+An ending is a scene with no choices. If the game loops back to its title, the map can instead name
+all its endings beside its `"start"`, as `"endings": ["dawn", "dark"]`. That list may be empty, and a
+named ending's choices can still be taken. A name that's repeated, or isn't a scene, makes the map
+unreadable. An ending is playable when its scene is, and the Endings column counts those out of all.
+
+Press `e` for the list of endings. Those with work left come first, cheapest first, each with its
+lines to do and its number of steps. Then come those marked "playable", and then "no way in". Ties go
+by the map's order of scenes.
+
+Beside the list is the selected ending's plan, which follows its cheapest route from the start. A
+route costs the unfinished lines in its scenes, the first and last included. Ties go to the route
+with fewer choices, and then to the one that takes the earlier-listed choice where they first part.
+The steps are the route's unfinished scenes, in the order played, so a team can share them out. Tab
+to the plan, and scroll to read each step's lines and what to mend.
+
+    1. ferry: 1 line to do, opens 10
+    ferry.1: missing {name}
+
+"Opens 10" means that ten lines that are already finished become playable with this step, once the
+steps before it are done. That includes the step's own and those off the route, and no line counts
+twice in a plan.
+
+Plans ignore conditions such as needing a key, since the map has none. So in a game that has them, a
+player may need more scenes than the plan's.
 
 ## When a line is finished
 A line is unfinished if it's left out, null or blank, or if it doesn't have each of the original's
@@ -94,6 +121,14 @@ screen is handed. They cover calls that return, so they don't rule out a panic.
   if it alone were finished.
 - No scene is ranked below one that opens less. Ties go as NOTES.md says, given the scenes'
   distances and which ones nothing leads to.
+- The list of endings has each ending once, in the order above, with its plan's cost and number of
+  steps. Reading which scenes are endings is only tested.
+- An ending is called playable exactly when a player can reach it and read it without meeting an
+  unfinished line, and "no way in" exactly when no translation would make it playable. Finishing a
+  plan's steps makes its ending playable, and no smaller number of lines would. These all rely on a
+  check as it runs, below. Which of several equally cheap routes a plan takes is only tested.
+- Each step is an unfinished scene that a player can get to once the steps before it are done. It's
+  said to open exactly as many finished lines as would then become playable.
 - The share behind a percentage or a bar rounds down, and is only full when nothing is left.
 - A file that can't be read leaves the figures as they were, and makes them old. They're fresh again
   as soon as both the map and the translation have been read.
@@ -110,19 +145,29 @@ screen is handed. They cover calls that return, so they don't rule out a panic.
 - **Reading the files, the distances and the screen** are compared with a slow model that tries
   every way through generated stories of seven scenes. That covers the percentages, each language's
   bar, the nearest gap, the ranking, the counts of damaged and copied lines, and unknown ids.
+- **Endings and plans** are compared with the same model, on the screen too: the Endings column, the
+  list, and each step with its lines. Ties between routes are also tried on generated layers of
+  scenes. That the arrows reach every step, and the map's list of endings, are tested on examples.
 - **That no save is missed** is tested by running the whole program on a simulated machine, through
   generated mixes of saves, half saves, renames and deletions. After each rest of 3 s or more, the
-  languages' shares and OLD marks have to agree with the files.
+  languages' shares, endings and OLD marks have to agree with the files.
 - **When a language is dropped** is tested in the same way, with the meter held up and the file or
   the folder moved away. Telling the map from the languages is tried with each kind of link.
 - **That the ranking and the OLD mark stay on the screen** is tested with generated messages at many
-  sizes, and which scene is selected with generated keys and saves.
+  sizes, and which scene or ending is selected with generated keys and saves. So is that an ending
+  shows with its first step, at 80 by 24.
 - **That the first part of a file can't be read,** that a choice's label is one of its scene's lines,
   what's blank, what goes in the history, and how the charts are drawn, are tested on examples.
-- **The built program** is run by three scripts. One has 20,000 scenes and 200,000 lines, in a shape
+- **The built program** is run by four scripts. One has 20,000 scenes and 200,000 lines, in a shape
   that's slow to rank, which takes a second or two for each language. More choices would take longer.
   Another has branches 3,000 deep, which take about 3 s. That grows with the square of the depth.
+  A third has 5,000 endings with 10,000 steps each, which are measured in about half a second. Only
+  the selected ending's steps are worked out, which takes a few milliseconds for each key.
 
 ## What's checked as it runs
 Every choice leads to a scene that the map has. No count has more that's playable than finished, or
 more that's finished than there is. Every branching placeholder has an `other` branch.
+
+Each time the routes are found, the meter checks that no choice leads to a scene that was missed, or
+leads to one more cheaply than its route. It would panic rather than show such a plan. That this
+never happens is only tested.
