@@ -1,7 +1,13 @@
 # Notes
 
 ## Open questions about the spec
-None.
+- May `w` replace a sheet that someone has written in? The ticket has the team press it again, and
+  rule 6 says never to change anyone's files. Where they clash, rule 6 wins: the file stays, and the
+  message says to move it away. A sheet carries no mark of having been edited, so one from another
+  run is judged against the map. It's therefore also kept if the map has since changed a scene's
+  name or a line that it quotes, since that looks just like an edit.
+- Should two plans whose sheets get one name, such as those for `a/b` and `a b`, be kept apart? For
+  now the later sheet replaces the earlier, and its first line says whose it is.
 
 ## Rules that must always hold
 1. A scene is never called playable unless a player can get there from the start, and through it,
@@ -14,13 +20,17 @@ None.
    latest files.
 5. What a scene is said to open up is what finishing it would open up, and no scene is ranked below
    one that opens less.
-6. The meter never changes anyone's files.
+6. The meter never changes anyone's files. It only writes sheets, and only replaces one that's still
+   as a meter wrote it.
 7. A line that's the same as its original always counts as finished.
 8. Figures follow the style of the last good map, in every language.
 9. Finishing a plan's steps makes its ending playable, and no smaller number of lines would.
 10. An ending is called playable exactly when a player can reach it and read it without meeting an
     unfinished line.
 11. What a step is said to open is what finishing it would open, once the steps before it are done.
+12. A sheet has exactly the steps and lines of the plan that was selected when `w` was pressed.
+13. If the meter says that it wrote a sheet, the whole sheet is there.
+14. A sheet is never taken for a language, and changes no figure.
 
 ## Other rules
 - A line that's the same as its original counts as translated, and is pointed out.
@@ -75,3 +85,13 @@ None.
   step of its plan, unless messages need the room.
 - Under 70 columns, a plan is below the list of endings, and the key line leaves out `g`.
 - A message is cut off after two rows, or four on a screen of under 70 columns.
+- In a sheet's name, a letter keeps its accents and vowel signs, even those that are stored as
+  separate characters. Digits may be of any script. The language's name is left as it is.
+- In a sheet, LF, CR LF and CR are each a line break, and are written as LF. One in a name, an id or a
+  placeholder starts an indented row, as in a text. Other characters are written as they are.
+- A link, a folder or a pipe that has a sheet's name is left alone.
+- Keys wait while a sheet is written. If another meter is writing the same one, `w` waits up to 2
+  seconds for it, and then says that none was written.
+- The message about a sheet is above the key line. When room is short, the remarks on the language
+  give way to it. Ctrl-L only redraws, so the message stays.
+- The key line's words are shorter while it mentions `w`.
