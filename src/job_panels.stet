@@ -1,10 +1,9 @@
 // The ranking of unfinished scenes, beside the lines that are left to do in the selected one.
 import extra/term_ui as ui
 import extra/tui { Style }
-import ./markup { find_label_slip }
 import ./ranking { Job }
 import ./survey { UnfinishedLine }
-import ./translation { Flaw, Mismatch }
+import ./wording
 
 const muted = Style { dim: true }
 
@@ -92,43 +91,9 @@ fn details(job: Job) {
 
 pub fn unfinished_line(line: UnfinishedLine) {
   is_damaged = line.flaw is :placeholders(_)
-  ui.text("{line.id}: {describe(line.flaw)}", style: Style {
-    color: if is_damaged { :red } else { :cyan },
-  })
+  ui.text(wording.line_heading(line), style: Style { color: if is_damaged { :red } else { :cyan } })
 
   ui.column(padding: (2, 0), () => {
-    ui.text(line.original)
-    if is_damaged { ui.text("→ {line.translated}") }
+    for text in wording.line_texts(line) { ui.text(text) }
   })
-}
-
-fn describe(flaw: Flaw) -> Text {
-  :placeholders(mismatches) = flaw else return "not translated"
-  mismatches.map(describe_mismatch).join("; ")
-}
-
-fn describe_mismatch(mismatch: Mismatch) -> Text {
-  var parts = List<Text>()
-  if mismatch.is_blank { parts.push("no words") }
-  if not mismatch.missing.is_empty() { parts.push("missing {mismatch.missing.join(" ")}") }
-  if not mismatch.extra.is_empty() {
-    parts.push("extra {mismatch.extra.map(describe_extra).join(" ")}")
-  }
-
-  if not mismatch.strays.is_empty() { parts.push("stray {mismatch.strays}") }
-  place = if mismatch.place.is_empty() { "" } else { "in {mismatch.place}: " }
-  place + parts.join(", ")
-}
-
-// A plural with a wrong label isn't a plural at all, so it's among the extras, and needs
-// explaining.
-fn describe_extra(placeholder: Str) -> Text {
-  slip = find_label_slip(placeholder) else return placeholder
-  reason = match slip {
-    :unknown(label) => "{label} isn't one of a plural's labels"
-    :repeated(label) => "it has two branches labeled {label}"
-    :no_other => "it needs a branch labeled other"
-  }
-
-  "{placeholder} ({reason})"
 }

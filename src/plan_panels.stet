@@ -5,6 +5,7 @@ import ./endings { Ending }
 import ./figures { Figures }
 import ./job_panels { lay_out, unfinished_line }
 import ./plans { Step }
+import ./wording
 
 const bold = Style { bold: true }
 const muted = Style { dim: true }
@@ -83,11 +84,7 @@ fn step_list(figures: Figures, steps: [Step]) {
     job = figures.jobs.first_where(job => job.scene == step.scene)
       else panic("each unfinished scene has a job")
     if item == first_items[at] {
-      to_do = step.to_do.with_noun("line", "lines")
-      ui.text(
-        "{at + 1}. {job.name}: {to_do} to do, opens {step.opens_lines.with_commas()}",
-        style: bold,
-      )
+      ui.text(wording.step_heading(at + 1, job.name, step.to_do, step.opens_lines), style: bold)
     }
 
     unfinished_line(job.lines[item - first_items[at]])
