@@ -207,3 +207,24 @@ pub fn Model.list_of_endings(self) -> List<ModelEnding> {
     + all.filter(ending => ending.is_playable)
     + all.filter(ending => ending.cost is none)
 }
+
+// Returns the French work sheet for an ending that has steps.
+pub fn Model.sheet(self, ending: ModelEnding) -> Text {
+  cost = ending.cost else panic("there's no way in")
+  var text = "fr: plan for {ending.name}, {cost.with_noun("line", "lines")} to do\n"
+  for before, step in ending.steps {
+    to_do = step.line_ids.size.with_noun("line", "lines")
+    text.add("\n{before + 1}. {step.name}: {to_do} to do, opens {step.opens_lines}\n")
+    for id in step.line_ids {
+      text.add(
+        id + match @states(id[0] - '0')[id[2] - '0'] {
+          :lost_name => ": missing \{name}\n  Hi \{name}\n  → Salut\n"
+          :extra_name => ": extra \{n}\n  Hi \{name}\n  → \{name} \{n}\n"
+          else => ": not translated\n  Hi \{name}\n"
+        }
+      )
+    }
+  }
+
+  text
+}

@@ -1,0 +1,61 @@
+// A plan as a work sheet: what's on it, its file's name and its text.
+import unicode
+import ./endings { Ending }
+import ./figures { Figures }
+import ./plans { Step }
+import ./ranking { Job }
+import ./survey { UnfinishedLine }
+import ./wording
+
+pub data Sheet { language: Text, ending: Text, is_old: Bool, steps: List<SheetStep> }
+pub data SheetStep { scene: Text, opens_lines: Int, lines: List<UnfinishedLine> }
+
+pub fn Sheet.of(language: Str, is_old: Bool, figures: Figures, ending: Ending) -> Sheet {
+  steps = with_lines(figures.planner.steps_to(ending.scene), figures.jobs)
+  Sheet { language, ending: ending.name, is_old, steps }
+}
+
+fn with_lines(steps: [Step], jobs: [Job]) -> List<SheetStep> {
+  var positions = Map<Size, Size>()
+  for at, job in jobs { positions[job.scene] = at }
+
+  steps.map(step => {
+    job = jobs[positions.get(step.scene) else panic("each unfinished scene has a job")]
+    SheetStep { scene: job.name, opens_lines: step.opens_lines, lines: job.lines }
+  })
+}
+
+pub fn Sheet.file_name(self) -> Text {
+  var name = "{@language}-", is_in_letter = false
+  for char in @ending.chars {
+    // An accent or a vowel sign is part of the letter before it.
+    is_mark = unicode.category(char) is :nonspacing_mark | :spacing_mark
+    is_in_letter = unicode.is_letter(char) or (is_in_letter and is_mark)
+    name.push_char(if is_in_letter or unicode.is_digit(char) or char == '-' { char } else { '_' })
+  }
+
+  name + ".txt"
+}
+
+pub fn Sheet.text(self) -> Text {
+  to_do = @steps.sum(step => step.lines.size).with_noun("line", "lines")
+  mark = if @is_old { " (OLD)" } else { "" }
+  var text = entry("{@language}: plan for {@ending}, {to_do} to do{mark}")
+  for at, step in @steps {
+    text.add("\n")
+    text.add(entry(wording.step_heading(at + 1, step.scene, step.lines.size, step.opens_lines)))
+    for line in step.lines { text.add(line_entry(line)) }
+  }
+
+  text
+}
+
+fn line_entry(line: UnfinishedLine) -> Text {
+  texts = wording.line_texts(line).map(text => "  " + entry(text))
+  entry(wording.line_heading(line)) + texts.join("")
+}
+
+// Every row after the first is indented, so that none can pass for a step or a line of its own.
+fn entry(words: Str) -> Text {
+  words.replace("\r\n", "\n").replace("\r", "\n").replace("\n", "\n  ") + "\n"
+}
