@@ -4,8 +4,8 @@
 - May `w` replace a sheet that someone has written in? The ticket has the team press it again, and
   rule 6 says never to change anyone's files. Where they clash, rule 6 wins: the file stays, and the
   message says to move it away. A sheet carries no mark of having been edited, so one from another
-  run is judged against the map. It's therefore also kept if the map has since changed a scene's
-  name or a line that it quotes, since that looks just like an edit.
+  run is judged against the files. It's therefore also kept if the map has since changed a scene or
+  a line that it quotes, or a damaged line was reworded but not mended. Those look just like edits.
 - Should two plans whose sheets get one name, such as those for `a/b` and `a b`, be kept apart? For
   now the later sheet replaces the earlier, and its first line says whose it is.
 
