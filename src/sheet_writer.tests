@@ -1,0 +1,98 @@
+import file_details
+import sim
+import system { FakeDisk }
+import tasks
+import ./samples { ferry_map, file_without }
+import ./sheets { sheet_from }
+
+fn disk_with_folder() -> FakeDisk {
+  var disk = FakeDisk.new()
+  disk.files["languages/fr.json"] = copy "\{}".bytes
+  disk
+}
+
+with Fs, Disk, FileInfo, FileControl = disk_with_folder()
+
+const path: Path = "languages/fr-tower.txt"
+
+fn new_run() -> SheetWriter { SheetWriter.new("languages") }
+
+// These are for the tower's plan, while the lines with these ids are still to do.
+fn text_for(ids: [Str], map: Str = ferry_map) -> Text { sheet_from(map, file_without(ids)).text() }
+
+fn SheetWriter.write_for(edit self, ids: [Str], map: Str = ferry_map) -> Outcome {
+  file = file_without(ids)
+  @write(sheet_from(map, file), Story.parse(map), Translation.parse(file))
+}
+
+fn write_in_new_run(ids: [Str], map: Str = ferry_map) -> Outcome {
+  var writer = new_run()
+  writer.write_for(ids, map)
+}
+
+test "a sheet is replaced when the plan has moved on, whichever run wrote it" {
+  var writer = new_run()
+  expect writer.write_for(["f1", "i1", "t1"]) == :written
+  expect write_in_new_run(["i1", "t1"]) == :written and io.read_text(path) == text_for(["i1", "t1"])
+  expect writer.write_for(["t1"]) == :written and io.read_text(path) == text_for(["t1"])
+  expect io.list_names("languages") == ["fr-tower.txt", "fr.json"]
+}
+
+test "once the map has changed a sheet's line, only the run that wrote it can tell it from an edit" {
+  var writer = new_run()
+  reworded = ferry_map.replace("Up.", "Climb.")
+  expect writer.write_for(["t1"]) == :written
+  expect write_in_new_run(["t1"], reworded) == :in_the_way
+  expect writer.write_for(["t1"], reworded) == :written
+  expect io.read_text(path) == text_for(["t1"], reworded)
+}
+
+test "someone's notes are never replaced, even in a sheet that this run wrote" {
+  var writer = new_run()
+  expect writer.write_for(["f1", "t1"]) == :written
+  notes = each("Ask Anna.\n", "{text_for(["f1", "t1"])}  Monte.\n", ferry_map)
+  io.save(path, notes)
+  expect writer.write_for(["t1"]) == :in_the_way and io.read_text(path) == notes
+}
+
+test "a link or a folder with a sheet's name is left alone, and so is what the link leads to" {
+  io.save("languages/copy.txt", text_for(["f1"]))
+  match each(0..4) {
+    0 => file_details.make_symlink("fr.json", path)
+    1 => file_details.make_symlink("copy.txt", path)
+    2 => file_details.make_symlink("gone.txt", path)
+    else => io.make_folders(path)
+  }
+
+  before = copy Fs.files
+  expect write_in_new_run(["t1"]) == :in_the_way and Fs.files == before
+  expect io.stat_no_follow(path)?.kind != :file
+}
+
+test "a full disk leaves the earlier sheet whole, and a later try works" {
+  var writer = new_run()
+  expect writer.write_for(["t1"]) == :written
+  Fs.free_bytes = 20
+  expect writer.write_for(["f1"]) == :failed(:full) and io.read_text(path) == text_for(["t1"])
+  expect io.list_names("languages") == ["fr-tower.txt", "fr.json"]
+
+  Fs.free_bytes = 1_000_000
+  expect writer.write_for(["f1"]) == :written and io.read_text(path) == text_for(["f1"])
+}
+
+test "whatever fails, a sheet that's said to be written is whole, and none is ever half there" {
+  expect write_in_new_run(["t1"]) == :written
+  outcome = simulate(() => sim.with_crashes(() => write_in_new_run(["f1", "t1"])))
+  Disk.restart(Sim.below(9))
+
+  found = io.read_text(path)
+  expect found == text_for(["f1", "t1"]) or (outcome != :written and found == text_for(["t1"]))
+  expect io.list_names("languages").filter(name => name.ends_with(".json")) == ["fr.json"]
+}
+
+test "meters that write one sheet at the same time take turns" {
+  plans = [["f1"], ["i1"], ["t1"]]
+  outcomes = simulate(only: [], () => tasks.map_index(3, at => write_in_new_run(plans[at])))
+  expect outcomes.all(outcome => outcome == :written)
+  expect plans.map(ids => text_for(ids)).has(io.read_text(path))
+}
