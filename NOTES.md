@@ -8,6 +8,10 @@
   a line that it quotes, or a damaged line was reworded but not mended. Those look just like edits.
 - Should two plans whose sheets get one name, such as those for `a/b` and `a b`, be kept apart? For
   now the later sheet replaces the earlier, and its first line says whose it is.
+- May the meter's limits be widened for a map that's named through a link out of the folder of
+  translations? Now that it may write in that folder, the runtime won't follow such a link, so it
+  exits with 1, and the map has to be named by a path of its own. `may read anything` in package.stet
+  would bring that back, but the ticket doesn't call for so much.
 
 ## Rules that must always hold
 1. A scene is never called playable unless a player can get there from the start, and through it,
@@ -92,6 +96,5 @@
 - A link, a folder or a pipe that has a sheet's name is left alone.
 - Keys wait while a sheet is written. If another meter is writing the same one, `w` waits up to 2
   seconds for it, and then says that none was written.
-- The message about a sheet is above the key line. When room is short, the remarks on the language
-  give way to it. Ctrl-L only redraws, so the message stays.
-- The key line's words are shorter while it mentions `w`.
+- The message about a sheet is above the key line. Ctrl-L only redraws, so the message stays.
+- Under 80 columns, the key line leaves out `w`, which still works.

@@ -1,5 +1,6 @@
 stet 55 sha384:26ddffcae810c9e652173bd82c143449b901fbec22662ef3d37be99e9c436ea6b13803723d2f2c6d0cbd96cded67af8a
 
-// The meter only reads, and only what its command line names.
+// The meter reads what its command line names, and writes sheets in the folder of translations.
 limits src/main.stet
   may read args
+  may edit $2

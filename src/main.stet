@@ -8,11 +8,12 @@ import tasks
 import terminal
 import extra/term_ui as ui
 import ./board { Board }
+import ./sheet_writer { SheetWriter }
 import ./view
 import ./watcher { Project }
 
-// The meter never changes anyone's files.
-claim never uses files except [files.read]
+// The meter's only way to change a file is to save a sheet.
+claim never uses files except [files.read, SheetWriter.write]
 
 // Shows how far a player can get in each translation, and keeps up as the files are saved.
 data Options {
@@ -50,11 +51,15 @@ fn find_project(options: Options) -> Project {
   Project { map, folder, map_names }
 }
 
-fn run_screen(changes: tasks.Notify) -> ui.Ending {
-  var choices = view.Choices.new()
+data App { choices: view.Choices, writer: SheetWriter }
+
+fn run_screen(folder: Path, changes: tasks.Notify) -> ui.Ending {
+  var app = App { choices: view.Choices.new(), writer: SheetWriter.new(folder) }
   options = ui.Options { theme: view.theme, redraw_on: changes }
-  ui.run(edit choices, options, (edit draft, edit provider) => with ui.View = edit provider {
-    view.show(Latest.get(), edit draft)
+  ui.run(edit app, options, (edit draft, edit provider) => with ui.View = edit provider {
+    view.show(Latest.get(), edit draft.choices, (sheet, story, translation) => {
+      draft.writer.write(sheet, story, translation)
+    })
   })
 }
 
@@ -65,7 +70,7 @@ fn run(project: Project) -> ui.Ending {
     terminal.full_screen(
       time_to_stop,
       screen => tasks.cancel_when(
-        () => with ScreenIo = screen.io() { run_screen(changes) },
+        () => with ScreenIo = screen.io() { run_screen(project.folder, changes) },
         () => watcher.watch(project, board => Latest.set(Frozen.of(board))),
       ),
     )

@@ -31,9 +31,13 @@ pub fn show(language: Str, figures: Figures, edit chosen: Text?, is_wide: Bool) 
   })
 }
 
+pub fn position_of(chosen: Text?, listed: [Ending]) -> Size {
+  listed.find_where(ending => ending.name == chosen) else 0
+}
+
 // Returns the position of the selected ending.
 fn ending_list(listed: [Ending], edit chosen: Text?) -> Size {
-  was = listed.find_where(ending => ending.name == chosen) else 0
+  was = position_of(chosen, listed)
   var selected = was
   ui.panel("Endings", width: :weighted(5), () => {
     selected = ui.table_list("endings", columns, listed.size, was, (row, column) => {

@@ -6,7 +6,10 @@ import ./figures { Figures, Tally }
 import ./graphs { percent }
 import ./job_panels
 import ./plan_panels
+import ./sheet_writer { Outcome }
+import ./sheets { Sheet }
 import ./story { Story }
+import ./translation { Translation }
 
 // What the user has chosen. It goes by names, since a save can move things up and down their lists.
 pub type Choices {
@@ -15,7 +18,11 @@ pub type Choices {
   ending: Text? = none,
   shows_endings: Bool = false,
   hides_charts: Bool = false,
+  // What came of `w`, until the next key.
+  notice: Notice? = none,
 }
+
+data Notice { text: Text, style: Style = warning }
 
 pub fn Choices.new() -> Choices { Choices {} }
 
@@ -28,6 +35,9 @@ pub const theme = ui.Theme { selection: bold, inactive_selection: Style {} }
 
 // On a narrower screen, the legend and the charts are left out, and the panels are stacked.
 const min_wide_columns = 70
+
+// On a narrower screen, `w` would push other keys off the key line.
+const min_columns_for_all_keys = 80
 
 // On a lower screen, the ranking needs the room.
 const min_rows_for_charts = 22
@@ -46,8 +56,13 @@ const language_columns = [
   ui.TableColumn { title: "Lines" },
 ]
 
-pub fn show(board: Board, edit choices: Choices) {
+pub fn show(board: Board, edit choices: Choices, write: fn(Sheet, Story, Translation) -> Outcome) {
   choices.forget_lost_ending(board)
+  ui.intercept_keys(event => {
+    if event is not :key(:char('l'), :ctrl) { choices.notice = none }
+    false
+  })
+
   ui.with_size((columns, rows) => {
     is_wide = columns >= min_wide_columns
     heading(board, is_wide)
@@ -74,7 +89,58 @@ pub fn show(board: Board, edit choices: Choices) {
   if ui.is_pressed(:char('e')) { choices.swap_lists() }
   if ui.is_pressed(:char('g')) { choices.hides_charts = not choices.hides_charts }
   if ui.is_pressed(:char('q')) { ui.quit() }
+  if ui.is_pressed(:char('w')) { choices.notice = write_sheet(board, choices, write) }
+  if choices.notice is some(notice) {
+    ui.with_size(height: :fit, (columns, _) => {
+      message(notice.text, notice.style, is_wide: columns >= min_wide_columns)
+    })
+  }
+
   key_line(choices.shows_endings)
+}
+
+fn write_sheet(
+  board: Board,
+  choices: Choices,
+  write: fn(Sheet, Story, Translation) -> Outcome,
+) -> Notice {
+  if not choices.shows_endings { return no_sheet("press e first, and choose an ending") }
+  if board.languages.is_empty() { return no_sheet("there are no translations yet") }
+  names = board.languages.keys().sorted()
+  name = names[choices.language_among(names)]
+  language = board.languages[name]
+  (some(story), some(translation), some(figures)) = (
+    board.story,
+    language.translation,
+    language.figures,
+  ) else return no_sheet("{name} has no figures yet")
+
+  ending = figures.endings.get(plan_panels.position_of(choices.ending, figures.endings))
+    else return no_sheet("the map has no endings")
+
+  match ending.outlook {
+    :playable => no_sheet("{ending.name} is playable, so there's nothing to do")
+    :no_way_in => no_sheet("no way leads to {ending.name} from the start")
+    :work(_, _) => {
+      sheet = Sheet.of(name, board.is_old(language), figures, ending)
+      report(write(sheet, story, translation), sheet.file_name())
+    }
+  }
+}
+
+fn no_sheet(reason: Str) -> Notice { Notice { text: "No sheet was written: {reason}." } }
+
+// The reason comes before the name, which may be too long to show.
+fn report(outcome: Outcome, file_name: Str) -> Notice {
+  match outcome {
+    :written => Notice { text: "Wrote {file_name}", style: bold }
+    :in_the_way =>
+      no_sheet("it might replace someone's work. Move {file_name} away, and press w again")
+    :failed(reason) => Notice {
+      text: "The sheet couldn't be written: {reason} ({file_name})",
+      style: alarm,
+    }
+  }
 }
 
 // A save can take an ending away while the list is out of sight.
@@ -105,7 +171,8 @@ fn key_line(shows_endings: Bool) {
   ui.with_size(height: :fixed(1), (columns, _) => {
     swap = if shows_endings { "e ranking" } else { "e endings" }
     hide = if columns >= min_wide_columns { "g graphs   " } else { "" }
-    keys = "↑↓ move   ←→ language   Tab next panel   {swap}   {hide}q quit"
+    sheet = if shows_endings and columns >= min_columns_for_all_keys { "w sheet   " } else { "" }
+    keys = "↑↓ move   ←→ language   Tab next panel   {swap}   {sheet}{hide}q quit"
     ui.label(keys, style: Style { dim: true })
   })
 }
@@ -147,10 +214,14 @@ fn describe(story: Story) -> Text {
   if story.title.is_empty() { size } else { "{story.title}: {size}" }
 }
 
+fn Choices.language_among(self, names: [Text]) -> Size {
+  names.find_where(name => name == @language) else 0
+}
+
 // Returns the name of the selected language.
 fn language_table(board: Board, edit choices: Choices, max_rows: Size) -> Text {
   names = board.languages.keys().sorted()
-  was = names.find_where(name => name == choices.language) else 0
+  was = choices.language_among(names)
   var selected = was
   ui.panel("Languages", () => {
     height = ui.Length.fixed(min(names.size, max_rows) + 1)
