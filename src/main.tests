@@ -1,11 +1,12 @@
 // These tests run the real main on a simulated machine.
 import extra/tui
 import server/scenarios {
-  CommandResult, HostProcess, becomes_true, main_host, remove_file, run_command, start_command,
-  wait, write_file,
+  CommandResult, HostProcess, becomes_true, main_host, read_file, remove_file, run_command,
+  start_command, wait, write_file,
 }
 import ./samples { ferry_map, file_without, one_line_file, one_line_map }
 import ./saves { Event, File, Memory, link, move }
+import ./sheets { map_of }
 import ./sketches { sketch_map, sketch_translation }
 
 fn screen(meter: HostProcess) -> Text {
@@ -297,5 +298,190 @@ test "a language is dropped just when the meter has watched its file stay away f
       mark = if was == :in_place { "" } else { " OLD" }
       expect row_of(meter, "es") == if seen_missing > 30s { "" } else { "es{mark} 33% 91% 1/3" }
     }
+  })
+}
+
+const demo_map: [u8] = embed "../demo/story.json"
+const demo_languages = embed "../demo/languages/"
+
+fn start_demo() -> HostProcess {
+  write_file("story.json", demo_map)
+  for (name, contents) in demo_languages { write_file("languages/{name}", contents) }
+  meter = start_command("story.json languages", has_terminal: true)
+  expect comes_to_show(meter, "de: 2 of 10 scenes playable") and comes_to_show(meter, "│fr ")
+  meter
+}
+
+fn press(meter: HostProcess, keys: Str, expected: Str) {
+  meter.type_text(keys)
+  expect comes_to_show(meter, expected)
+}
+
+fn mend_german_ferry() {
+  german = read_file("languages/de.json") else panic("the demo has German")
+  write_file("languages/de.json", german.replace(`{fare} Münzen.`, `{fare} Münzen, {name}.`))
+  wait(1s)
+}
+
+fn files_in(folder: Path) -> List<Text>? {
+  main_host().run_function(() => io.list_names(folder) catch _ { return none })
+}
+
+const dawn_sheet = """
+  de: plan for dawn, 2 lines to do
+
+  1. ferry: 1 line to do, opens 10
+  ferry.1: missing \{name}
+    That's \{fare} coins, \{name}.
+    → Das macht \{fare} Münzen.
+
+  2. dawn: 1 line to do, opens 1
+  dawn.2: not translated
+    The boats come home, \{name}.
+
+  """
+
+const later_dawn_sheet = """
+  de: plan for dawn, 1 line to do
+
+  1. dawn: 1 line to do, opens 1
+  dawn.2: not translated
+    The boats come home, \{name}.
+
+  """
+
+test "w writes the selected plan, which adds no language and changes no figure" with scenarios {
+  scenarios.run(main, autostart: false, () => {
+    meter = start_demo()
+    press(meter, "e\t\x1b[B", "Plan for dawn")
+    before = screen(meter)
+    press(meter, "w", "Wrote de-dawn.txt")
+    expect read_file("languages/de-dawn.txt") == dawn_sheet
+
+    meter.type_text("z")
+    wait(3s)
+    expect screen(meter) == before
+  })
+}
+
+test "w works from the languages, and the sheet is there even if q follows at once" with scenarios {
+  scenarios.run(main, autostart: false, () => {
+    meter = start_demo()
+    meter.type_text("\x1b[Bewq")
+    expect meter.wait_for_exit(1s) == 0
+    expect read_file("languages/es-dark.txt") == """
+      es: plan for dark, 5 lines to do
+
+      1. lighthouse: 4 lines to do, opens 0
+      lighthouse.1: not translated
+        The stairs have \{steps} steps.
+      lighthouse.2: not translated
+        The great lamp is cold.
+      lighthouse.to_dawn: not translated
+        Light it
+      lighthouse.to_dark: not translated
+        Leave it
+
+      2. dark: 1 line to do, opens 0
+      dark.1: not translated
+        You are the keeper now.
+
+      """
+  })
+}
+
+test "the sheet for a file that's cut off is the last good plan, marked as old" with scenarios {
+  scenarios.run(main, autostart: false, () => {
+    meter = start_demo()
+    french = read_file("languages/fr.json") else panic("the demo has French")
+    write_file("languages/fr.json", french.first_bytes(french.size / 2))
+    expect comes_to_show(meter, "OLD")
+    press(meter, "\x1b[Dew", "Wrote fr-dawn.txt")
+    expect read_file("languages/fr-dawn.txt") == """
+      fr: plan for dawn, 1 line to do (OLD)
+
+      1. quay: 1 line to do, opens 27
+      quay.2: missing \{coins}, extra \{pièces}
+        You have \{coins} coins.
+        → Tu as \{pièces} pièces.
+
+      """
+  })
+}
+
+test "w makes no file on the ranking, or for an ending that's playable" with scenarios {
+  scenarios.run(main, autostart: false, () => {
+    meter = start_demo()
+    press(meter, "w", "No sheet was written: press e first")
+    mend_german_ferry()
+    press(meter, "e", "Plan for dawn")
+    expect not screen(meter).contains("No sheet")
+    press(meter, "\t\x1b[Bw", "No sheet was written: dark is playable")
+    expect files_in("languages") == ["de.json", "es.json", "fr.json"]
+  })
+}
+
+test "while the folder is away, w fails without making it, and the meter carries on"
+    with scenarios {
+  scenarios.run(main, autostart: false, () => {
+    meter = start_demo()
+    press(meter, "e", "Plan for dark")
+    move("languages", "away")
+    press(meter, "w", "The sheet couldn't be written: no such file or folder")
+    press(meter, "\x1b[C", "es: ")
+    expect files_in("languages") is none and files_in("away") == ["de.json", "es.json", "fr.json"]
+
+    move("away", "languages")
+    press(meter, "w", "Wrote es-dark.txt")
+  })
+}
+
+test "an ending's name is made safe for its file, but not changed in the sheet" with scenarios {
+  scenarios.run(main, autostart: false, () => {
+    write_file("story.json", map_of("acte 2/fin_é", "x", "One\nTwo"))
+    write_file("languages/fr.json", `{}`)
+    meter = start_command("story.json languages", has_terminal: true)
+    expect comes_to_show(meter, "fr: 0 of 1")
+    press(meter, "ew", "Wrote fr-acte_2_fin_é.txt")
+    expect read_file("languages/fr-acte_2_fin_é.txt")
+      == "fr: plan for acte 2/fin_é, 1 line to do\n\n1. acte 2/fin_é: 1 line to do, opens 0\n"
+        + "x: not translated\n  One\n  Two\n"
+  })
+}
+
+test "a teammate's meter brings a sheet up to date, but not once it's been written in"
+    with scenarios {
+  scenarios.run(main, autostart: false, () => {
+    meter = start_demo()
+    teammate = start_command("story.json languages", has_terminal: true)
+    press(meter, "e\t\x1b[Bw", "Wrote de-dawn.txt")
+    mend_german_ferry()
+    press(teammate, "ew", "Wrote de-dawn.txt")
+    expect read_file("languages/de-dawn.txt") == later_dawn_sheet
+
+    draft = later_dawn_sheet + "  Die Boote kommen heim.\n"
+    write_file("languages/de-dawn.txt", draft)
+    for each_meter in [meter, teammate] { press(each_meter, "w", "might replace someone's work") }
+    expect read_file("languages/de-dawn.txt") == draft
+
+    move("languages/de-dawn.txt", "languages/anna.txt")
+    press(meter, "w", "Wrote de-dawn.txt")
+    expect read_file("languages/de-dawn.txt") == later_dawn_sheet
+  })
+}
+
+test "notes that are saved in a sheet while a slow disk is writing its next one are kept"
+    with scenarios {
+  scenarios.run(main, autostart: false, () => {
+    meter = start_demo()
+    press(meter, "e\t\x1b[Bw", "Wrote de-dawn.txt")
+    mend_german_ferry()
+    scenarios.set_disk_fault(:slow(2s))
+    meter.type_text("w")
+    wait(1s)
+    write_file("languages/de-dawn.txt", "Ask Anna.")
+    wait(10s)
+    expect screen(meter).contains("might replace someone's work")
+    expect read_file("languages/de-dawn.txt") == "Ask Anna."
   })
 }
