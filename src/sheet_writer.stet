@@ -25,6 +25,13 @@ pub fn SheetWriter.write(
   story: Story,
   translation: Translation,
 ) -> Outcome {
+  // It only says that the sheet was written once all of its text has been saved.
+  claim if result is :written {
+    any save(_, saved, _) returned _ { saved == sheet.text() }
+  }
+
+  claim never uses files except [files.read, save]
+
   (name, text) = (sheet.file_name(), sheet.text())
 
   // This comes first, since a save that fails may still have replaced the file.
@@ -43,8 +50,17 @@ pub fn SheetWriter.write(
 
 // `io.update` asks again if someone saves the file while the new one is being written.
 fn save(path: Path, text: Str, may_replace: pure fn([u8]) -> Bool) {
+  claim if succeeds {
+    any io.update(updated) returned _ { updated == path }
+  }
+
+  claim never uses files except [files.read, io.update]
+
   if io.stat_no_follow(path) is some(stat) and stat.kind is not :file { fail InTheWay {} }
   io.update(path, wait: time_to_wait_turn, f: existing => {
+    claim if succeeds { result == text.bytes }
+    claim if succeeds and existing is some(contents) { may_replace(contents) }
+
     if existing is some(contents) and not may_replace(contents) { fail InTheWay {} }
     copy text.bytes
   })
