@@ -1,7 +1,8 @@
 # Playable Translation Meter
 A terminal screen for game translators. It shows how far a player can get in each language before
 meeting an unfinished line, and which scene to finish next to open up the most finished work. It
-also plans the cheapest way to each ending. It watches the files, and keeps up with each save.
+also plans the cheapest way to each ending, and writes a plan out as a work sheet. It watches the
+files, and keeps up with each save.
 
     stet build
     tmp/main demo/story.json demo/languages
@@ -15,6 +16,7 @@ In the demo, French is 93% finished and 0% playable. Press ← to see why, then 
 | ← → | Change the language |
 | Tab | Go to the next panel: the languages, the scenes or endings, or a scene's lines or a plan |
 | e | Swap the ranking of scenes for the list of endings, and back |
+| w | Write the selected ending's plan as a work sheet, while the endings are shown |
 | g | Hide or show the charts |
 | q | Quit |
 
@@ -71,6 +73,36 @@ twice in a plan.
 Plans ignore conditions such as needing a key, since the map has none. So in a game that has them, a
 player may need more scenes than the plan's.
 
+## Work sheets
+While the endings are shown, press `w` in any panel to write the selected language's plan for the
+selected ending. The sheet is a UTF-8 text file in the folder of translations, such as de-dawn.txt. In
+the ending's name, any character but a letter of any alphabet, a digit, `-` or `_` becomes `_`.
+
+    de: plan for dawn, 2 lines to do
+
+    1. ferry: 1 line to do, opens 10
+    ferry.1: missing {name}
+      That's {fare} coins, {name}.
+      → Das macht {fare} Münzen.
+
+    2. dawn: 1 line to do, opens 1
+    dawn.2: not translated
+      The boats come home, {name}.
+
+It has the panel's words, with nothing wrapped or cut off. Its first line ends in `(OLD)` if the
+figures are old. Until the next key, a message names the sheet or says why none was written, as when
+the plan has no steps or the folder is gone. A sheet is never taken for a language.
+
+Press `w` again when the plan has moved on, and the sheet is replaced, even if a teammate's meter
+wrote it. But the meter doesn't replace a file of someone's own that has the name, or a sheet that has
+been written in. It asks you to move that file away. It also asks if it can't tell, as when a sheet
+from another run quotes a line that the map has since changed.
+
+Keep your notes in a copy, since a few edits look just like a meter's own work, and are replaced.
+Those are a changed "opens" figure or OLD mark, steps or lines that were added, removed or reordered
+with the numbers put right, and a reworded `→` text that keeps its fault, once the translation itself
+no longer has that fault. So is a save in the very instant that the new sheet takes the file's place.
+
 ## When a line is finished
 A line is unfinished if it's left out, null or blank, or if it doesn't have each of the original's
 placeholders exactly as many times. They may be in any order. It's also unfinished if it has more
@@ -107,7 +139,8 @@ Nor is apostrophe quoting, so the brace in `'{'` counts like any other.
 
 ## What's proved
 The proofs start from a map and a translation that have been read, and stop at the figures that the
-screen is handed. They cover calls that return, so they don't rule out a panic.
+screen is handed, apart from those about sheets. They cover calls that return, so they don't rule out
+a panic.
 - A line is finished exactly when it meets the rules above, in every branch at every depth. Finding a
   text's placeholders, branches, `#` and partnerless braces is only tested. So are numbering its
   percent placeholders and its branching ones, and telling what's blank.
@@ -134,7 +167,13 @@ screen is handed. They cover calls that return, so they don't rule out a panic.
   as soon as both the map and the translation have been read.
 - Figures always follow from the last good map, in its style, and the last good translation. Reading
   or dropping one language's file never changes another's figures, or whether they're old.
-- The meter does nothing to files but read them.
+- A sheet is made from just the steps of the plan that it's given, in order, each with its scene's
+  name, its unfinished lines and what it opens. That this is the selected plan, and how the sheet is
+  worded and named, are only tested.
+- A sheet is only counted as written once a save of its whole text has succeeded. The message that
+  says so is only tested.
+- The meter does nothing to files but read them and save sheets. A save only goes ahead if it finds no
+  file, or one that passes the check for being a meter's own. That check is only tested.
 
 ## What's only tested
 - **Placeholders** are compared with a slow model, on every short text of braces, of brackets, and of
@@ -148,6 +187,11 @@ screen is handed. They cover calls that return, so they don't rule out a panic.
 - **Endings and plans** are compared with the same model, on the screen too: the Endings column, the
   list, and each step with its lines. Ties between routes are also tried on generated layers of
   scenes. That the arrows reach every step, and the map's list of endings, are tested on examples.
+- **Sheets** are compared with the same model's, by pressing `w` on each ending. Their names, line
+  breaks, OLD marks and messages are tested on examples, and so is that they change no figure.
+- **That a sheet is whole** is tested with a failing disk, crashes and power cuts, and with three
+  meters writing at once. **That nobody's work is replaced** is tested with notes typed at every
+  place in a sheet, other edits, links, a pipe, and a save while the new sheet is being written.
 - **That no save is missed** is tested by running the whole program on a simulated machine, through
   generated mixes of saves, half saves, renames and deletions. After each rest of 3 s or more, the
   languages' shares, endings and OLD marks have to agree with the files.
@@ -158,11 +202,12 @@ screen is handed. They cover calls that return, so they don't rule out a panic.
   shows with its first step, at 80 by 24.
 - **That the first part of a file can't be read,** that a choice's label is one of its scene's lines,
   what's blank, what goes in the history, and how the charts are drawn, are tested on examples.
-- **The built program** is run by four scripts. One has 20,000 scenes and 200,000 lines, in a shape
+- **The built program** is run by five scripts. One has 20,000 scenes and 200,000 lines, in a shape
   that's slow to rank, which takes a second or two for each language. More choices would take longer.
   Another has branches 3,000 deep, which take about 3 s. That grows with the square of the depth.
   A third has 5,000 endings with 10,000 steps each, which are measured in about half a second. Only
-  the selected ending's steps are worked out, which takes a few milliseconds for each key.
+  the selected ending's steps are worked out, which takes a few milliseconds for each key. A fourth
+  writes and then replaces a sheet of 20,000 steps, in about a quarter of a second each time.
 
 ## What's checked as it runs
 Every choice leads to a scene that the map has. No count has more that's playable than finished, or
