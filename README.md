@@ -47,6 +47,8 @@ The second is a folder with a UTF-8 file for each language, such as fr.json:
 
     { "quay.1": "{name}, tu as {coins} pièces.", "quay.board": "Monter à bord", "deck.1": "" }
 
+The meter follows no link that leads out of that folder. If it has one to the map, name the map itself.
+
 ## Endings and plans
 An ending is a scene with no choices. If the game loops back to its title, the map can instead name
 all its endings beside its `"start"`, as `"endings": ["dawn", "dark"]`. That list may be empty, and a
