@@ -140,9 +140,9 @@ isn't noticed. A plural's `offset:` isn't understood, so a plural that has one h
 Nor is apostrophe quoting, so the brace in `'{'` counts like any other.
 
 ## What's proved
-The proofs start from a map and a translation that have been read, and stop at the figures that the
-screen is handed, apart from those about sheets. They cover calls that return, so they don't rule out
-a panic.
+The proofs are about working out the figures from a map and a translation. Noticing a save, reading
+the files, telling that one is half saved, and drawing the screen are only tested. Nor do the proofs
+rule out a panic.
 - A line is finished exactly when it meets the rules above, in every branch at every depth. Finding a
   text's placeholders, branches, `#` and partnerless braces is only tested. So are numbering its
   percent placeholders and its branching ones, and telling what's blank.
@@ -156,26 +156,32 @@ a panic.
   if it alone were finished.
 - No scene is ranked below one that opens less. Ties go as NOTES.md says, given the scenes'
   distances and which ones nothing leads to.
-- The list of endings has each ending once, in the order above, with its plan's cost and number of
-  steps. Reading which scenes are endings is only tested.
+- The list of endings has each ending once, in the order given under "Endings and plans", with its
+  plan's cost and number of steps. Finding which scenes are endings is only tested.
 - An ending is called playable exactly when a player can reach it and read it without meeting an
   unfinished line, and "no way in" exactly when no translation would make it playable. Finishing a
-  plan's steps makes its ending playable, and no smaller number of lines would. These all rely on a
-  check as it runs, below. Which of several equally cheap routes a plan takes is only tested.
+  plan's steps makes its ending playable, and no smaller number of lines would. These rely on the
+  routes being checked each time, as "What's checked as it runs" says. Which of several equally cheap
+  routes a plan takes is only tested.
 - Each step is an unfinished scene that a player can get to once the steps before it are done. It's
   said to open exactly as many finished lines as would then become playable.
 - The share behind a percentage or a bar rounds down, and is only full when nothing is left.
 - A file that can't be read leaves the figures as they were, and makes them old. They're fresh again
   as soon as both the map and the translation have been read.
-- Figures always follow from the last good map, in its style, and the last good translation. Reading
-  or dropping one language's file never changes another's figures, or whether they're old.
-- A sheet is made from just the steps of the plan that it's given, in order, each with its scene's
-  name, its unfinished lines and what it opens. That this is the selected plan, and how the sheet is
-  worded and named, are only tested.
-- A sheet is only counted as written once a save of its whole text has succeeded. The message that
-  says so is only tested.
-- The meter does nothing to files but read them and save sheets. A save only goes ahead if it finds no
-  file, or one that passes the check for being a meter's own. That check is only tested.
+- Figures follow from the last good map, in its style, and the last good translation that the meter
+  has measured. While it's still measuring a save, they aren't marked OLD.
+- Reading or dropping one language's file never changes another's figures, or whether they're old.
+
+The rules for work sheets are only partly proved.
+- **A sheet has exactly the selected plan's steps and lines.** It's proved that the meter gathers just
+  a plan's steps, in order, each with its scene's name, its unfinished lines and what it opens. That
+  it takes the selected plan, and that all of this gets into the sheet's text, are only tested.
+- **If the meter says that it wrote a sheet, the whole sheet is there.** It's proved that a sheet only
+  counts as written once its text has been saved. The file's name and the message are only tested.
+- **The meter doesn't replace anyone's work.** It's proved that only the code that saves sheets can
+  change a file. That it saves nothing else, and leaves translations and other people's files alone,
+  is only tested. Some edits to a sheet do get replaced, as "Work sheets" says, and so can a note on
+  or below a `→` row (REVIEWS.md).
 
 ## What's only tested
 - **Placeholders** are compared with a slow model, on every short text of braces, of brackets, and of
