@@ -63,3 +63,49 @@ README.md or NOTES.md names each of these, and I saw each happen.
   screens from 1 by 1 to 500 by 200, and quitting while a large story is measured.
 
 I didn't try files that the user isn't allowed to read or write, or a network disk.
+
+## 2027-01-07, at 7a3da02
+I ran the built program on a terminal, looking where the review above didn't, and found one minor
+bug. The code hasn't changed since that review, so its two bugs are still open.
+
+### Bugs
+1. **A chosen scene outlasts being finished, if the whole language was finished with it.**
+   - Input: in a copy of the demo, in de, press Tab and End to choose dawn. Save a de.json in which
+     all 29 lines are finished, and wait for "Every line is finished." Then save the first de.json again.
+   - Right answer: ferry, the best scene, is selected. NOTES.md says that a chosen scene "stays
+     selected until it's finished". Ferry is selected if the first save leaves cellar.1 blank.
+   - What it did: it selected dawn, the last in the ranking, and showed its lines. No figure was wrong.
+
+### Known gaps that could hurt, for the owner to decide
+These are besides those above, and I saw each happen. The first four follow README.md's rules.
+- **An apostrophe before a placeholder isn't noticed.** `Prends l'{item}.` counts as finished. That's
+  everyday French, and a game with ICU's apostrophe quoting would print `{item}` instead of the name.
+- **A plural can lose its number everywhere but in `other`.** For `one {# coin} other {# coins}`,
+  `one {монета} few {монеты} many {монет} other {# монеты}` counts as finished. Russian uses `other`
+  only for fractions, so the player would never see how many coins there are.
+- **A correct plural can be refused.** For `one {a coin} other {{n} coins}`, Russian needs
+  `one {{n} монета}`, since that branch also covers 21. It gets "extra {n}". Writing `#` avoids it.
+- **In the brackets style, a tag that holds braces or brackets isn't checked as a whole.**
+  `{link}Aide[/url]` passes for `[url={link}]Help[/url]`, and `[objets[0]]` for `[items[0]]`.
+- **A teammate's sheet may not be replaceable,** though README.md says that it is. With the usual
+  umask of 022, a sheet's mode is 644. If another account owns it, `w` says "access is denied", even in
+  a folder that the group may write in. With mode 664 it's replaced.
+
+### What else I tried, and found right
+- The verdicts on 60,000 generated and then damaged lines, in all three styles and with branches
+  three deep, matched a separate model of README.md's rules. Only ASCII spaces are skipped between a
+  plural's parts. A no-break space there makes the line unfinished, and looks like any other space
+  in the panel: "one  isn't one of a plural's labels".
+- A map, translation, sheet or folder that may not be read or written, and then may again. For this
+  the meter ran without its right to override permissions. Also a limit of 0 on a file's size.
+- About 50 odd or broken maps and translations, such as ones with merge markers, trailing zero
+  bytes, UTF-16, half a surrogate pair, repeated fields and wrong types. Each bad one kept the
+  figures, marked OLD.
+- A map whose own link was pointed elsewhere during a run, one inside the folder, and a hard link.
+- 33,000 random keys, clicks, wheel turns, resizes and saves, with no panic and no sheet refused.
+  Also keys typed ahead of `w`, pasted text, Ctrl-Z with a save meanwhile, signals and a closed terminal.
+- Japanese, Thai, Hindi, Arabic, emoji and control codes in the panel, and scenes named like its lists.
+- One scene of 200,000 lines, a line of 1 MB, 100,000 scenes with loops that cost nothing, and 500
+  languages. Each loaded and answered keys in under half a second. Memory was steady over 150 saves.
+
+I didn't try a network disk, or one that ignores the case of names.
