@@ -485,3 +485,99 @@ test "notes that are saved in a sheet while a slow disk is writing its next one 
     expect read_file("languages/de-dawn.txt") == "Ask Anna."
   })
 }
+
+const dawn_file = "languages/de-dawn.txt"
+
+fn edit_file(path: Str, was: Str, now: Str) -> Text {
+  text = read_file(path) else panic("there's no file to edit")
+  expect text.contains(was)
+  write_file(path, text.replace(was, now))
+  text.replace(was, now)
+}
+
+fn restart(meter: HostProcess) -> HostProcess {
+  meter.type_text("q")
+  expect meter.wait_for_exit(1s) == 0
+  next = start_command("story.json languages", has_terminal: true)
+  wait(1s)
+  next
+}
+
+// Writes de's sheet for dawn, and lets people work. Returns a meter that has that plan selected,
+// which is either the same one or one that was started afterwards.
+fn after_dawn_sheet(restarts: Bool, work: fn()) -> HostProcess {
+  meter = start_demo()
+  press(meter, "e\t\x1b[Bw", "Wrote de-dawn.txt")
+  meter.type_text("z")
+  work()
+  wait(1s)
+  if not restarts { return meter }
+
+  next = restart(meter)
+  press(next, "e\t", "Plan for ")
+  if not screen(next).contains("Plan for dawn") { press(next, "\x1b[B", "Plan for dawn") }
+  next
+}
+
+test "a note below a damaged line is kept once the line is mended" with scenarios {
+  restarts = each(false, true)
+  scenarios.run(main, autostart: false, () => {
+    var edited = ""
+    meter = after_dawn_sheet(restarts, () => {
+      edited = edit_file(dawn_file, "Münzen.\n", "Münzen.\n  Ask about the currency.\n")
+      mend_german_ferry()
+    })
+
+    press(meter, "w", "Move de-dawn.txt away")
+    expect read_file(dawn_file) == edited
+
+    move(dawn_file, "languages/anna.txt")
+    press(meter, "w", "Wrote de-dawn.txt")
+    expect read_file(dawn_file) == later_dawn_sheet
+  })
+}
+
+type SheetEdit = note_on_row | opens | remove_step | add_row | remove_last_row | line_breaks
+
+fn SheetEdit.apply(self, text: Str) -> Text {
+  match self {
+    :note_on_row => text.replace("Münzen.\n", "Münzen. <- mine\n")
+    :opens => text.replace("opens 10", "opens 11")
+    :remove_step => text
+      .replace(dawn_sheet[dawn_sheet.cut_text("\n2. dawn").0.size..], "")
+      .replace("2 lines", "1 line")
+    :add_row => text + "Anna has this.\n"
+    :remove_last_row => "{text.trim_suffix("\n").cut_last('\n').0}\n"
+    :line_breaks => text.replace("\n", "\r\n")
+  }
+}
+
+test "an edit to a sheet is kept, even one that looks like a meter's work" with scenarios {
+  (restarts, change) = (each(false, true), each(SheetEdit.all))
+  scenarios.run(main, autostart: false, () => {
+    var edited = ""
+    meter = after_dawn_sheet(restarts, () => {
+      edited = change.apply(read_file(dawn_file) else panic("it was written"))
+      write_file(dawn_file, edited)
+      if change == :note_on_row { mend_german_ferry() }
+    })
+
+    press(meter, "w", "Move de-dawn.txt away")
+    expect read_file(dawn_file) == edited
+  })
+}
+
+test "an untouched sheet is replaced once the lines that it quotes are reworded" with scenarios {
+  restarts = each(false, true)
+  scenarios.run(main, autostart: false, () => {
+    meter = after_dawn_sheet(restarts, () => {
+      _ = edit_file("story.json", "The boats come", "Boats come")
+      _ = edit_file("languages/de.json", `Das macht {fare} Münzen.`, `Macht {fare}.`)
+    })
+
+    press(meter, "w", "Wrote de-dawn.txt")
+    expect read_file(dawn_file) == dawn_sheet
+      .replace("The boats come", "Boats come")
+      .replace(`Das macht {fare} Münzen.`, `Macht {fare}.`)
+  })
+}
