@@ -96,3 +96,72 @@ test "meters that write one sheet at the same time take turns" {
   expect outcomes.all(outcome => outcome == :written)
   expect plans.map(ids => text_for(ids)).has(io.read_text(path))
 }
+
+// What the map and the translation say at some time. A line may be blank, damaged or finished.
+data Files { reworded: [Bool; 2], ferry_line: FerryLine, is_island_done: Bool }
+
+table FerryLine | text: Str {
+  blank         | ""
+  damaged       | "Paie."
+  reworded      | "Paye."
+  renamed       | `Paie {prix}.`
+  finished      | `Paie {fare}.`
+}
+
+fn SheetWriter.write_from(edit self, files: Files) -> Outcome {
+  var map = copy ferry_map
+  if files.reworded[0] { map = map.replace("Up.", "Climb.\\r\\n") }
+  if files.reworded[1] { map = map.replace(`"ferry"`, `"boat"`) }
+  ids = if files.is_island_done { ["t1", "t3"] } else { ["t1", "i1"] }
+  file = file_without(ids, [("f1", files.ferry_line.text)])
+  @write(sheet_from(map, file), Story.parse(map), Translation.parse(file))
+}
+
+// Takes some bytes out of a file, and types others in their place.
+data Splice { at: u16, removed: u8, typed: List<u8> }
+
+fn Splice.apply(self, contents: [u8]) -> List<u8> {
+  from = @at % (contents.size + 1)
+  concat([contents[..from], @typed, contents[min(from + @removed, contents.size)..]])
+}
+
+type Event = write(Files) | change(Splice) | undo | restart
+
+test "whatever has happened since, a file is replaced just when it's as a meter wrote it" (
+  first: Files,
+  events: [Event; 12],
+) {
+  var writer = new_run()
+  expect writer.write_from(first) == :written
+  var as_written = io.read(path)
+  for event in events {
+    found = io.read(path)
+    match event {
+      :write(files) if found == as_written => {
+        expect writer.write_from(files) == :written
+        as_written = io.read(path)
+      }
+      :write(files) => expect writer.write_from(files) == :in_the_way and io.read(path) == found
+      :change(splice) => io.save(path, splice.apply(found))
+      :undo => io.save(path, as_written)
+      :restart => writer = new_run()
+    }
+  }
+}
+
+test "a change at any place in a sheet is kept, whatever has become of its lines" {
+  var writer = new_run()
+  was = Files { reworded: [false, false], ferry_line: :damaged, is_island_done: true }
+  expect writer.write_from(was) == :written
+  as_written = io.read(path)
+
+  now = Files { ..was, ferry_line: each(FerryLine.damaged, :finished) }
+  (removed, typed) =
+    each((0, "Anna"), (0, " "), (0, "\n  Anna"), (0, "\r"), (1, "7"), (1, ""), (255, ""))
+  for at in 0..=as_written.size {
+    edited = Splice { at: u16(at), removed: u8(removed), typed: copy typed.bytes }.apply(as_written)
+    if edited == as_written { continue }
+    io.save(path, edited)
+    expect (at, writer.write_from(now)) == (at, :in_the_way) and io.read(path) == edited
+  }
+}
