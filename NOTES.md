@@ -1,11 +1,6 @@
 # Notes
 
 ## Open questions about the spec
-- May `w` replace a sheet that someone has written in? The ticket has the team press it again, and
-  rule 6 says never to change anyone's files. Where they clash, rule 6 wins: the file stays, and the
-  message says to move it away. A sheet carries no mark of having been edited, so one from another
-  run is judged against the files. It's therefore also kept if the map has since changed a scene or
-  a line that it quotes, or a damaged line was reworded but not mended. Those look just like edits.
 - Should two plans whose sheets get one name, such as those for `a/b` and `a b`, be kept apart? For
   now the later sheet replaces the earlier, and its first line says whose it is.
 - May the meter's limits be widened for a map that's named through a link out of the folder of
@@ -24,8 +19,8 @@
    latest files.
 5. What a scene is said to open up is what finishing it would open up, and no scene is ranked below
    one that opens less.
-6. The meter never changes anyone's files. It only writes sheets, and only replaces one that's still
-   as a meter wrote it.
+6. The meter never changes anyone's files. It only writes sheets, and only replaces one that's
+   exactly as a meter wrote it. It never calls such a sheet someone's work, whatever has changed since.
 7. A line that's the same as its original always counts as finished.
 8. Figures follow the style of the last good map, in every language.
 9. Finishing a plan's steps makes its ending playable, and no smaller number of lines would.

@@ -91,19 +91,19 @@ the ending's name, any character but a letter of any alphabet, a digit, `-` or `
     dawn.2: not translated
       The boats come home, {name}.
 
+    Meter's mark: ca7ec6491fd135333cf48de46f5c97f6-593ffb3ace9473765a9975d9acf7192d
+
 It has the panel's words, with nothing wrapped or cut off. Its first line ends in `(OLD)` if the
 figures are old. Until the next key, a message names the sheet or says why none was written, as when
 the plan has no steps or the folder is gone. A sheet is never taken for a language.
 
 Press `w` again when the plan has moved on, and the sheet is replaced, even if a teammate's meter
-wrote it. But the meter doesn't replace a file of someone's own that has the name, or a sheet that has
-been written in. It asks you to move that file away. It also asks if it can't tell, as when a sheet
-from another run quotes a line that the map has since changed.
+wrote it, or the lines that it quotes have been reworded. The mark in its last row is a checksum, by
+which any meter can tell that it's untouched. Any difference is an edit, even in the line breaks. The
+meter doesn't replace an edited sheet, one from before sheets had marks, or a file of someone's own
+that has the name. It asks you to move that file away.
 
-Keep your notes in a copy, since a few edits look just like a meter's own work, and are replaced.
-Those are a changed "opens" figure or OLD mark, steps or lines that were added, removed or reordered
-with the numbers put right, and a reworded `→` text that keeps its fault, once the translation itself
-no longer has that fault. So is a save in the very instant that the new sheet takes the file's place.
+There's one limit: a save in the very instant that the new sheet takes the file's place is lost.
 
 ## When a line is finished
 A line is unfinished if it's left out, null or blank, or if it doesn't have each of the original's
@@ -180,8 +180,7 @@ The rules for work sheets are only partly proved.
   counts as written once its text has been saved. The file's name and the message are only tested.
 - **The meter doesn't replace anyone's work.** It's proved that only the code that saves sheets can
   change a file. That it saves nothing else, and leaves translations and other people's files alone,
-  is only tested. Some edits to a sheet do get replaced, as "Work sheets" says, and so can a note on
-  or below a `→` row (REVIEWS.md).
+  is only tested.
 
 ## What's only tested
 - **Placeholders** are compared with a slow model, on every short text of braces, of brackets, and of
@@ -198,8 +197,9 @@ The rules for work sheets are only partly proved.
 - **Sheets** are compared with the same model's, by pressing `w` on each ending. Their names, line
   breaks, OLD marks and messages are tested on examples, and so is that they change no figure.
 - **That a sheet is whole** is tested with a failing disk, crashes and power cuts, and with three
-  meters writing at once. **That nobody's work is replaced** is tested with notes typed at every
-  place in a sheet, other edits, links, a pipe, and a save while the new sheet is being written.
+  meters writing at once. **That nobody's work is replaced** is tested with a change at every
+  place in a sheet, and with generated edits, between changes to the map and the translation. Also
+  with restarts, links, a pipe, and a save while the new sheet is being written.
 - **That no save is missed** is tested by running the whole program on a simulated machine, through
   generated mixes of saves, half saves, renames and deletions. After each rest of 3 s or more, the
   languages' shares, endings and OLD marks have to agree with the files.

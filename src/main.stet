@@ -8,12 +8,12 @@ import tasks
 import terminal
 import extra/term_ui as ui
 import ./board { Board }
-import ./sheet_writer { SheetWriter }
+import ./sheet_writer
 import ./view
 import ./watcher { Project }
 
 // The meter's only way to change a file is to save a sheet.
-claim never uses files except [files.read, SheetWriter.write]
+claim never uses files except [files.read, sheet_writer.write]
 
 // Shows how far a player can get in each translation, and keeps up as the files are saved.
 data Options {
@@ -51,15 +51,11 @@ fn find_project(options: Options) -> Project {
   Project { map, folder, map_names }
 }
 
-data App { choices: view.Choices, writer: SheetWriter }
-
 fn run_screen(folder: Path, changes: tasks.Notify) -> ui.Ending {
-  var app = App { choices: view.Choices.new(), writer: SheetWriter.new(folder) }
+  var choices = view.Choices.new()
   options = ui.Options { theme: view.theme, redraw_on: changes }
-  ui.run(edit app, options, (edit draft, edit provider) => with ui.View = edit provider {
-    view.show(Latest.get(), edit draft.choices, (sheet, story, translation) => {
-      draft.writer.write(sheet, story, translation)
-    })
+  ui.run(edit choices, options, (edit draft, edit provider) => with ui.View = edit provider {
+    view.show(Latest.get(), edit draft, sheet => sheet_writer.write(folder, sheet))
   })
 }
 

@@ -4,6 +4,7 @@ import server/scenarios {
   CommandResult, HostProcess, becomes_true, main_host, read_file, remove_file, run_command,
   start_command, wait, write_file,
 }
+import ./marks { without_mark }
 import ./samples { ferry_map, file_without, one_line_file, one_line_map }
 import ./saves { Event, File, Memory, link, move }
 import ./sheets { map_of }
@@ -327,6 +328,9 @@ fn files_in(folder: Path) -> List<Text>? {
   main_host().run_function(() => io.list_names(folder) catch _ { return none })
 }
 
+// Returns what a sheet has above its mark.
+fn read_sheet(path: Str) -> Text? { without_mark(try read_file(path)) }
+
 const dawn_sheet = """
   de: plan for dawn, 2 lines to do
 
@@ -356,7 +360,7 @@ test "w writes the selected plan, which adds no language and changes no figure" 
     press(meter, "e\t\x1b[B", "Plan for dawn")
     before = screen(meter)
     press(meter, "w", "Wrote de-dawn.txt")
-    expect read_file("languages/de-dawn.txt") == dawn_sheet
+    expect read_sheet("languages/de-dawn.txt") == dawn_sheet
 
     meter.type_text("z")
     wait(3s)
@@ -369,7 +373,7 @@ test "w works from the languages, and the sheet is there even if q follows at on
     meter = start_demo()
     meter.type_text("\x1b[Bewq")
     expect meter.wait_for_exit(1s) == 0
-    expect read_file("languages/es-dark.txt") == """
+    expect read_sheet("languages/es-dark.txt") == """
       es: plan for dark, 5 lines to do
 
       1. lighthouse: 4 lines to do, opens 0
@@ -397,7 +401,7 @@ test "the sheet for a file that's cut off is the last good plan, marked as old" 
     write_file("languages/fr.json", french.first_bytes(french.size / 2))
     expect comes_to_show(meter, "OLD")
     press(meter, "\x1b[Dew", "Wrote fr-dawn.txt")
-    expect read_file("languages/fr-dawn.txt") == """
+    expect read_sheet("languages/fr-dawn.txt") == """
       fr: plan for dawn, 1 line to do (OLD)
 
       1. quay: 1 line to do, opens 27
@@ -443,7 +447,7 @@ test "an ending's name is made safe for its file, but not changed in the sheet" 
     meter = start_command("story.json languages", has_terminal: true)
     expect comes_to_show(meter, "fr: 0 of 1")
     press(meter, "ew", "Wrote fr-acte_2_fin_é.txt")
-    expect read_file("languages/fr-acte_2_fin_é.txt")
+    expect read_sheet("languages/fr-acte_2_fin_é.txt")
       == "fr: plan for acte 2/fin_é, 1 line to do\n\n1. acte 2/fin_é: 1 line to do, opens 0\n"
         + "x: not translated\n  One\n  Two\n"
   })
@@ -457,16 +461,15 @@ test "a teammate's meter brings a sheet up to date, but not once it's been writt
     press(meter, "e\t\x1b[Bw", "Wrote de-dawn.txt")
     mend_german_ferry()
     press(teammate, "ew", "Wrote de-dawn.txt")
-    expect read_file("languages/de-dawn.txt") == later_dawn_sheet
+    expect read_sheet("languages/de-dawn.txt") == later_dawn_sheet
 
-    draft = later_dawn_sheet + "  Die Boote kommen heim.\n"
-    write_file("languages/de-dawn.txt", draft)
+    draft = edit_file(dawn_file, `home, {name}.`, `home, {name}.` + "\n  Die Boote kommen heim.")
     for each_meter in [meter, teammate] { press(each_meter, "w", "might replace someone's work") }
     expect read_file("languages/de-dawn.txt") == draft
 
     move("languages/de-dawn.txt", "languages/anna.txt")
     press(meter, "w", "Wrote de-dawn.txt")
-    expect read_file("languages/de-dawn.txt") == later_dawn_sheet
+    expect read_sheet("languages/de-dawn.txt") == later_dawn_sheet
   })
 }
 
@@ -533,7 +536,7 @@ test "a note below a damaged line is kept once the line is mended" with scenario
 
     move(dawn_file, "languages/anna.txt")
     press(meter, "w", "Wrote de-dawn.txt")
-    expect read_file(dawn_file) == later_dawn_sheet
+    expect read_sheet(dawn_file) == later_dawn_sheet
   })
 }
 
@@ -576,7 +579,7 @@ test "an untouched sheet is replaced once the lines that it quotes are reworded"
     })
 
     press(meter, "w", "Wrote de-dawn.txt")
-    expect read_file(dawn_file) == dawn_sheet
+    expect read_sheet(dawn_file) == dawn_sheet
       .replace("The boats come", "Boats come")
       .replace(`Das macht {fare} Münzen.`, `Macht {fare}.`)
   })

@@ -1,11 +1,8 @@
 // Saves sheets in the folder of translations, without ever replacing anyone's work.
 import io
-import sha256 { sha256 }
 import system { FsError }
+import ./marks { is_untouched, marked }
 import ./sheets { Sheet }
-import ./story { Story }
-import ./translation { Translation }
-import ./untouched { is_untouched_sheet }
 
 // Another meter may have been suspended as it wrote the same sheet, and keys wait meanwhile.
 const time_to_wait_turn = 2s
@@ -14,31 +11,15 @@ pub type Outcome = written | in_the_way | failed(FsError)
 
 type InTheWay {}
 
-// The digests are those of this run's sheets, so that they're known even once the map has changed.
-pub type SheetWriter { folder: Path, digests: Set<[u8; 32]> = Set() }
-
-pub fn SheetWriter.new(take folder: Path) -> SheetWriter { SheetWriter { folder } }
-
-pub fn SheetWriter.write(
-  edit self,
-  sheet: Sheet,
-  story: Story,
-  translation: Translation,
-) -> Outcome {
-  // It only says that the sheet was written once all of its text has been saved.
+pub fn write(folder: Path, sheet: Sheet) -> Outcome {
+  // It only says that the sheet was written once all of it has been saved.
   claim if result is :written {
-    any save(_, saved, _) returned _ { saved == sheet.text() }
+    any save(_, saved) returned _ { saved == sheet }
   }
 
   claim never uses files except [files.read, save]
 
-  (name, text) = (sheet.file_name(), sheet.text())
-
-  // This comes first, since a save that fails may still have replaced the file.
-  @digests.add(sha256(text))
-  save("{@folder}/{name}", text, contents => {
-    @digests.has(sha256(contents)) or is_untouched_sheet(name, contents, story, translation)
-  }) catch e {
+  save("{folder}/{sheet.file_name()}", sheet) catch e {
     return match e {
       InTheWay(_) => :in_the_way
       io.Error(error) => :failed(error.reason)
@@ -49,7 +30,7 @@ pub fn SheetWriter.write(
 }
 
 // `io.update` asks again if someone saves the file while the new one is being written.
-fn save(path: Path, text: Str, may_replace: pure fn([u8]) -> Bool) {
+fn save(path: Path, sheet: Sheet) {
   claim if succeeds {
     any io.update(updated) returned _ { updated == path }
   }
@@ -58,10 +39,10 @@ fn save(path: Path, text: Str, may_replace: pure fn([u8]) -> Bool) {
 
   if io.stat_no_follow(path) is some(stat) and stat.kind is not :file { fail InTheWay {} }
   io.update(path, wait: time_to_wait_turn, f: existing => {
-    claim if succeeds { result == text.bytes }
-    claim if succeeds and existing is some(contents) { may_replace(contents) }
+    claim if succeeds { result == marked(sheet) }
+    claim if succeeds and existing is some(contents) { is_untouched(contents, sheet) }
 
-    if existing is some(contents) and not may_replace(contents) { fail InTheWay {} }
-    copy text.bytes
+    if existing is some(contents) and not is_untouched(contents, sheet) { fail InTheWay {} }
+    marked(sheet)
   })
 }

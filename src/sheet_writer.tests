@@ -15,44 +15,34 @@ with Fs, Disk, FileInfo, FileControl = disk_with_folder()
 
 const path: Path = "languages/fr-tower.txt"
 
-fn new_run() -> SheetWriter { SheetWriter.new("languages") }
-
 // These are for the tower's plan, while the lines with these ids are still to do.
-fn text_for(ids: [Str], map: Str = ferry_map) -> Text { sheet_from(map, file_without(ids)).text() }
-
-fn SheetWriter.write_for(edit self, ids: [Str], map: Str = ferry_map) -> Outcome {
-  file = file_without(ids)
-  @write(sheet_from(map, file), Story.parse(map), Translation.parse(file))
+fn text_for(ids: [Str], map: Str = ferry_map) -> Text {
+  marked(sheet_from(map, file_without(ids))).into_text() else panic("a sheet is UTF-8")
 }
 
-fn write_in_new_run(ids: [Str], map: Str = ferry_map) -> Outcome {
-  var writer = new_run()
-  writer.write_for(ids, map)
+fn write_for(ids: [Str], map: Str = ferry_map) -> Outcome {
+  write("languages", sheet_from(map, file_without(ids)))
 }
 
-test "a sheet is replaced when the plan has moved on, whichever run wrote it" {
-  var writer = new_run()
-  expect writer.write_for(["f1", "i1", "t1"]) == :written
-  expect write_in_new_run(["i1", "t1"]) == :written and io.read_text(path) == text_for(["i1", "t1"])
-  expect writer.write_for(["t1"]) == :written and io.read_text(path) == text_for(["t1"])
+test "a sheet is replaced when the plan has moved on" {
+  expect write_for(["f1", "i1", "t1"]) == :written
+  expect write_for(["i1", "t1"]) == :written and io.read_text(path) == text_for(["i1", "t1"])
+  expect write_for(["t1"]) == :written and io.read_text(path) == text_for(["t1"])
   expect io.list_names("languages") == ["fr-tower.txt", "fr.json"]
 }
 
-test "once the map has changed a sheet's line, only the run that wrote it can tell it from an edit" {
-  var writer = new_run()
+test "a sheet is replaced once the map has changed one of its lines" {
   reworded = ferry_map.replace("Up.", "Climb.")
-  expect writer.write_for(["t1"]) == :written
-  expect write_in_new_run(["t1"], reworded) == :in_the_way
-  expect writer.write_for(["t1"], reworded) == :written
+  expect write_for(["t1"]) == :written
+  expect write_for(["t1"], reworded) == :written
   expect io.read_text(path) == text_for(["t1"], reworded)
 }
 
-test "someone's notes are never replaced, even in a sheet that this run wrote" {
-  var writer = new_run()
-  expect writer.write_for(["f1", "t1"]) == :written
+test "someone's notes are never replaced, even in a sheet" {
+  expect write_for(["f1", "t1"]) == :written
   notes = each("Ask Anna.\n", "{text_for(["f1", "t1"])}  Monte.\n", ferry_map)
   io.save(path, notes)
-  expect writer.write_for(["t1"]) == :in_the_way and io.read_text(path) == notes
+  expect write_for(["t1"]) == :in_the_way and io.read_text(path) == notes
 }
 
 test "a link or a folder with a sheet's name is left alone, and so is what the link leads to" {
@@ -65,24 +55,23 @@ test "a link or a folder with a sheet's name is left alone, and so is what the l
   }
 
   before = copy Fs.files
-  expect write_in_new_run(["t1"]) == :in_the_way and Fs.files == before
+  expect write_for(["t1"]) == :in_the_way and Fs.files == before
   expect io.stat_no_follow(path)?.kind != :file
 }
 
 test "a full disk leaves the earlier sheet whole, and a later try works" {
-  var writer = new_run()
-  expect writer.write_for(["t1"]) == :written
+  expect write_for(["t1"]) == :written
   Fs.free_bytes = 20
-  expect writer.write_for(["f1"]) == :failed(:full) and io.read_text(path) == text_for(["t1"])
+  expect write_for(["f1"]) == :failed(:full) and io.read_text(path) == text_for(["t1"])
   expect io.list_names("languages") == ["fr-tower.txt", "fr.json"]
 
   Fs.free_bytes = 1_000_000
-  expect writer.write_for(["f1"]) == :written and io.read_text(path) == text_for(["f1"])
+  expect write_for(["f1"]) == :written and io.read_text(path) == text_for(["f1"])
 }
 
 test "whatever fails, a sheet that's said to be written is whole, and none is ever half there" {
-  expect write_in_new_run(["t1"]) == :written
-  outcome = simulate(() => sim.with_crashes(() => write_in_new_run(["f1", "t1"])))
+  expect write_for(["t1"]) == :written
+  outcome = simulate(() => sim.with_crashes(() => write_for(["f1", "t1"])))
   Disk.restart(Sim.below(9))
 
   found = io.read_text(path)
@@ -92,7 +81,7 @@ test "whatever fails, a sheet that's said to be written is whole, and none is ev
 
 test "meters that write one sheet at the same time take turns" {
   plans = [["f1"], ["i1"], ["t1"]]
-  outcomes = simulate(only: [], () => tasks.map_index(3, at => write_in_new_run(plans[at])))
+  outcomes = simulate(only: [], () => tasks.map_index(3, at => write_for(plans[at])))
   expect outcomes.all(outcome => outcome == :written)
   expect plans.map(ids => text_for(ids)).has(io.read_text(path))
 }
@@ -108,13 +97,13 @@ table FerryLine | text: Str {
   finished      | `Paie {fare}.`
 }
 
-fn SheetWriter.write_from(edit self, files: Files) -> Outcome {
+fn write_from(files: Files) -> Outcome {
   var map = copy ferry_map
   if files.reworded[0] { map = map.replace("Up.", "Climb.\\r\\n") }
   if files.reworded[1] { map = map.replace(`"ferry"`, `"boat"`) }
   ids = if files.is_island_done { ["t1", "t3"] } else { ["t1", "i1"] }
   file = file_without(ids, [("f1", files.ferry_line.text)])
-  @write(sheet_from(map, file), Story.parse(map), Translation.parse(file))
+  write("languages", sheet_from(map, file))
 }
 
 // Takes some bytes out of a file, and types others in their place.
@@ -125,34 +114,31 @@ fn Splice.apply(self, contents: [u8]) -> List<u8> {
   concat([contents[..from], @typed, contents[min(from + @removed, contents.size)..]])
 }
 
-type Event = write(Files) | change(Splice) | undo | restart
+type Event = write(Files) | change(Splice) | undo
 
 test "whatever has happened since, a file is replaced just when it's as a meter wrote it" (
   first: Files,
   events: [Event; 12],
 ) {
-  var writer = new_run()
-  expect writer.write_from(first) == :written
+  expect write_from(first) == :written
   var as_written = io.read(path)
   for event in events {
     found = io.read(path)
     match event {
       :write(files) if found == as_written => {
-        expect writer.write_from(files) == :written
+        expect write_from(files) == :written
         as_written = io.read(path)
       }
-      :write(files) => expect writer.write_from(files) == :in_the_way and io.read(path) == found
+      :write(files) => expect write_from(files) == :in_the_way and io.read(path) == found
       :change(splice) => io.save(path, splice.apply(found))
       :undo => io.save(path, as_written)
-      :restart => writer = new_run()
     }
   }
 }
 
 test "a change at any place in a sheet is kept, whatever has become of its lines" {
-  var writer = new_run()
   was = Files { reworded: [false, false], ferry_line: :damaged, is_island_done: true }
-  expect writer.write_from(was) == :written
+  expect write_from(was) == :written
   as_written = io.read(path)
 
   now = Files { ..was, ferry_line: each(FerryLine.damaged, :finished) }
@@ -162,6 +148,6 @@ test "a change at any place in a sheet is kept, whatever has become of its lines
     edited = Splice { at: u16(at), removed: u8(removed), typed: copy typed.bytes }.apply(as_written)
     if edited == as_written { continue }
     io.save(path, edited)
-    expect (at, writer.write_from(now)) == (at, :in_the_way) and io.read(path) == edited
+    expect (at, write_from(now)) == (at, :in_the_way) and io.read(path) == edited
   }
 }

@@ -76,4 +76,4 @@ fn line_entry(line: UnfinishedLine) -> Text {
 // Every row after the first is indented, so that none can pass for a step or a line of its own.
 fn entry(words: Str) -> Text { plain_breaks(words).replace("\n", "\n  ") + "\n" }
 
-pub fn plain_breaks(words: Str) -> Text { words.replace("\r\n", "\n").replace("\r", "\n") }
+fn plain_breaks(words: Str) -> Text { words.replace("\r\n", "\n").replace("\r", "\n") }

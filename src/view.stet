@@ -9,7 +9,6 @@ import ./plan_panels
 import ./sheet_writer { Outcome }
 import ./sheets { Sheet }
 import ./story { Story }
-import ./translation { Translation }
 
 // What the user has chosen. It goes by names, since a save can move things up and down their lists.
 pub type Choices {
@@ -56,7 +55,7 @@ const language_columns = [
   ui.TableColumn { title: "Lines" },
 ]
 
-pub fn show(board: Board, edit choices: Choices, write: fn(Sheet, Story, Translation) -> Outcome) {
+pub fn show(board: Board, edit choices: Choices, write: fn(Sheet) -> Outcome) {
   choices.forget_lost_ending(board)
   ui.intercept_keys(event => {
     if event is not :key(:char('l'), :ctrl) { choices.notice = none }
@@ -99,21 +98,13 @@ pub fn show(board: Board, edit choices: Choices, write: fn(Sheet, Story, Transla
   key_line(choices.shows_endings)
 }
 
-fn write_sheet(
-  board: Board,
-  choices: Choices,
-  write: fn(Sheet, Story, Translation) -> Outcome,
-) -> Notice {
+fn write_sheet(board: Board, choices: Choices, write: fn(Sheet) -> Outcome) -> Notice {
   if not choices.shows_endings { return no_sheet("press e first, and choose an ending") }
   if board.languages.is_empty() { return no_sheet("there are no translations yet") }
   names = board.languages.keys().sorted()
   name = names[choices.language_among(names)]
   language = board.languages[name]
-  (some(story), some(translation), some(figures)) = (
-    board.story,
-    language.translation,
-    language.figures,
-  ) else return no_sheet("{name} has no figures yet")
+  figures = language.figures else return no_sheet("{name} has no figures yet")
 
   ending = figures.endings.get(plan_panels.position_of(choices.ending, figures.endings))
     else return no_sheet("the map has no endings")
@@ -123,7 +114,7 @@ fn write_sheet(
     :no_way_in => no_sheet("no way leads to {ending.name} from the start")
     :work(_, _) => {
       sheet = Sheet.of(name, board.is_old(language), figures, ending)
-      report(write(sheet, story, translation), sheet.file_name())
+      report(write(sheet), sheet.file_name())
     }
   }
 }

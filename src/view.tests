@@ -5,6 +5,7 @@ import ./markup
 import ./model { Model, ModelEnding, ModelJob }
 import ./samples { ferry, one_line_file, one_line_map, translation_without }
 import ./sketches { sketch_map, sketch_translation }
+import ./translation { Translation }
 
 const down = "\x1b[B"
 
@@ -32,7 +33,7 @@ fn Screen.save(edit self, name: Str, without: [Str], changes: [(Str, Str)] = [])
 fn Screen.frame_after(edit self, keys: Str) -> Frame {
   @session.send_keys(keys)
   @session.render((edit provider) => with ui.View = edit provider {
-    show(@board, edit @choices, (sheet, _, _) => {
+    show(@board, edit @choices, sheet => {
       @sheets.push(sheet)
       @outcome
     })

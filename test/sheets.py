@@ -37,20 +37,22 @@ french.write_text("{}")
 
 with Meter("story.json", "languages") as meter:
     meter.wait_for("fr: 0 of 20,000")
-    rows = rows_in_two_seconds("ew", 80_001)
-    assert rows[-3:] == [
+    rows = rows_in_two_seconds("ew", 80_003)
+    assert rows[-5:-1] == [
         "20000. s19999: 1 line to do, opens 0",
         "s19999.1: not translated",
         "  " + "word " * 40,
+        "",
     ]
+    assert rows[-1].startswith("Meter's mark: ")
     meter.wait_for("Wrote fr-s19999.txt")
     meter.quit()
 
-# Another run has to read all of that sheet back before it may replace it.
+# Another run has to check all of that sheet before it may replace it.
 french.write_text('{"s0.1": "mot"}')
 with Meter("story.json", "languages") as meter:
     meter.wait_for("fr: 1 of 20,000")
-    rows_in_two_seconds("ew", 79_997)
+    rows_in_two_seconds("ew", 79_999)
     meter.wait_for("Wrote fr-s19999.txt")
 
     sheet.unlink()

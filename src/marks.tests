@@ -1,0 +1,100 @@
+import json
+import ./model { Model }
+import ./samples { ferry_map, file_without }
+import ./sheets { map_of, sheet_from }
+
+// Returns a file's text without the empty row and the mark, or none if it doesn't end with those.
+pub fn without_mark(contents: Str) -> Text? {
+  (above, last_row) = (try contents.strip_suffix("\n")).cut_last('\n')
+  if last_row?.starts_with("Meter's mark: ") == true and above.ends_with("\n") {
+    above
+  } else {
+    none
+  }
+}
+
+fn file_for(sheet: Sheet) -> Text { marked(sheet).into_text() else panic("a sheet is UTF-8") }
+
+fn is_known_again(map: Str, translation: Str, at: Size = 0) -> Bool {
+  sheet = sheet_from(map, translation, at)
+  without_mark(file_for(sheet)) == sheet.text() and is_untouched(marked(sheet), sheet)
+}
+
+fn tower() -> Sheet {
+  sheet_from(ferry_map, file_without(["t1", "t3"], [("f1", "Paie.")]))
+}
+
+test "a sheet is untouched whether or not it's marked as old, but only under its own name" {
+  expect is_untouched(marked(tower()), tower())
+  expect is_untouched(marked(Sheet { ..tower(), is_old: true }), tower())
+  expect not is_untouched(marked(tower()), Sheet { ..tower(), language: "de" })
+}
+
+test "a sheet is still untouched once the translation has moved on" {
+  ferry_line = each("", `Paie {fare}.`, `Paie {Fare}.`, "Paye.")
+  later = sheet_from(ferry_map, file_without(["q1"], [("f1", ferry_line), ("t1", `{x}`)]), 1)
+  expect is_untouched(marked(tower()), later)
+}
+
+test "other files aren't sheets" {
+  expect not is_untouched(each("", "\n", "\n\n", "  notes", ferry_map, file_without([])), tower())
+  expect not is_untouched([0xff, 0xfe], tower())
+}
+
+test "a sheet from before there were marks is someone's work" {
+  expect not is_untouched(tower().text(), tower())
+}
+
+test "a sheet that someone has worked in is no longer untouched" {
+  (was, now) = each(
+    ("fr: plan", "Anna's fr: plan"),
+    ("fr: plan", "\u{feff}fr: plan"),
+    ("for tower", "for tower (Anna)"),
+    ("to do\n\n", "to do (OLD)\n\n"),
+    ("2. tower", "2. tower (Anna)"),
+    ("opens 3", "opens 3, Anna"),
+    ("t1: not translated", "t1: done"),
+    ("  Up.\n", "  Monte.\n"),
+    ("  Up.\n", "  Up.\n  → Monte.\n"),
+    ("→ Paie.", `→ Paie {fare}.`),
+    ("t1: not translated\n  Up.\n", ""),
+    ("  The end.\n", "  The end.\n\nAnna takes step 2.\n"),
+  )
+
+  text = file_for(tower())
+  expect text.contains(was) and not is_untouched(text.replace(was, now), tower())
+}
+
+test "a note is noticed wherever it's typed" {
+  (sheet, contents) = (tower(), marked(tower()))
+  note = each("Anna", " ", "\n", "\n  Anna")
+  for at in 0..=contents.size {
+    expect (at, is_untouched(concat([contents[..at], note, contents[at..]]), sheet)) == (at, false)
+  }
+}
+
+test "every sheet for a generated story is untouched" (drawn: Model) {
+  for at, ending in drawn.list_of_endings() {
+    if ending.steps.is_empty() { continue }
+    expect is_known_again(drawn.map_file(), drawn.translation_file(), at)
+  }
+}
+
+test "a sheet is untouched even if its names and texts look like parts of a sheet" {
+  odd = each(
+    "a, b: c",
+    "1. a: plan for b (OLD)",
+    "a\n\n  b\n",
+    "a\r\nb\r",
+    "a\n→ b",
+    "\{a\nb}",
+    file_for(tower()),
+  )
+  translated = each("", `{x}\n\n→ y\r\n`)
+  expect is_known_again(map_of(odd, odd, odd), "\{{json.encode(copy odd)}: \"{translated}\"}")
+}
+
+test "a line isn't taken for an earlier one whose id begins like its own" {
+  map = `{"start": "s", "scenes": {"s": {"lines": {"a": "One", "a: b": "Two"}}}}`
+  expect is_known_again(map, `{"a": "Un"}`)
+}
