@@ -584,3 +584,53 @@ test "an untouched sheet is replaced once the lines that it quotes are reworded"
       .replace(`Das macht {fare} Münzen.`, `Macht {fare}.`)
   })
 }
+
+// The start has no lines, and leads to two endings of one line each. Nothing is translated.
+fn start_with_endings(first: Str, second: Str, languages: [Str]) -> HostProcess {
+  scenes = [
+    "\"start\": \{\"choices\": [\{\"to\": \"{first}\"}, \{\"to\": \"{second}\"}]}",
+    "\"{first}\": \{\"lines\": \{\"a\": \"One\"}}",
+    "\"{second}\": \{\"lines\": \{\"b\": \"Two\"}}",
+  ]
+
+  write_file("story.json", "\{\"start\": \"start\", \"scenes\": \{{scenes.join(",")}}}")
+  for name in languages { write_file("languages/{name}.json", `{}`) }
+  meter = start_command("story.json languages", has_terminal: true)
+  wait(1s)
+  meter
+}
+
+fn is_refused_as_another_plans(meter: HostProcess, file_name: Str) -> Bool {
+  said = screen(meter).words().list().join(" ")
+  said.contains("another plan's sheet. Move {file_name} away")
+}
+
+test "a sheet isn't replaced by that of another ending whose file has the same name"
+    with scenarios {
+  restarts = each(false, true)
+  scenarios.run(main, autostart: false, () => {
+    var meter = start_with_endings("end?", "end!", ["fr"])
+    press(meter, "e\tw", "Wrote fr-end_.txt")
+    first = read_file("languages/fr-end_.txt")
+    if restarts {
+      meter = restart(meter)
+      meter.type_text("e\t")
+    }
+
+    press(meter, "\x1b[Bw", "No sheet was written")
+    expect is_refused_as_another_plans(meter, "fr-end_.txt")
+    expect read_file("languages/fr-end_.txt") == first
+    press(meter, "\x1b[Aw", "Wrote fr-end_.txt")
+  })
+}
+
+test "a sheet isn't replaced by another language's whose file has the same name" with scenarios {
+  scenarios.run(main, autostart: false, () => {
+    meter = start_with_endings("BR-dawn", "dawn", ["pt", "pt-BR"])
+    press(meter, "e\tw", "Wrote pt-BR-dawn.txt")
+    press(meter, "\x1b[C\x1b[Bw", "No sheet was written")
+    expect is_refused_as_another_plans(meter, "pt-BR-dawn.txt")
+    expect read_file("languages/pt-BR-dawn.txt")?.lines().first()
+      == "pt: plan for BR-dawn, 1 line to do"
+  })
+}
