@@ -151,3 +151,25 @@ test "a change at any place in a sheet is kept, whatever has become of its lines
     expect (at, write_from(now)) == (at, :in_the_way) and io.read(path) == edited
   }
 }
+
+// Many of these share a file's name. Those with LF and CR even share their whole text.
+fn look_alike_sheets() -> List<Sheet> {
+  endings = ["", "a", "-a", "a-a", "_-a", "?-a", "_", "?", "\n", "\r"]
+  ["pt", "pt-", "pt-a", "pt-_"].flat_map(language => {
+    endings.map(ending => Sheet { language, ending, is_old: false, steps: [] })
+  })
+}
+
+test "a sheet is only ever replaced by one for the same language and ending" {
+  for first in look_alike_sheets() {
+    first_path: Path = "languages/{first.file_name()}"
+    for second in look_alike_sheets() {
+      expect write("languages", first) == :written
+      as_written = io.read(first_path)
+      outcome = write("languages", Sheet { ..second, is_old: true })
+      expect (first, second, io.read(first_path) != as_written) == (first, second, first == second)
+      expect (outcome == :written) == (first == second or first.file_name() != second.file_name())
+      for sheet in [first, second] { io.remove("languages/{sheet.file_name()}") }
+    }
+  }
+}
