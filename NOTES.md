@@ -1,8 +1,6 @@
 # Notes
 
 ## Open questions about the spec
-- Should two plans whose sheets get one name, such as those for `a/b` and `a b`, be kept apart? For
-  now the later sheet replaces the earlier, and its first line says whose it is.
 - May the meter's limits be widened for a map that's named through a link out of the folder of
   translations? Now that it may write in that folder, the runtime won't follow such a link, so it
   exits with 1, and the map has to be named by a path of its own. `may read anything` in package.stet
@@ -19,8 +17,9 @@
    latest files.
 5. What a scene is said to open up is what finishing it would open up, and no scene is ranked below
    one that opens less.
-6. The meter never changes anyone's files. It only writes sheets, and only replaces one that's
-   exactly as a meter wrote it. It never calls such a sheet someone's work, whatever has changed since.
+6. The meter never changes anyone's files. It only writes sheets, and only replaces a file if it's
+   exactly what a meter wrote for that language and ending. It never calls such a sheet someone's
+   work, whatever has changed since.
 7. A line that's the same as its original always counts as finished.
 8. Figures follow the style of the last good map, in every language.
 9. Finishing a plan's steps makes its ending playable, and no smaller number of lines would.
@@ -88,6 +87,7 @@
   separate characters. Digits may be of any script. The language's name is left as it is.
 - In a sheet, LF, CR LF and CR are each a line break, and are written as LF. One in a name, an id or a
   placeholder starts an indented row, as in a text. Other characters are written as they are.
+- Another plan's sheet that has been written in is called someone's work.
 - A link, a folder or a pipe that has a sheet's name is left alone.
 - Keys wait while a sheet is written. If another meter is writing the same one, `w` waits up to 2
   seconds for it, and then says that none was written.

@@ -91,7 +91,7 @@ the ending's name, any character but a letter of any alphabet, a digit, `-` or `
     dawn.2: not translated
       The boats come home, {name}.
 
-    Meter's mark: ca7ec6491fd135333cf48de46f5c97f6-593ffb3ace9473765a9975d9acf7192d
+    Meter's mark: bcd609b3a0c8d1e843be669499b00bdb-35e8627eed108524c21e8158f2b8f371
 
 It has the panel's words, with nothing wrapped or cut off. Its first line ends in `(OLD)` if the
 figures are old. Until the next key, a message names the sheet or says why none was written, as when
@@ -102,6 +102,9 @@ wrote it, or the lines that it quotes have been reworded. The mark in its last r
 which any meter can tell that it's untouched. Any difference is an edit, even in the line breaks. The
 meter doesn't replace an edited sheet, one from before sheets had marks, or a file of someone's own
 that has the name. It asks you to move that file away.
+
+Two plans can get one name, as those for the endings `end?` and `end!` do. The first sheet then stays,
+and the message says that it's another plan's, and asks you to move it away.
 
 There's one limit: a save in the very instant that the new sheet takes the file's place is lost.
 
@@ -199,7 +202,8 @@ The rules for work sheets are only partly proved.
 - **That a sheet is whole** is tested with a failing disk, crashes and power cuts, and with three
   meters writing at once. **That nobody's work is replaced** is tested with a change at every
   place in a sheet, and with generated edits, between changes to the map and the translation. Also
-  with restarts, links, a pipe, and a save while the new sheet is being written.
+  with restarts, links, a pipe, and a save while the new sheet is being written. That another
+  plan's sheet stays is tested on every pair of 40 plans with look-alike names.
 - **That no save is missed** is tested by running the whole program on a simulated machine, through
   generated mixes of saves, half saves, renames and deletions. After each rest of 3 s or more, the
   languages' shares, endings and OLD marks have to agree with the files.

@@ -15,6 +15,12 @@ pub fn without_mark(contents: Str) -> Text? {
 
 fn file_for(sheet: Sheet) -> Text { marked(sheet).into_text() else panic("a sheet is UTF-8") }
 
+fn is_untouched(contents: [u8], sheet: Sheet) -> Bool { find_obstacle(contents, sheet) is none }
+
+fn is_work(contents: [u8], sheet: Sheet) -> Bool {
+  find_obstacle(contents, sheet) == :someones_work
+}
+
 fn is_known_again(map: Str, translation: Str, at: Size = 0) -> Bool {
   sheet = sheet_from(map, translation, at)
   without_mark(file_for(sheet)) == sheet.text() and is_untouched(marked(sheet), sheet)
@@ -24,10 +30,12 @@ fn tower() -> Sheet {
   sheet_from(ferry_map, file_without(["t1", "t3"], [("f1", "Paie.")]))
 }
 
-test "a sheet is untouched whether or not it's marked as old, but only under its own name" {
+test "a sheet is untouched whether or not it's marked as old, but only for its own plan" {
   expect is_untouched(marked(tower()), tower())
   expect is_untouched(marked(Sheet { ..tower(), is_old: true }), tower())
-  expect not is_untouched(marked(tower()), Sheet { ..tower(), language: "de" })
+  for other in [Sheet { ..tower(), language: "de" }, Sheet { ..tower(), ending: "cave" }] {
+    expect find_obstacle(marked(tower()), other) == :another_plan
+  }
 }
 
 test "a sheet is still untouched once the translation has moved on" {
@@ -37,12 +45,12 @@ test "a sheet is still untouched once the translation has moved on" {
 }
 
 test "other files aren't sheets" {
-  expect not is_untouched(each("", "\n", "\n\n", "  notes", ferry_map, file_without([])), tower())
-  expect not is_untouched([0xff, 0xfe], tower())
+  expect is_work(each("", "\n", "\n\n", "  notes", ferry_map, file_without([])), tower())
+  expect is_work([0xff, 0xfe], tower())
 }
 
 test "a sheet from before there were marks is someone's work" {
-  expect not is_untouched(tower().text(), tower())
+  expect is_work(tower().text(), tower())
 }
 
 test "a sheet that someone has worked in is no longer untouched" {
@@ -62,14 +70,18 @@ test "a sheet that someone has worked in is no longer untouched" {
   )
 
   text = file_for(tower())
-  expect text.contains(was) and not is_untouched(text.replace(was, now), tower())
+  expect text.contains(was) and is_work(text.replace(was, now), tower())
+}
+
+test "another plan's sheet is someone's work once it's been written in" {
+  expect is_work(file_for(tower()).replace("Up.", "Monte."), Sheet { ..tower(), ending: "cave" })
 }
 
 test "a note is noticed wherever it's typed" {
   (sheet, contents) = (tower(), marked(tower()))
   note = each("Anna", " ", "\n", "\n  Anna")
   for at in 0..=contents.size {
-    expect (at, is_untouched(concat([contents[..at], note, contents[at..]]), sheet)) == (at, false)
+    expect (at, is_work(concat([contents[..at], note, contents[at..]]), sheet)) == (at, true)
   }
 }
 

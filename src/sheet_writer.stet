@@ -1,15 +1,13 @@
-// Saves sheets in the folder of translations, without ever replacing anyone's work.
+// Saves sheets in the folder of translations, without ever replacing anyone's work or plan.
 import io
 import system { FsError }
-import ./marks { is_untouched, marked }
+import ./marks { Obstacle, find_obstacle, marked }
 import ./sheets { Sheet }
 
 // Another meter may have been suspended as it wrote the same sheet, and keys wait meanwhile.
 const time_to_wait_turn = 2s
 
-pub type Outcome = written | in_the_way | failed(FsError)
-
-type InTheWay {}
+pub type Outcome = written | in_the_way(Obstacle) | failed(FsError)
 
 pub fn write(folder: Path, sheet: Sheet) -> Outcome {
   // It only says that the sheet was written once all of it has been saved.
@@ -21,7 +19,7 @@ pub fn write(folder: Path, sheet: Sheet) -> Outcome {
 
   save("{folder}/{sheet.file_name()}", sheet) catch e {
     return match e {
-      InTheWay(_) => :in_the_way
+      Obstacle(obstacle) => :in_the_way(obstacle)
       io.Error(error) => :failed(error.reason)
     }
   }
@@ -37,12 +35,18 @@ fn save(path: Path, sheet: Sheet) {
 
   claim never uses files except [files.read, io.update]
 
-  if io.stat_no_follow(path) is some(stat) and stat.kind is not :file { fail InTheWay {} }
+  if io.stat_no_follow(path) is some(stat) and stat.kind is not :file {
+    fail Obstacle.someones_work
+  }
+
   io.update(path, wait: time_to_wait_turn, f: existing => {
     claim if succeeds { result == marked(sheet) }
-    claim if succeeds and existing is some(contents) { is_untouched(contents, sheet) }
+    claim if succeeds and existing is some(contents) { find_obstacle(contents, sheet) is none }
 
-    if existing is some(contents) and not is_untouched(contents, sheet) { fail InTheWay {} }
+    if existing is some(contents) and find_obstacle(contents, sheet) is some(obstacle) {
+      fail obstacle
+    }
+
     marked(sheet)
   })
 }

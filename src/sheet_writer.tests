@@ -42,7 +42,7 @@ test "someone's notes are never replaced, even in a sheet" {
   expect write_for(["f1", "t1"]) == :written
   notes = each("Ask Anna.\n", "{text_for(["f1", "t1"])}  Monte.\n", ferry_map)
   io.save(path, notes)
-  expect write_for(["t1"]) == :in_the_way and io.read_text(path) == notes
+  expect write_for(["t1"]) == :in_the_way(:someones_work) and io.read_text(path) == notes
 }
 
 test "a link or a folder with a sheet's name is left alone, and so is what the link leads to" {
@@ -55,7 +55,7 @@ test "a link or a folder with a sheet's name is left alone, and so is what the l
   }
 
   before = copy Fs.files
-  expect write_for(["t1"]) == :in_the_way and Fs.files == before
+  expect write_for(["t1"]) == :in_the_way(:someones_work) and Fs.files == before
   expect io.stat_no_follow(path)?.kind != :file
 }
 
@@ -129,7 +129,8 @@ test "whatever has happened since, a file is replaced just when it's as a meter 
         expect write_from(files) == :written
         as_written = io.read(path)
       }
-      :write(files) => expect write_from(files) == :in_the_way and io.read(path) == found
+      :write(files) =>
+        expect write_from(files) == :in_the_way(:someones_work) and io.read(path) == found
       :change(splice) => io.save(path, splice.apply(found))
       :undo => io.save(path, as_written)
     }
@@ -148,7 +149,7 @@ test "a change at any place in a sheet is kept, whatever has become of its lines
     edited = Splice { at: u16(at), removed: u8(removed), typed: copy typed.bytes }.apply(as_written)
     if edited == as_written { continue }
     io.save(path, edited)
-    expect (at, write_from(now)) == (at, :in_the_way) and io.read(path) == edited
+    expect (at, write_from(now)) == (at, :in_the_way(:someones_work)) and io.read(path) == edited
   }
 }
 
@@ -168,7 +169,8 @@ test "a sheet is only ever replaced by one for the same language and ending" {
       as_written = io.read(first_path)
       outcome = write("languages", Sheet { ..second, is_old: true })
       expect (first, second, io.read(first_path) != as_written) == (first, second, first == second)
-      expect (outcome == :written) == (first == second or first.file_name() != second.file_name())
+      clashes = first != second and first.file_name() == second.file_name()
+      expect outcome == if clashes { :in_the_way(:another_plan) } else { :written }
       for sheet in [first, second] { io.remove("languages/{sheet.file_name()}") }
     }
   }

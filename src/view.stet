@@ -125,8 +125,14 @@ fn no_sheet(reason: Str) -> Notice { Notice { text: "No sheet was written: {reas
 fn report(outcome: Outcome, file_name: Str) -> Notice {
   match outcome {
     :written => Notice { text: "Wrote {file_name}", style: bold }
-    :in_the_way =>
-      no_sheet("it might replace someone's work. Move {file_name} away, and press w again")
+    :in_the_way(obstacle) => {
+      harm = match obstacle {
+        :someones_work => "might replace someone's work"
+        :another_plan => "would replace another plan's sheet"
+      }
+
+      no_sheet("it {harm}. Move {file_name} away, and press w again")
+    }
     :failed(reason) => Notice {
       text: "The sheet couldn't be written: {reason} ({file_name})",
       style: alarm,

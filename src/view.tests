@@ -1,6 +1,7 @@
 // A Session runs the view with no terminal.
 import extra/tui { Frame }
 import ./json_file { Problem }
+import ./marks { Obstacle }
 import ./markup
 import ./model { Model, ModelEnding, ModelJob }
 import ./samples { ferry, one_line_file, one_line_map, translation_without }
@@ -714,8 +715,11 @@ test "a sheet that wasn't written is never said to be" {
   screen.outcome = :failed(:full)
   expect screen.after("ew")
     .contains("The sheet couldn't be written: the disk is full (es-cave.txt)")
-  screen.outcome = :in_the_way
+  screen.outcome = :in_the_way(:someones_work)
   expect screen.after("w").contains("No sheet was written: it might replace someone's work.")
+  expect screen.after().contains("es-cave.txt") and not screen.after().contains("Wrote")
+  screen.outcome = :in_the_way(:another_plan)
+  expect screen.after("w").contains("No sheet was written: it would replace another plan's sheet.")
   expect screen.after().contains("es-cave.txt") and not screen.after().contains("Wrote")
 }
 
@@ -741,7 +745,7 @@ test "whatever else there is to say, w's message shows at 80 by 24, with the sel
   var screen = Screen.new()
   screen.save("es", ["f1"])
   screen.clutter(clutter)
-  screen.outcome = :in_the_way
+  screen.outcome = :in_the_way(each(Obstacle.all))
   for (keys, selected) in [("w", "│ferry "), ("ew", "│tower ")] {
     shown = screen.after(keys)
     expect shown.contains("No sheet was") and shown.contains(selected) and shown.contains("q quit")
