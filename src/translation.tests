@@ -81,6 +81,28 @@ test "a percent placeholder is named with its position if only that's wrong, or 
   expect flaw_of("%1$s and %2$s", "%s", :percent) == mismatch(["%2$s"], [])
 }
 
+test "a percent placeholder with a length, or a rarer letter, has to survive like any other" {
+  expect flaw_of("%ld coins", "pièces", :percent) == mismatch(["%ld"], [])
+  expect verdict("%ld coins", "pièces", :percent) == :damaged
+  expect verdict("%ld coins", "%d pièces", :percent) == :damaged
+  expect verdict("%lld coins", "%ld pièces", :percent) == :damaged
+  expect verdict("%s has %ld coins", "%ld pièces pour %s", :percent) == :damaged
+  expect verdict("Press %c", "Appuie", :percent) == :damaged
+  expect verdict("%(n)zu left", "Il en reste", :percent) == :damaged
+  expect verdict(
+    `{n, plural, other {%ld coins}}`,
+    `{n, plural, one {pièce} other {%ld pièces}}`,
+    :percent,
+  ) == :damaged
+}
+
+test "such a placeholder is numbered like any other, and only looked for in the percent style" {
+  expect verdict("%ld coins, %s", "%2$s : %1$ld pièces", :percent) == :finished
+  expect verdict("Press %c for %.1g kg", "Appuie sur %c pour %.1g kg", :percent) == :finished
+  expect verdict("100%%light, 5%l, 5%lk", "Léger", :percent) == :finished
+  expect verdict("%ld coins", "pièces") == :finished
+}
+
 test "a plural that has lost its partner, or gained one, is named" {
   cats = `{n, plural, other {# cats}}`
   expect flaw_of(cats, `{m, plural, other {# chats}}`)
