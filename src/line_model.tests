@@ -19,11 +19,16 @@ fn is_between(text: Str, open: Str, close: Str, barred: Str) -> Bool {
   inside != "" and not inside.bytes.any(byte => barred.has(byte))
 }
 
-// Flags, a width, a precision and a letter.
+// Flags, a width, a precision, a length and a letter.
 fn is_format(text: Str) -> Bool {
   letter = text.bytes.last() else return false
-  if not "sdiufx@".has(letter) { return false }
-  (start, precision) = text[..text.size - 1].cut('.')
+  "sdiufx@ceEgGoX".has(letter) and ["", "h", "hh", "l", "ll", "L", "z"].any(length => {
+    text[..text.size - 1].strip_suffix(length) is some(layout) and is_layout(layout)
+  })
+}
+
+fn is_layout(text: Str) -> Bool {
+  (start, precision) = text.cut('.')
   width = start.trim_start_chars(ascii_set("-+0#"))
   (width == "" or is_number(width)) and is_number(precision else "0")
 }

@@ -52,3 +52,13 @@ test "every short text after a percent sign has the model's placeholders" {
     expect (text, placeholders(text, :percent)) == (text, model_placeholders(text, :percent))
   }
 }
+
+test "every length and every character after it has the model's placeholders, and their numbers" {
+  start = each("%", "%2$", "%(n)", "%-#5.2")
+  for length in short_texts(["h", "l", "L", "z", "j"], 3) {
+    for last in u8(' ')..=u8('~') {
+      text = "{start}{length}{Char(last)} %s"
+      expect (text, placeholders(text, :percent)) == (text, model_placeholders(text, :percent))
+    }
+  }
+}

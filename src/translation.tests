@@ -220,6 +220,7 @@ test "among stray and nested braces, just what's lost or gained is named" (
 // Whole placeholders of each style, their parts, and what's easily taken for one.
 const bits: List<Text> = (
   `%s %s %d %1$s %2$d %2$s %(who)s %-05.2f %#x %% % s 2$ ( `
+    + `%ld %1$ld %lld %c %#hhX %(n)zu %l l `
     + `[name] [é] [[ [ ] {name} {%s[a]} { } # né`
 ).words().map(word => copy word) + [" "]
 
