@@ -118,9 +118,10 @@ Anything in braces, such as `{name}` or `{{help}}`, is a placeholder. If the gam
 too, the map says `"placeholders": "percent"` or `"brackets"` beside its `"start"`, and that style is
 checked outside the braces. The default is `"braces"`, and any other value makes the map unreadable.
 - **percent:** `%`, an optional position (`2$`) or name (`(gold)`), any of the flags `-+0#`, an
-  optional width (`5`) and precision (`.2`), and one of `s d i u f x @`. `%%` and any other `%` are
-  plain text. Those with no position or name are numbered from 1 in order, so `%s %d` means
-  `%1$s %2$d`. To swap them, write `%2$d %1$s`.
+  optional width (`5`) and precision (`.2`), an optional length (`h hh l ll L z`), and one of
+  `s d i u f x @ c e E g G o X`. `%%` and any other `%` are plain text. `%d` doesn't pass for `%ld`.
+  Those with no position or name are numbered from 1 in order, so `%s %d` means `%1$s %2$d`. To swap
+  them, write `%2$d %1$s`.
 - **brackets:** `[`, one or more characters that aren't brackets or braces, and `]`. `[[` is plain
   text.
 
@@ -187,8 +188,9 @@ The rules for work sheets are only partly proved.
 
 ## What's only tested
 - **Placeholders** are compared with a slow model, on every short text of braces, of brackets, and of
-  a percent placeholder's parts. So are the verdicts on generated lines in each style, with stray
-  braces and with branches three deep. Other generated lines lose or gain one placeholder or brace.
+  a percent placeholder's parts, and on every length with every letter. So are the verdicts on
+  generated lines in each style, with stray braces and with branches three deep. Other generated
+  lines lose or gain one placeholder or brace.
 - **What the panel says to mend** is tested on generated lines for braces, and on examples for
   positions, branches and labels. Reading the map's style is tested on examples.
 - **Reading the files, the distances and the screen** are compared with a slow model that tries

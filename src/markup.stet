@@ -36,7 +36,8 @@ pub data Markup {
 const marks = ascii_set("#%[")
 const digits = ascii_set("0123456789")
 const flags = ascii_set("-+0#")
-const conversions = ascii_set("sdiufx@")
+const lengths = ["hh", "h", "ll", "l", "L", "z"]  // The first that fits is taken.
+const conversions = ascii_set("sdiufx@ceEgGoX")
 const parentheses = ascii_set("()")
 const brackets_and_braces = ascii_set(`[]{}`)
 const separators = ascii_set(" \t\n\x0b\x0c\r,\{}")
@@ -196,6 +197,10 @@ fn Markup.read_percent(edit self, text: Str) -> Size? {
   at = text.bytes.skip(text.bytes.skip(at, flags), digits)
   if text.get(at) == '.' and digits.has(try text.get(at + 1)) {
     at = text.bytes.skip(at + 1, digits)
+  }
+
+  if lengths.first_where(length => text[at..].starts_with(length)) is some(length) {
+    at += length.size
   }
 
   if not conversions.has(try text.get(at)) { return none }

@@ -11,7 +11,7 @@ test "placeholders are found side by side, and after a stray brace" {
 test "a percent placeholder may have each of its parts, and only bare ones are numbered" {
   expect placeholders("%s %3$i %(gold)-+0#5.2f%05u %(é é)x %@", :percent)
     == ["%1$s", "%3$i", "%(gold)-+0#5.2f", "%2$05u", "%(é é)x", "%3$@"]
-  expect placeholders("%%s %%%d % d %.f %ld %S %()s %(a(b))s %$s %1$(a)s %", :percent) == ["%1$d"]
+  expect placeholders("%%s %%%d % d %.f %lk %S %()s %(a(b))s %$s %1$(a)s %", :percent) == ["%1$d"]
 }
 
 test "a bracket placeholder has something in it, and no bracket or brace" {
