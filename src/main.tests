@@ -305,9 +305,13 @@ test "a language is dropped just when the meter has watched its file stay away f
 const demo_map: [u8] = embed "../demo/story.json"
 const demo_languages = embed "../demo/languages/"
 
-fn start_demo() -> HostProcess {
+fn write_demo() {
   write_file("story.json", demo_map)
   for (name, contents) in demo_languages { write_file("languages/{name}", contents) }
+}
+
+fn start_demo() -> HostProcess {
+  write_demo()
   meter = start_command("story.json languages", has_terminal: true)
   expect comes_to_show(meter, "de: 2 of 10 scenes playable") and comes_to_show(meter, "│fr ")
   meter
@@ -498,10 +502,10 @@ fn edit_file(path: Str, was: Str, now: Str) -> Text {
   text.replace(was, now)
 }
 
-fn restart(meter: HostProcess) -> HostProcess {
+fn restart(meter: HostProcess, map: Str = "story.json") -> HostProcess {
   meter.type_text("q")
   expect meter.wait_for_exit(1s) == 0
-  next = start_command("story.json languages", has_terminal: true)
+  next = start_command("{map} languages", has_terminal: true)
   wait(1s)
   next
 }
@@ -632,5 +636,41 @@ test "a sheet isn't replaced by another language's whose file has the same name"
     expect is_refused_as_another_plans(meter, "pt-BR-dawn.txt")
     expect read_file("languages/pt-BR-dawn.txt")?.lines().first()
       == "pt: plan for BR-dawn, 1 line to do"
+  })
+}
+
+// Returns the names in the table of languages. It only has room for three, so this scrolls it.
+fn languages_on(meter: HostProcess) -> List<Text> {
+  var names = Set<Text>()
+  for end_or_home in ["\x1b[F", "\x1b[H"] {
+    meter.type_text(end_or_home)
+    wait(100ms)
+    rows = screen(meter).cut_text("╰").0.lines().filter(row => row.starts_with("│"))
+    for row in rows[1..] { names.add(row.trim_prefix("│").cut(' ').0) }
+  }
+
+  names.keys().sorted()
+}
+
+test "links to a map outside the folder aren't languages, and the map may be named by one"
+    with scenarios {
+  named = each("story.json", "languages/story.json")
+  scenarios.run(main, autostart: false, () => {
+    write_demo()
+    link("languages/story.json", to: "../story.json")
+    link("languages/adventure.json", to: "../story.json")
+    meter = start_command("{named} languages", has_terminal: true)
+    wait(1s)
+    expect languages_on(meter) == ["de", "es", "fr"] and row_of(meter, "de").starts_with("de 27% ")
+
+    _ = edit_file("story.json", `"quay.1":`, `"quay.0": "Night falls.", "quay.1":`)
+    wait(1s)
+    expect languages_on(meter) == ["de", "es", "fr"] and row_of(meter, "de").starts_with("de 0% ")
+
+    move("languages/fr.json", "fr.json")
+    link("languages/fr.json", to: "../fr.json")
+    next = restart(meter, named)
+    expect languages_on(next) == ["de", "es", "fr"] and row_of(next, "fr") == "fr no figures yet"
+    press(next, "\x1b[D", "Can't read fr.json")
   })
 }
