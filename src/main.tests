@@ -96,24 +96,45 @@ test "a map that's given by a link with another name isn't taken for a language"
   })
 }
 
-// Where a link among the translations leads.
-type Target = map | translation | outside | nowhere | itself
+// Where a link among the translations leads, and by what way.
+type Target =
+  | map
+  | map_by_link_outside
+  | map_by_link_inside
+  | map_by_linked_folder
+  | translation
+  | outside
+  | outside_by_link_inside
+  | copy_of_map
+  | nowhere
+  | itself
 
 test "however the map is named and whatever is linked, the languages are the other files"
     with scenarios {
   (map, map_from_folder) = each(("game/tale.json", "tale.json"), ("tale.json", "../tale.json"))
-  named = each(map, "story.json", "alias.json")
   target = each(Target.all)
+  is_map = target is :map | :map_by_link_outside | :map_by_link_inside | :map_by_linked_folder
+  named =
+    each(map, "story.json", "alias.json", if is_map { "game/story.json" } else { "game/.map" })
   scenarios.run(main, autostart: false, () => {
     write_file(map, ferry_map)
     write_file("game/es.json", file_without(["f1"]))
     write_file("outside.json", file_without([]))
+    write_file("copy.json", ferry_map)
     link("story.json", to: map)
     link("alias.json", to: map)
+    link("game/.map", to: map_from_folder)
+    link("game/.outside", to: "../outside.json")
+    link("game/up", to: "..")
     link("game/story.json", to: match target {
       :map => map_from_folder
+      :map_by_link_outside => "../alias.json"
+      :map_by_link_inside => ".map"
+      :map_by_linked_folder => "up/alias.json"
       :translation => "es.json"
       :outside => "../outside.json"
+      :outside_by_link_inside => ".outside"
+      :copy_of_map => "../copy.json"
       :nowhere => "gone.json"
       :itself => "story.json"
     })
@@ -122,10 +143,14 @@ test "however the map is named and whatever is linked, the languages are the oth
     wait(1s)
     expect row_of(meter, "es") == "es 33% 91% 1/3" and row_of(meter, "tale") == ""
     expect row_of(meter, "story") == match target {
-      :map if map.starts_with("game/") => ""
+      _ if is_map => ""
       :translation => "story 33% 91% 1/3"
       else => "story no figures yet"
     }
+
+    write_file(map, File.map.text(:third))
+    wait(1s)
+    expect row_of(meter, "es") == "es 41% 91% 1/3"
   })
 }
 
