@@ -1,10 +1,7 @@
 # Notes
 
 ## Open questions about the spec
-- May the meter's limits be widened for a map that's named through a link out of the folder of
-  translations? Now that it may write in that folder, the runtime won't follow such a link, so it
-  exits with 1, and the map has to be named by a path of its own. `may read anything` in package.stet
-  would bring that back, but the ticket doesn't call for so much.
+None.
 
 ## Rules that must always hold
 1. A scene is never called playable unless a player can get there from the start, and through it,
@@ -29,12 +26,12 @@
 12. A sheet has exactly the steps and lines of the plan that was selected when `w` was pressed.
 13. If the meter says that it wrote a sheet, the whole sheet is there.
 14. A sheet is never taken for a language, and changes no figure.
+15. The meter changes nothing outside the folder of translations.
 
 ## Other rules
 - A line that's the same as its original counts as translated, and is pointed out.
 - A scene opens up the finished lines that would become playable if it alone were finished, its own
   included. So a scene behind another unfinished one opens nothing yet.
-- A translation that's a link out of the folder can't be read.
 - Ties in the ranking go first to a scene that a player can get to now, then to the one that's fewer
   choices from the start, then to the one with fewer lines to do, and then by the map's order.
 - A scene that the user has moved to stays selected until it's finished. At the start, and after a

@@ -47,7 +47,10 @@ The second is a folder with a UTF-8 file for each language, such as fr.json:
 
     { "quay.1": "{name}, tu as {coins} pièces.", "quay.board": "Monter à bord", "deck.1": "" }
 
-The meter follows no link that leads out of that folder. If it has one to the map, name the map itself.
+The folder may also hold the map, or links to it, and the map may be named by any of them. They aren't
+listed as languages. Chains of links are traced as the system would follow them, but only when the
+meter starts, so restart it after adding one. A translation that's a link out of the folder is listed,
+but can't be read. The meter is allowed to read anywhere, and to write only in that folder.
 
 ## Endings and plans
 An ending is a scene with no choices. If the game loops back to its title, the map can instead name
@@ -210,22 +213,27 @@ The rules for work sheets are only partly proved.
   generated mixes of saves, half saves, renames and deletions. After each rest of 3 s or more, the
   languages' shares, endings and OLD marks have to agree with the files.
 - **When a language is dropped** is tested in the same way, with the meter held up and the file or
-  the folder moved away. Telling the map from the languages is tried with each kind of link.
+  the folder moved away. Telling the map from the languages is tried with each kind of link,
+  and with chains of them.
 - **That the ranking and the OLD mark stay on the screen** is tested with generated messages at many
   sizes, and which scene or ending is selected with generated keys and saves. So is that an ending
   shows with its first step, at 80 by 24.
 - **That the first part of a file can't be read,** that a choice's label is one of its scene's lines,
   what's blank, what goes in the history, and how the charts are drawn, are tested on examples.
-- **The built program** is run by five scripts. One has 20,000 scenes and 200,000 lines, in a shape
+- **The built program** is run by six scripts. One has 20,000 scenes and 200,000 lines, in a shape
   that's slow to rank, which takes a second or two for each language. More choices would take longer.
   Another has branches 3,000 deep, which take about 3 s. That grows with the square of the depth.
   A third has 5,000 endings with 10,000 steps each, which are measured in about half a second. Only
   the selected ending's steps are worked out, which takes a few milliseconds for each key. A fourth
   writes and then replaces a sheet of 20,000 steps, in about a quarter of a second each time.
+  A fifth has real links to the map, and to a translation and a sheet outside the folder.
 
 ## What's checked as it runs
 Every choice leads to a scene that the map has. No count has more that's playable than finished, or
 more that's finished than there is. Every branching placeholder has an `other` branch.
+
+The runtime refuses any change to a file outside the folder of translations, by the limits in
+package.stet.
 
 Each time the routes are found, the meter checks that no choice leads to a scene that was missed, or
 leads to one more cheaply than its route. It would panic rather than show such a plan. That this

@@ -46,9 +46,13 @@ fn find_project(options: Options) -> Project {
   map_stat = io.stat(map) else fail io.error(map, :missing)
   if map_stat.kind is not :file { fail io.error(map, :not_file) }
 
-  // A name that can't be looked up is left for the watcher, which shows what's wrong with it.
-  map_names = names.filter(name => io.is_same_file(map, "{folder}/{name}") catch _ { false })
-  Project { map, folder, map_names }
+  Project { map, folder, map_names: names.filter(name => leads_to(map, "{folder}/{name}")) }
+}
+
+// Links are followed out of the folder, but only to see where they lead. One that can't be traced
+// is left for the watcher, which shows what's wrong with it.
+fn leads_to(map: Path, entry: Path) -> Bool {
+  io.is_same_file(map, entry.any_links()) catch _ { false }
 }
 
 fn run_screen(folder: Path, changes: tasks.Notify) -> ui.Ending {
