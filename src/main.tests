@@ -699,3 +699,22 @@ test "links to a map outside the folder aren't languages, and the map may be nam
     press(next, "\x1b[D", "Can't read fr.json")
   })
 }
+
+test "a chosen scene is forgotten when a save finishes the whole language" with scenarios {
+  scenarios.run(main, autostart: false, () => {
+    meter = start_demo()
+    first = read_file("languages/de.json") else panic("the demo has German")
+    press(meter, "\t\x1b[F", "dawn.2: not translated")
+
+    finished = first
+      .replace(`"dawn.2": ""`, `"dawn.2": "Die Boote kommen heim, {name}."`)
+      .replace(`{fare} Münzen.`, `{fare} Münzen, {name}.`)
+      .replace(`"chapel.1": ""`, `"chapel.1": "{count} Kerzen brennen."`)
+      .replace(`""`, `"Ja."`)
+    write_file("languages/de.json", finished)
+    expect comes_to_show(meter, "Every line is finished.")
+
+    write_file("languages/de.json", first)
+    expect comes_to_show(meter, `ferry.1: missing {name}`) and not screen(meter).contains("dawn.2")
+  })
+}
