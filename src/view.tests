@@ -527,6 +527,31 @@ test "a scene that's finished while the ranking is hidden is no longer the chose
   expect screen.selected_after("e") == "es ferry"
 }
 
+// What the screen has room for, or has been told to show, when a save is made.
+type Sight = ranking | endings | one_row
+
+test "a chosen scene lasts through just those saves that leave it unfinished, whatever is in sight" {
+  ranked = [("ferry", "f1"), ("market", "m1"), ("tower", "t1"), ("attic", "a1")]
+  ids = ranked.map(scene => scene.1)
+  (chosen, sight) = (each(1..4), each(Sight.all))
+  left_to_do = ids.filter(_ => each(false, true))
+
+  var screen = Screen.new()
+  screen.save("es", ids)
+  expect screen.selected_after("\t" + down.repeat(chosen)) == "es {ranked[chosen].0}"
+
+  swap = if sight == :endings { "e" } else { "" }
+  if sight == :one_row { screen.session.resize((80, 1)) }
+  _ = screen.after(swap)
+  screen.save("es", left_to_do)
+  _ = screen.after()
+
+  screen.save("es", ids)
+  screen.session.resize((80, 24))
+  selected = if left_to_do.has(ids[chosen]) { chosen } else { 0 }
+  expect screen.selected_after(swap) == "es {ranked[selected].0}"
+}
+
 type ToDo = Int where 0 <= it <= 2
 
 type EndingMove =
