@@ -38,8 +38,7 @@ pub fn lay_out(is_wide: Bool, draw: fn(Bool)) {
 }
 
 fn panels(jobs: [Job], edit scene: Text?, has_details: Bool) {
-  chosen = jobs.find_where(job => job.name == scene)
-  was = chosen else 0
+  was = jobs.find_where(job => job.name == scene) else 0
   var selected = was
   ui.panel("Finish next", width: :weighted(5), () => {
     selected = ui.table_list("scenes", columns, jobs.size, was, (row, column) => {
@@ -52,7 +51,7 @@ fn panels(jobs: [Job], edit scene: Text?, has_details: Bool) {
     ui.panel(job.name, width: :weighted(6), () => ui.component(job.name, () => details(job)))
   }
 
-  if selected != was or chosen is none {
+  if selected != was {
     scene = if selected == 0 { none } else { job.name }
   }
 }

@@ -56,6 +56,7 @@ const language_columns = [
 ]
 
 pub fn show(board: Board, edit choices: Choices, write: fn(Sheet) -> Outcome) {
+  choices.forget_finished_scene(board)
   choices.forget_lost_ending(board)
   ui.intercept_keys(event => {
     if event is not :key(:char('l'), :ctrl) { choices.notice = none }
@@ -140,6 +141,13 @@ fn report(outcome: Outcome, file_name: Str) -> Notice {
   }
 }
 
+// A save can finish the chosen scene while the ranking is empty or out of sight.
+fn Choices.forget_finished_scene(edit self, board: Board) {
+  (some(language), some(name)) = (@language, @scene) else return
+  figures = board.languages.get(language)?.figures else return
+  if not figures.jobs.any(job => job.name == name) { @scene = none }
+}
+
 // A save can take an ending away while the list is out of sight.
 fn Choices.forget_lost_ending(edit self, board: Board) {
   (some(story), some(name)) = (board.story, @ending) else return
@@ -154,13 +162,11 @@ fn Choices.swap_lists(edit self) {
 }
 
 fn lower_panels(language: Str, figures: Figures, edit choices: Choices, is_wide: Bool) {
-  if not choices.shows_endings {
-    return job_panels.show(figures.jobs, edit choices.scene, is_wide)
+  if choices.shows_endings {
+    plan_panels.show(language, figures, edit choices.ending, is_wide)
+  } else {
+    job_panels.show(figures.jobs, edit choices.scene, is_wide)
   }
-
-  // The chosen scene can be finished while the ranking is out of sight.
-  if not figures.jobs.any(job => job.name == choices.scene) { choices.scene = none }
-  plan_panels.show(language, figures, edit choices.ending, is_wide)
 }
 
 // A narrow screen has no charts to hide, and no room to say so.
