@@ -100,11 +100,11 @@ It has the panel's words, with nothing wrapped or cut off. Its first line ends i
 figures are old. Until the next key, a message names the sheet or says why none was written, as when
 the plan has no steps or the folder is gone. A sheet is never taken for a language.
 
-Press `w` again when the plan has moved on, and the sheet is replaced, even if a teammate's meter
-wrote it, or the lines that it quotes have been reworded. The mark in its last row is a checksum, by
-which any meter can tell that it's untouched. Any difference is an edit, even in the line breaks. The
-meter doesn't replace an edited sheet, one from before sheets had marks, or a file of someone's own
-that has the name. It asks you to move that file away.
+Press `w` again when the plan has moved on, and the sheet is replaced, even if the lines that it quotes
+have been reworded. So is one that a teammate's meter wrote, if your account may write to it. The mark
+in its last row is a checksum, by which any meter can tell that it's untouched. Any difference is an
+edit, even in the line breaks. The meter doesn't replace an edited sheet, one from before sheets had
+marks, or a file of someone's own that has the name. It asks you to move that file away.
 
 Two plans can get one name, as those for the endings `end?` and `end!` do. The first sheet then stays,
 and the message says that it's another plan's, and asks you to move it away.
@@ -185,9 +185,13 @@ The rules for work sheets are only partly proved.
   it takes the selected plan, and that all of this gets into the sheet's text, are only tested.
 - **If the meter says that it wrote a sheet, the whole sheet is there.** It's proved that a sheet only
   counts as written once its text has been saved. The file's name and the message are only tested.
-- **The meter doesn't replace anyone's work.** It's proved that only the code that saves sheets can
-  change a file. That it saves nothing else, and leaves translations and other people's files alone,
-  is only tested.
+- **The meter doesn't replace anyone's work, or another plan's sheet.** It's proved that only the code
+  that saves sheets can change a file, and that it only replaces one whose mark it has accepted. That
+  the mark gives away every edit and every other plan rests on SHA-256, and is only tested. So is
+  leaving links, folders and pipes alone.
+- **An untouched sheet is never called someone's work.** It's proved that what a meter writes is
+  accepted for any later sheet with the same language and ending, and is at worst called another
+  plan's. Reading it back from the disk, and the message, are only tested.
 
 ## What's only tested
 - **Placeholders** are compared with a slow model, on every short text of braces, of brackets, and of

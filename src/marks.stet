@@ -14,6 +14,18 @@ pub type Obstacle = someones_work | another_plan
 
 // Returns the contents of the sheet's file.
 pub fn marked(sheet: Sheet) -> List<u8> {
+  claim result.starts_with(sheet.text())
+
+  // Whatever has changed since, the file isn't called someone's work, and its own plan may replace
+  // it.
+  claim every later: Sheet {
+    match find_obstacle(result, later) {
+      none => true
+      some(:another_plan) => later.language != sheet.language or later.ending != sheet.ending
+      some(:someones_work) => false
+    }
+  }
+
   with_checksum(concat([
     sheet.text(),
     "\nMeter's mark: ",
