@@ -48,9 +48,10 @@ The second is a folder with a UTF-8 file for each language, such as fr.json:
     { "quay.1": "{name}, tu as {coins} pièces.", "quay.board": "Monter à bord", "deck.1": "" }
 
 The folder may also hold the map, or links to it, and the map may be named by any of them. They aren't
-listed as languages. Chains of links are traced as the system would follow them, but only when the
-meter starts, so restart it after adding one. A translation that's a link out of the folder is listed,
-but can't be read. The meter is allowed to read anywhere, and to write only in that folder.
+listed as languages. Links, and chains of them, are only traced when the meter starts. One that's added
+later, or that the system can't follow just then, is listed until a restart. A translation that's a
+link out of the folder is listed, but can't be read. The meter is allowed to read anywhere, and to
+write only in that folder.
 
 ## Endings and plans
 An ending is a scene with no choices. If the game loops back to its title, the map can instead name

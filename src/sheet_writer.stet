@@ -33,6 +33,7 @@ fn save(path: Path, sheet: Sheet) {
     any io.update(updated) returned _ { updated == path }
   }
 
+  claim io.update.calls.size <= 1
   claim never uses files except [files.read, io.update]
 
   if io.stat_no_follow(path) is some(stat) and stat.kind is not :file {
