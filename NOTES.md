@@ -4,34 +4,28 @@
 None.
 
 ## Rules that must always hold
-1. A scene is never called playable unless a player can get there from the start, and through it,
-   without meeting an unfinished line. Every scene for which they can is called playable.
+1. A scene or an ending is called playable exactly when a player can get there from the start, and
+   through it, without meeting an unfinished line.
 2. A line that has lost or gained a placeholder, in braces, in the map's style or in any branch,
-   never counts as finished. Nor does a blank one, unless the original is blank too.
+   never counts as finished. Nor does a blank one, unless the original is blank too. A line that's
+   the same as its original always does.
 3. A file that's caught halfway through saving never wipes or changes the figures. They stay on the
    screen, marked as old, until it can be read again. One that's valid JSON counts as whole.
 4. No save is missed. Once it has been measured, figures that aren't marked as old are those of the
-   latest files.
-5. What a scene is said to open up is what finishing it would open up, and no scene is ranked below
-   one that opens less.
-6. The meter never changes anyone's files. It only writes sheets, and only replaces a file if it's
-   exactly what a meter wrote for that language and ending. It never calls such a sheet someone's
-   work, whatever has changed since.
-7. A line that's the same as its original always counts as finished.
-8. Figures follow the style of the last good map, in every language.
-9. Finishing a plan's steps makes its ending playable, and no smaller number of lines would.
-10. An ending is called playable exactly when a player can reach it and read it without meeting an
-    unfinished line.
-11. What a step is said to open is what finishing it would open, once the steps before it are done.
-12. A sheet has exactly the steps and lines of the plan that was selected when `w` was pressed.
-13. If the meter says that it wrote a sheet, the whole sheet is there.
-14. A sheet is never taken for a language, and changes no figure.
-15. The meter changes nothing outside the folder of translations.
+   latest files. In every language, they follow the style of the last good map.
+5. What a scene or a step is said to open is what finishing it would open: a scene by itself, and a
+   step once those before it are done. No scene is ranked below one that opens less.
+6. Finishing a plan's steps makes its ending playable, and no smaller number of lines would.
+7. A sheet has exactly the steps and lines of the plan that was selected when `w` was pressed. If the
+   meter says that it wrote one, the whole sheet is there.
+8. The meter never changes anyone's files. It only writes sheets, and only in the folder of
+   translations. It only replaces a file if it's exactly what a meter wrote for that language and
+   ending, and it never calls such a sheet someone's work, whatever has changed since.
 
 ## Other rules
-- A line that's the same as its original counts as translated, and is pointed out.
-- A scene opens up the finished lines that would become playable if it alone were finished, its own
-  included. So a scene behind another unfinished one opens nothing yet.
+- A line that's the same as its original is pointed out.
+- What a scene opens includes its own finished lines. One that's behind another unfinished scene
+  opens nothing yet.
 - Ties in the ranking go first to a scene that a player can get to now, then to the one that's fewer
   choices from the start, then to the one with fewer lines to do, and then by the map's order.
 - A scene that the user has moved to stays selected until it's finished. At the start, and after a
@@ -41,13 +35,9 @@ None.
   selection follows the top again. A key that leaves the selection where it was isn't a move.
 - `e` leaves the focus on the languages if it's there, and otherwise puts it on the new list.
 - A plan is shown from its first step whenever the ending or the language changes.
-- A scene whose only choice leads back to itself isn't an ending, unless the map names it.
-  `"endings": null` is the same as leaving the field out.
-- Percentages round down, so 100% means that nothing is left.
+- `"endings": null` is the same as leaving the field out.
 - A scene that nothing leads to counts in the totals, is never playable, and is pointed out.
-- Any choice can be taken. The map has no conditions, such as needing a key.
-- A placeholder has to match exactly, so `{Name}`, `{ name }` and `{{name}}` don't pass for `{name}`.
-  Nor does `{name}}`, even if the original has a partnerless brace elsewhere.
+- `{name}}` doesn't pass for `{name}`, even if the original has a partnerless brace elsewhere.
 - Partnerless braces are counted together, whichever way they face.
 - The name in `%(gold)s` is one or more characters that aren't parentheses.
 - A branching placeholder's name, and a `select`'s label, is one word with no comma or brace.
@@ -68,11 +58,9 @@ None.
 - A file that has never been read has no figures, rather than zeros.
 - A language whose file is gone is old for 30 seconds, and is then dropped. Time doesn't count while
   the whole folder is gone, or while the meter is suspended or measuring.
-- Hidden files, subfolders' contents and names that don't end in .json are ignored, and so is the
-  map, under any name that it has in the folder at the start.
+- Hidden files, subfolders' contents and names that don't end in .json are ignored.
 - Files are checked five times a second. On a disk that keeps coarse times, a save just after
   another can take 2 seconds more to show.
-- The history isn't kept from one run to the next.
 - If the map or the folder is missing at the start, or there's no terminal, it exits with 1.
 - The charts need a screen of 70 columns and 23 rows. When room is short they shrink and then go, and
   then so do a scene's lines, before the ranking does. At 80 by 24, its selected scene always shows.

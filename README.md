@@ -99,7 +99,8 @@ the ending's name, any character but a letter of any alphabet, a digit, `-` or `
 
 It has the panel's words, with nothing wrapped or cut off. Its first line ends in `(OLD)` if the
 figures are old. Until the next key, a message names the sheet or says why none was written, as when
-the plan has no steps or the folder is gone. A sheet is never taken for a language.
+the plan has no steps or the folder is gone. A sheet is never taken for a language, and changes no
+figure.
 
 Press `w` again when the plan has moved on, and the sheet is replaced, even if the lines that it quotes
 have been reworded. So is one that a teammate's meter wrote, if your account may write to it. The mark
@@ -133,7 +134,8 @@ In every style, the words in a branching placeholder are there to be translated.
 `{NAME, KIND, LABEL {words} LABEL {words} …}`, as in `{n, plural, one {a coin} other {# coins}}`,
 where KIND is `plural`, `selectordinal` or `select`. It has an `other` branch, and no label twice.
 Except in a `select`, the labels are `zero`, `one`, `two`, `few`, `many`, `other`, or `=` and digits.
-Spaces between the parts don't matter. Anything else in braces has to match exactly.
+Spaces between the parts don't matter. Anything else in braces has to match exactly, so `{Name}`,
+`{ name }` and `{{name}}` don't pass for `{name}`.
 - Each needs a partner in the translation with the same name and kind, with none left over. Several
   with the same name and kind pair up in order.
 - A `select` must keep exactly its labels. The other kinds may add or drop labels, since languages
