@@ -43,8 +43,6 @@ None.
 - A branching placeholder's name, and a `select`'s label, is one word with no comma or brace.
 - A plural's own `#` is one in its words, or in any branch of a `select` inside it. One in a further
   plural, or in a placeholder such as `{x:#}` or `%#x`, isn't, since it wouldn't show this number.
-- A plural may drop any branch but `other`, even the only one that has some placeholder, as in
-  `=0 {{who} has none}`.
 - Bare percent placeholders are numbered afresh in each branch.
 - The panel names a percent placeholder with its position if only the order is wrong, or if the
   original or the translation gives a position itself.

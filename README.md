@@ -23,9 +23,7 @@ In the demo, French is 93% finished and 0% playable. Press ← to see why, then 
 Bars and charts count lines. █ is playable, ▒ is finished but locked away, and · is unfinished.
 "Along the story" has a bar for each number of choices from the start, and "Save by save" has one
 for each change since the meter started. While a file can't be read, as happens halfway through a
-save, the last good figures stay, marked OLD. But a half-overwritten file that is valid JSON counts
-as a whole one. A tool that writes over a file without emptying it, as `rsync --inplace` does, can
-leave one until its save ends.
+save, the last good figures stay, marked OLD.
 
 ## The files
 The first argument is the developer's map. Each line has an id that's unique in the whole story. A
@@ -48,10 +46,7 @@ The second is a folder with a UTF-8 file for each language, such as fr.json:
     { "quay.1": "{name}, tu as {coins} pièces.", "quay.board": "Monter à bord", "deck.1": "" }
 
 The folder may also hold the map, or links to it, and the map may be named by any of them. They aren't
-listed as languages. Links, and chains of them, are only traced when the meter starts. One that's added
-later, or that the system can't follow just then, is listed until a restart. A translation that's a
-link out of the folder is listed, but can't be read. The meter is allowed to read anywhere, and to
-write only in that folder.
+listed as languages. The meter is allowed to read anywhere, and to write only in that folder.
 
 ## Endings and plans
 An ending is a scene with no choices. If the game loops back to its title, the map can instead name
@@ -75,9 +70,6 @@ to the plan, and scroll to read each step's lines and what to mend.
 "Opens 10" means that ten lines that are already finished become playable with this step, once the
 steps before it are done. That includes the step's own and those off the route, and no line counts
 twice in a plan.
-
-Plans ignore conditions such as needing a key, since the map has none. So in a game that has them, a
-player may need more scenes than the plan's.
 
 ## Work sheets
 While the endings are shown, press `w` in any panel to write the selected language's plan for the
@@ -103,15 +95,13 @@ the plan has no steps or the folder is gone. A sheet is never taken for a langua
 figure.
 
 Press `w` again when the plan has moved on, and the sheet is replaced, even if the lines that it quotes
-have been reworded. So is one that a teammate's meter wrote, if your account may write to it. The mark
-in its last row is a checksum, by which any meter can tell that it's untouched. Any difference is an
-edit, even in the line breaks. The meter doesn't replace an edited sheet, one from before sheets had
-marks, or a file of someone's own that has the name. It asks you to move that file away.
+have been reworded. So is one that a teammate's meter wrote. The mark in its last row is a checksum,
+by which any meter can tell that it's untouched. Any difference is an edit, even in the line breaks.
+The meter doesn't replace an edited sheet, one from before sheets had marks, or a file of someone's own
+that has the name. It asks you to move that file away.
 
 Two plans can get one name, as those for the endings `end?` and `end!` do. The first sheet then stays,
 and the message says that it's another plan's, and asks you to move it away.
-
-There's one limit: a save in the very instant that the new sheet takes the file's place is lost.
 
 ## When a line is finished
 A line is unfinished if it's left out, null or blank, or if it doesn't have each of the original's
@@ -145,9 +135,39 @@ Spaces between the parts don't matter. Anything else in braces has to match exac
 - Except in a `select`, if the original's `other` has a `#`, so must the translation's `other`.
   Elsewhere `#` is free.
 
-These rules have limits. Other syntaxes, such as the `$` of `${name}`, are plain text, so losing them
-isn't noticed. A plural's `offset:` isn't understood, so a plural that has one has to match exactly.
-Nor is apostrophe quoting, so the brace in `'{'` counts like any other.
+## Limits
+Some lines count as finished though a player would see something wrong.
+- Other syntaxes, such as the `$` of `${name}`, are plain text, so losing them isn't noticed.
+- An apostrophe before a placeholder, as in `l'{item}`, isn't noticed, though ICU would quote it.
+- Only a plural's `other` has to keep `#`. Russian uses `other` only for fractions, so a Russian line
+  can lose the number wherever a player would see it.
+- A plural may drop any branch but `other`, even the only one that has some placeholder, as in
+  `=0 {{who} has none}`.
+- Swapped tags pass, as `{/i}Non{i}` does for `{i}No{/i}`. In the brackets style, a tag that holds
+  braces or brackets isn't checked as a whole, so `[objets[0]]` passes for `[items[0]]`.
+
+Some lines count as unfinished though they're right.
+- `{n}` is refused in a branch whose original lacks it, where `#` passes.
+- In the percent style, `100%complete` holds a `%c`, and needs `%%`.
+- A plural's `offset:` isn't understood, so a plural that has one has to match exactly.
+- Apostrophe quoting isn't understood, so the brace in `'{'` counts like any other.
+- Only ASCII spaces may come between a branching placeholder's parts, so a no-break space is refused.
+
+Figures, plans and sheets have limits too.
+- The map has no conditions, such as needing a key, so any choice can be taken. In a game that has
+  them, a player may need more scenes than the plan's.
+- Figures aren't marked OLD while a save is being measured. So a sheet that's written then has the
+  earlier plan, with no OLD.
+- A half-overwritten file that is valid JSON counts as a whole one. A tool that writes over a file
+  without emptying it, as `rsync --inplace` does, can leave one until its save ends.
+- Links to the map, and chains of them, are only traced when the meter starts. One that's added later,
+  or that the system can't follow just then, is listed as a language until a restart.
+- A translation that's a link out of the folder is listed, but can't be read.
+- A teammate's sheet can only be replaced if your account may write to it.
+- A save to a sheet is lost if it comes in the very instant that a new sheet takes its place.
+- A story of 20,000 scenes and 200,000 lines can take a second or two to measure in each language, and
+  ten seconds or more if it has ten choices to a scene. Branches that are nested 3,000 deep take about
+  3 seconds, and that grows with the square of the depth.
 
 ## What's proved
 The proofs are about working out the figures from a map and a translation. Noticing a save, reading
