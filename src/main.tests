@@ -4,6 +4,7 @@ import server/scenarios {
   CommandResult, HostProcess, becomes_true, main_host, read_file, remove_file, run_command,
   start_command, wait, write_file,
 }
+import ./keys { ctrl_c, down, end, home, left, right, tab, up }
 import ./marks { without_mark }
 import ./samples { ferry_map, file_without, one_line_file, one_line_map }
 import ./saves { Event, File, Memory, link, move }
@@ -58,7 +59,7 @@ test "a file that's caught in a save just as the meter wakes up keeps its figure
 test "Ctrl-C isn't a success" with scenarios {
   scenarios.run(main, autostart: false, () => {
     meter = start_meter()
-    meter.type_text("\x03")
+    meter.type_text(ctrl_c)
     expect meter.wait_for_exit(1s) == 130
   })
 }
@@ -216,7 +217,7 @@ test "plans follow the map's list of endings, and stay as old ones while it's wr
     write_file("languages/de.json", sketch_translation(ring))
     meter = start_command("story.json languages", has_terminal: true)
     expect comes_to_show(meter, "de: 1 of 3") and row_of(meter, "de") == "de 33% 86% 0/0"
-    meter.type_text("e\t")
+    meter.type_text("e{tab}")
     expect comes_to_show(meter, "The map has no endings.")
 
     first_step = "1. b: 1 line to do, opens 4"
@@ -224,7 +225,7 @@ test "plans follow the map's list of endings, and stay as old ones while it's wr
     wait(3s)
     expect row_of(meter, "de") == "de 33% 86% 0/2"
     expect plan_rows(meter) == [first_step, "b 1 1", "c 2 2"]
-    meter.type_text("\t\x1b[B")
+    meter.type_text("{tab}{down}")
     wait(1s)
     plans: List<Text> = [first_step, "b 1 1", "c 2 2", "2. c: 1 line to do, opens 4"]
     expect plan_rows(meter) == plans
@@ -314,8 +315,8 @@ test "a language is dropped just when the meter has watched its file stay away f
     for spell in spells {
       held_up = 1s * Int(spell.held_up_seconds) + 100ms
       main_host().pause(held_up)
-      if was.paths() is some((home, aside)) { move(aside, home) }
-      if spell.whereabouts.paths() is some((home, aside)) { move(home, aside) }
+      if was.paths() is some((place, aside)) { move(aside, place) }
+      if spell.whereabouts.paths() is some((place, aside)) { move(place, aside) }
       was = spell.whereabouts
       wait(held_up + 7s * spell.sevens)
 
@@ -386,7 +387,7 @@ const later_dawn_sheet = """
 test "w writes the selected plan, which adds no language and changes no figure" with scenarios {
   scenarios.run(main, autostart: false, () => {
     meter = start_demo()
-    press(meter, "e\t\x1b[B", "Plan for dawn")
+    press(meter, "e{tab}{down}", "Plan for dawn")
     before = screen(meter)
     press(meter, "w", "Wrote de-dawn.txt")
     expect read_sheet("languages/de-dawn.txt") == dawn_sheet
@@ -400,7 +401,7 @@ test "w writes the selected plan, which adds no language and changes no figure" 
 test "w works from the languages, and the sheet is there even if q follows at once" with scenarios {
   scenarios.run(main, autostart: false, () => {
     meter = start_demo()
-    meter.type_text("\x1b[Bewq")
+    meter.type_text("{down}ewq")
     expect meter.wait_for_exit(1s) == 0
     expect read_sheet("languages/es-dark.txt") == """
       es: plan for dark, 5 lines to do
@@ -429,7 +430,7 @@ test "the sheet for a file that's cut off is the last good plan, marked as old" 
     french = read_file("languages/fr.json") else panic("the demo has French")
     write_file("languages/fr.json", french.first_bytes(french.size / 2))
     expect comes_to_show(meter, "OLD")
-    press(meter, "\x1b[Dew", "Wrote fr-dawn.txt")
+    press(meter, "{left}ew", "Wrote fr-dawn.txt")
     expect read_sheet("languages/fr-dawn.txt") == """
       fr: plan for dawn, 1 line to do (OLD)
 
@@ -449,7 +450,7 @@ test "w makes no file on the ranking, or for an ending that's playable" with sce
     mend_german_ferry()
     press(meter, "e", "Plan for dawn")
     expect not screen(meter).contains("No sheet")
-    press(meter, "\t\x1b[Bw", "No sheet was written: dark is playable")
+    press(meter, "{tab}{down}w", "No sheet was written: dark is playable")
     expect files_in("languages") == ["de.json", "es.json", "fr.json"]
   })
 }
@@ -461,7 +462,7 @@ test "while the folder is away, w fails without making it, and the meter carries
     press(meter, "e", "Plan for dark")
     move("languages", "away")
     press(meter, "w", "The sheet couldn't be written: no such file or folder")
-    press(meter, "\x1b[C", "es: ")
+    press(meter, right, "es: ")
     expect files_in("languages") is none and files_in("away") == ["de.json", "es.json", "fr.json"]
 
     move("away", "languages")
@@ -487,7 +488,7 @@ test "a teammate's meter brings a sheet up to date, but not once it's been writt
   scenarios.run(main, autostart: false, () => {
     meter = start_demo()
     teammate = start_command("story.json languages", has_terminal: true)
-    press(meter, "e\t\x1b[Bw", "Wrote de-dawn.txt")
+    press(meter, "e{tab}{down}w", "Wrote de-dawn.txt")
     mend_german_ferry()
     press(teammate, "ew", "Wrote de-dawn.txt")
     expect read_sheet("languages/de-dawn.txt") == later_dawn_sheet
@@ -506,7 +507,7 @@ test "notes that are saved in a sheet while a slow disk is writing its next one 
     with scenarios {
   scenarios.run(main, autostart: false, () => {
     meter = start_demo()
-    press(meter, "e\t\x1b[Bw", "Wrote de-dawn.txt")
+    press(meter, "e{tab}{down}w", "Wrote de-dawn.txt")
     mend_german_ferry()
     scenarios.set_disk_fault(:slow(2s))
     meter.type_text("w")
@@ -539,15 +540,15 @@ fn restart(meter: HostProcess, map: Str = "story.json") -> HostProcess {
 // which is either the same one or one that was started afterwards.
 fn after_dawn_sheet(restarts: Bool, work: fn()) -> HostProcess {
   meter = start_demo()
-  press(meter, "e\t\x1b[Bw", "Wrote de-dawn.txt")
+  press(meter, "e{tab}{down}w", "Wrote de-dawn.txt")
   meter.type_text("z")
   work()
   wait(1s)
   if not restarts { return meter }
 
   next = restart(meter)
-  press(next, "e\t", "Plan for ")
-  if not screen(next).contains("Plan for dawn") { press(next, "\x1b[B", "Plan for dawn") }
+  press(next, "e{tab}", "Plan for ")
+  if not screen(next).contains("Plan for dawn") { press(next, down, "Plan for dawn") }
   next
 }
 
@@ -639,25 +640,25 @@ test "a sheet isn't replaced by that of another ending whose file has the same n
   restarts = each(false, true)
   scenarios.run(main, autostart: false, () => {
     var meter = start_with_endings("end?", "end!", ["fr"])
-    press(meter, "e\tw", "Wrote fr-end_.txt")
+    press(meter, "e{tab}w", "Wrote fr-end_.txt")
     first = read_file("languages/fr-end_.txt")
     if restarts {
       meter = restart(meter)
-      meter.type_text("e\t")
+      meter.type_text("e{tab}")
     }
 
-    press(meter, "\x1b[Bw", "No sheet was written")
+    press(meter, "{down}w", "No sheet was written")
     expect is_refused_as_another_plans(meter, "fr-end_.txt")
     expect read_file("languages/fr-end_.txt") == first
-    press(meter, "\x1b[Aw", "Wrote fr-end_.txt")
+    press(meter, "{up}w", "Wrote fr-end_.txt")
   })
 }
 
 test "a sheet isn't replaced by another language's whose file has the same name" with scenarios {
   scenarios.run(main, autostart: false, () => {
     meter = start_with_endings("BR-dawn", "dawn", ["pt", "pt-BR"])
-    press(meter, "e\tw", "Wrote pt-BR-dawn.txt")
-    press(meter, "\x1b[C\x1b[Bw", "No sheet was written")
+    press(meter, "e{tab}w", "Wrote pt-BR-dawn.txt")
+    press(meter, "{right}{down}w", "No sheet was written")
     expect is_refused_as_another_plans(meter, "pt-BR-dawn.txt")
     expect read_file("languages/pt-BR-dawn.txt")?.lines().first()
       == "pt: plan for BR-dawn, 1 line to do"
@@ -667,7 +668,7 @@ test "a sheet isn't replaced by another language's whose file has the same name"
 // Returns the names in the table of languages. It only has room for three, so this scrolls it.
 fn languages_on(meter: HostProcess) -> List<Text> {
   var names = Set<Text>()
-  for end_or_home in ["\x1b[F", "\x1b[H"] {
+  for end_or_home in [end, home] {
     meter.type_text(end_or_home)
     wait(100ms)
     rows = screen(meter).cut_text("╰").0.lines().filter(row => row.starts_with("│"))
@@ -696,7 +697,7 @@ test "links to a map outside the folder aren't languages, and the map may be nam
     link("languages/fr.json", to: "../fr.json")
     next = restart(meter, named)
     expect languages_on(next) == ["de", "es", "fr"] and row_of(next, "fr") == "fr no figures yet"
-    press(next, "\x1b[D", "Can't read fr.json")
+    press(next, left, "Can't read fr.json")
   })
 }
 
@@ -704,7 +705,7 @@ test "a chosen scene is forgotten when a save finishes the whole language" with 
   scenarios.run(main, autostart: false, () => {
     meter = start_demo()
     first = read_file("languages/de.json") else panic("the demo has German")
-    press(meter, "\t\x1b[F", "dawn.2: not translated")
+    press(meter, "{tab}{end}", "dawn.2: not translated")
 
     finished = first
       .replace(`"dawn.2": ""`, `"dawn.2": "Die Boote kommen heim, {name}."`)

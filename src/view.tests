@@ -1,14 +1,13 @@
 // A Session runs the view with no terminal.
 import extra/tui { Frame }
 import ./json_file { Problem }
+import ./keys { ctrl_l, down, end, enter, left, right, shift_tab, tab, up }
 import ./marks { Obstacle }
 import ./markup
 import ./model { Model, ModelEnding, ModelJob }
 import ./samples { ferry, one_line_file, one_line_map, translation_without }
 import ./sketches { sketch_map, sketch_translation }
 import ./translation { Translation }
-
-const down = "\x1b[B"
 
 // `sheets` has each one that the view has asked to write, and `outcome` is what it's told.
 type Screen {
@@ -168,7 +167,7 @@ test "the panel says which label keeps a plural from being one" {
 
 test "Tab and the arrows choose a scene, which stays chosen until it's finished" {
   var screen = Screen.new()
-  expect screen.after("\t{down}").contains("m1: not translated")
+  expect screen.after("{tab}{down}").contains("m1: not translated")
   screen.save("es", ["m1", "f1", "q1"])
   expect screen.after().contains("m1: not translated")
   expect screen.row_with("│market").starts_with("market 1 nothing yet")
@@ -180,7 +179,7 @@ test "Tab and the arrows choose a scene, which stays chosen until it's finished"
 
 test "a chosen scene stays chosen after it has been the best for a while" {
   var screen = Screen.new()
-  expect screen.after("\t{down}").contains("m1: not translated")
+  expect screen.after("{tab}{down}").contains("m1: not translated")
   screen.save("es", ["m1"])
   expect screen.after().contains("m1: not translated")
   screen.save("es", ["m1", "f1"])
@@ -194,7 +193,7 @@ test "the selected scene is the one that was moved to until it's finished, and e
 ) {
   var screen = Screen.new(), chosen: Text? = none
   screen.save("es", ["m1", "f1", "a1"])
-  _ = screen.after("\t")
+  _ = screen.after(tab)
   for move in moves {
     if move is :save(without) {
       ids = List.filled_by(4, at => if without[at] { ["q1", "m1", "f1", "t1"][at] } else { "" })
@@ -206,7 +205,7 @@ test "the selected scene is the one that was moved to until it's finished, and e
     if not ranked.any(name => name == chosen) { chosen = none }
     was = ranked.find_where(name => name == chosen) else 0
     (key, at) = match move {
-      :up => ("\x1b[A", max(was - 1, 0))
+      :up => (up, max(was - 1, 0))
       :down => (down, min(was + 1, ranked.size - 1))
       :save(_) => ("", was)
     }
@@ -222,8 +221,8 @@ test "the selected scene is the one that was moved to until it's finished, and e
 test "Left and Right change the language from any panel, and go back to its best scene" {
   var screen = Screen.new()
   screen.save("fr", ["q2", "m1"])
-  expect screen.after("\t{down}\x1b[C").contains("q2: not translated")
-  expect screen.after("\t\x1b[D").contains("f1: missing")
+  expect screen.after("{tab}{down}{right}").contains("q2: not translated")
+  expect screen.after("{tab}{left}").contains("f1: missing")
 }
 
 test "control characters in a file never reach the terminal" {
@@ -438,14 +437,11 @@ test "the ranking's rows, and each scene's panel, are the model's" (drawn: Model
     == if rows.is_empty() { ["Every line is finished."] } else { ["Scene To do Opens up"] + rows }
 
   for at, job in ranked {
-    details = panel_rows(screen.after(if at == 0 { "\t" } else { down }), 1)
+    details = panel_rows(screen.after(if at == 0 { tab } else { down }), 1)
     expect details[0] == model_gain(job).1
     expect details.filter(row => row.contains(":")).map(row => copy row.cut(':').0) == job.line_ids
   }
 }
-
-const up = "\x1b[A"
-const right = "\x1b[C"
 
 // Its languages are de and fr, and the sketch is that of both.
 fn Screen.of_sketch(sketch: Str, size: (Int, Int) = (80, 24)) -> Screen {
@@ -472,7 +468,7 @@ const four_endings = "a 0 → w x y, v 0, w 0, x 2, y 1"
 
 test "e swaps the ranking for the endings and back, from any panel" {
   var screen = Screen.new()
-  ranking = screen.after("\t".repeat(each(0..3)))
+  ranking = screen.after(tab.repeat(each(0..3)))
   expect ranking.contains("Finish next") and ranking.contains("e endings   g graphs   q quit")
 
   endings = screen.after("e")
@@ -490,7 +486,7 @@ test "the key line fits a screen that's too narrow for charts" {
 test "after e, the arrows move in the new list, unless they were moving among the languages" {
   var screen = Screen.new()
   tabs = each(0..3)
-  _ = screen.after("\t".repeat(tabs))
+  _ = screen.after(tab.repeat(tabs))
   expect screen.selected_after("e{down}") == if tabs == 0 { "fr cave" } else { "es tower" }
   expect screen.selected_after("e{down}") == if tabs == 0 { "fr quay" } else { "es market" }
 }
@@ -507,7 +503,7 @@ test "the chosen ending stays selected through a save, a change of language and 
   var screen = Screen.of_sketch(four_endings)
   expect screen.row_with("│de").contains(" 1/4 ")
   expect panel_rows(screen.after("e"), 0)[1..] == ["y 1 1", "x 2 1", "w playable", "v no way in"]
-  expect screen.selected_after("\t{down}") == "de x"
+  expect screen.selected_after("{tab}{down}") == "de x"
 
   screen.save_sketch("de", four_endings.replace("x 2", "x 0"))
   expect screen.row_with("│de").contains(" 2/4 ")
@@ -519,7 +515,7 @@ test "the chosen ending stays selected through a save, a change of language and 
 
 test "a scene that's finished while the ranking is hidden is no longer the chosen one" {
   var screen = Screen.new()
-  expect screen.selected_after("\t{down}") == "es market"
+  expect screen.selected_after("{tab}{down}") == "es market"
   _ = screen.after("e")
   screen.save("es", ["f1"])
   _ = screen.after()
@@ -538,7 +534,7 @@ test "a chosen scene lasts through just those saves that leave it unfinished, wh
 
   var screen = Screen.new()
   screen.save("es", ids)
-  expect screen.selected_after("\t" + down.repeat(chosen)) == "es {ranked[chosen].0}"
+  expect screen.selected_after(tab + down.repeat(chosen)) == "es {ranked[chosen].0}"
 
   swap = if sight == :endings { "e" } else { "" }
   if sight == :one_row { screen.session.resize((80, 1)) }
@@ -567,7 +563,7 @@ test "the selected ending is the one that was moved to while it's an ending, and
 ) {
   var screen = Screen.of_sketch(four_endings), chosen: Text? = none
   var language = "de", is_shown = true
-  _ = screen.after("\te")
+  _ = screen.after("{tab}e")
   for move in moves {
     match move {
       :swap => is_shown = not is_shown
@@ -616,7 +612,7 @@ test "the plan beside an ending has its steps, each with its lines and what to m
   ]
 
   expect screen.after().contains(" Plan for tower ")
-  expect panel_rows(screen.after("\t{down}"), 1) == ["It's playable, so there's nothing to do."]
+  expect panel_rows(screen.after("{tab}{down}"), 1) == ["It's playable, so there's nothing to do."]
   expect panel_rows(screen.after(down), 1) == ["No way leads here from the start."]
 }
 
@@ -628,7 +624,7 @@ fn long_chain() -> Text {
 
 test "the arrows reach every step of a long plan, and each of its lines" {
   var screen = Screen.of_sketch(long_chain(), each((80, 24), (80, 12), (44, 24)))
-  var seen = screen.after("e\t\t")
+  var seen = screen.after("e{tab}{tab}")
   for _ in 0..160 { seen += screen.after(down) }
   for step in 1..=30 {
     expect seen.contains("│{step}. s{step}: 2 lines to do, opens 3")
@@ -640,14 +636,13 @@ test "the arrows reach every step of a long plan, and each of its lines" {
 
 test "a plan keeps its place through a save, and starts at the top for another ending or language" {
   var screen = Screen.of_sketch(long_chain())
-  end = "\x1b[F"
-  expect screen.after("e\t\t{end}").contains("│31. y: 1 line to do")
+  expect screen.after("e{tab}{tab}{end}").contains("│31. y: 1 line to do")
   screen.save_sketch("de", long_chain().replace("s30 2", "s30 3"))
   expect screen.after().contains("│s30.3: not translated")
 
   expect screen.after(right).contains("│1. s1: ") and screen.session.focused_name() == "steps"
-  expect screen.after("{end}\x1b[Z{down}").contains("│1. s1: ")
-  expect screen.after("\t{end}").contains("│31. z: 2 lines to do")
+  expect screen.after("{end}{shift_tab}{down}").contains("│1. s1: ")
+  expect screen.after("{tab}{end}").contains("│31. z: 2 lines to do")
 }
 
 test "whatever else there is to say, the top ending shows at 80 by 24, with its first step" (
@@ -684,7 +679,7 @@ test "the list of endings, and each one's plan, are the model's" (drawn: Model) 
       expected.extend(step.line_ids)
     }
 
-    plan = panel_rows(screen.after(if at == 0 { "\t" } else { down }), 1)
+    plan = panel_rows(screen.after(if at == 0 { tab } else { down }), 1)
     named = plan.filter(row => row.contains(":"))
     expect named.map(row => if row.contains("to do") { row } else { copy row.cut(':').0 })
       == expected
@@ -693,20 +688,20 @@ test "the list of endings, and each one's plan, are the model's" (drawn: Model) 
 
 test "w writes the selected plan from any panel, and names its sheet until the next key" {
   var screen = Screen.of_sketch(four_endings)
-  before = screen.after("\te{down}{right}" + "\t".repeat(each(0..3)))
+  before = screen.after("{tab}e{down}{right}" + tab.repeat(each(0..3)))
   expect screen.after("w").contains("Wrote fr-x.txt")
   expect screen.sheets.map(sheet => copy sheet.text().lines()[0])
     == ["fr: plan for x, 2 lines to do"]
 
   screen.save_sketch("fr", four_endings)
-  expect screen.after("\x0c").contains("Wrote fr-x.txt")
+  expect screen.after(ctrl_l).contains("Wrote fr-x.txt")
   expect screen.after("z") == before
-  expect not screen.after("w" + each(down, right, "\t", "e", "g", "\r")).contains("Wrote")
+  expect not screen.after("w" + each(down, right, tab, "e", "g", enter)).contains("Wrote")
 }
 
 test "each w takes the plan that's selected at that moment, however quickly keys follow" {
   var screen = Screen.of_sketch(four_endings)
-  _ = screen.after("\tew{down}w{right}w{up}")
+  _ = screen.after("{tab}ew{down}w{right}w{up}")
   expect screen.sheets.map(sheet => sheet.file_name()) == ["de-y.txt", "de-x.txt", "fr-x.txt"]
 }
 
@@ -723,13 +718,13 @@ test "a sheet is marked as old if its language's file or the map can't be read" 
 test "w says why there's no sheet, unless a plan with steps is selected" {
   var screen = Screen.of_sketch(four_endings)
   expect screen.after("w").contains("No sheet was written: press e first")
-  expect screen.after("\te{down}{down}w").contains("No sheet was written: w is playable")
+  expect screen.after("{tab}e{down}{down}w").contains("No sheet was written: w is playable")
   expect screen.after("{down}w").contains("No sheet was written: no way leads to v")
 
   screen.save_map(four_endings, List<Text>())
   expect screen.after("w").contains("No sheet was written: the map has no endings.")
   screen.board.update_language("it", :bad(Problem { message: "it's empty" }))
-  expect screen.after("\x1b[Dw").contains("No sheet was written: it has no figures yet.")
+  expect screen.after("{left}w").contains("No sheet was written: it has no figures yet.")
   for name in ["de", "fr", "it"] { screen.board.forget_language(name) }
   expect screen.after("w").contains("No sheet was written: there are no translations yet.")
   expect screen.sheets.is_empty()
@@ -759,7 +754,7 @@ test "the key line has w while the endings are shown, unless it would push anoth
 
 test "w leaves a long plan where it was scrolled to" {
   var screen = Screen.of_sketch(long_chain())
-  before = screen.after("e\t\t" + down.repeat(each(20, 200)))
+  before = screen.after("e{tab}{tab}" + down.repeat(each(20, 200)))
   _ = screen.after("w")
   expect screen.after("z") == before and screen.session.focused_name() == "steps"
 }
@@ -780,7 +775,7 @@ test "whatever else there is to say, w's message shows at 80 by 24, with the sel
 test "the sheet that w writes for each ending is the model's" (drawn: Model) {
   var screen = Screen.of_model(drawn)
   listed = drawn.list_of_endings()
-  _ = screen.after("e\t" + "w{down}".repeat(listed.size))
+  _ = screen.after("e{tab}" + "w{down}".repeat(listed.size))
   expect screen.sheets.map(sheet => sheet.text())
     == listed.filter(ending => not ending.steps.is_empty()).map(ending => drawn.sheet(ending))
 }
