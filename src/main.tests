@@ -4,11 +4,12 @@ import server/scenarios {
   CommandResult, HostProcess, becomes_true, main_host, read_file, remove_file, run_command,
   start_command, wait, write_file,
 }
+import ./demo { demo_file, demo_languages, demo_map, german_with_ferry_mended }
 import ./keys { ctrl_c, down, end, home, left, right, tab, up }
-import ./marks { without_mark }
-import ./samples { ferry_map, file_without, one_line_file, one_line_map }
+import ./maps { MapScene, map_of, one_line_file, one_line_map }
+import ./samples { ferry_map, file_without }
 import ./saves { Event, File, Memory, link, move }
-import ./sheets { map_of }
+import ./sheet_samples { without_mark }
 import ./sketches { sketch_map, sketch_translation }
 
 fn screen(meter: HostProcess) -> Text {
@@ -328,9 +329,6 @@ test "a language is dropped just when the meter has watched its file stay away f
   })
 }
 
-const demo_map: [u8] = embed "../demo/story.json"
-const demo_languages = embed "../demo/languages/"
-
 fn write_demo() {
   write_file("story.json", demo_map)
   for (name, contents) in demo_languages { write_file("languages/{name}", contents) }
@@ -349,8 +347,7 @@ fn press(meter: HostProcess, keys: Str, expected: Str) {
 }
 
 fn mend_german_ferry() {
-  german = read_file("languages/de.json") else panic("the demo has German")
-  write_file("languages/de.json", german.replace(`{fare} Münzen.`, `{fare} Münzen, {name}.`))
+  write_file("languages/de.json", german_with_ferry_mended())
   wait(1s)
 }
 
@@ -427,7 +424,7 @@ test "w works from the languages, and the sheet is there even if q follows at on
 test "the sheet for a file that's cut off is the last good plan, marked as old" with scenarios {
   scenarios.run(main, autostart: false, () => {
     meter = start_demo()
-    french = read_file("languages/fr.json") else panic("the demo has French")
+    french = demo_file("fr")
     write_file("languages/fr.json", french.first_bytes(french.size / 2))
     expect comes_to_show(meter, "OLD")
     press(meter, "{left}ew", "Wrote fr-dawn.txt")
@@ -472,7 +469,7 @@ test "while the folder is away, w fails without making it, and the meter carries
 
 test "an ending's name is made safe for its file, but not changed in the sheet" with scenarios {
   scenarios.run(main, autostart: false, () => {
-    write_file("story.json", map_of("acte 2/fin_é", "x", "One\nTwo"))
+    write_file("story.json", one_line_map("One\nTwo", scene: "acte 2/fin_é", id: "x"))
     write_file("languages/fr.json", `{}`)
     meter = start_command("story.json languages", has_terminal: true)
     expect comes_to_show(meter, "fr: 0 of 1")
@@ -617,13 +614,12 @@ test "an untouched sheet is replaced once the lines that it quotes are reworded"
 
 // The start has no lines, and leads to two endings of one line each. Nothing is translated.
 fn start_with_endings(first: Str, second: Str, languages: [Str]) -> HostProcess {
-  scenes = [
-    "\"start\": \{\"choices\": [\{\"to\": \"{first}\"}, \{\"to\": \"{second}\"}]}",
-    "\"{first}\": \{\"lines\": \{\"a\": \"One\"}}",
-    "\"{second}\": \{\"lines\": \{\"b\": \"Two\"}}",
-  ]
+  write_file("story.json", map_of([
+    MapScene { name: "start", exits: [first, second] },
+    MapScene { name: first, lines: [("a", "One")] },
+    MapScene { name: second, lines: [("b", "Two")] },
+  ]))
 
-  write_file("story.json", "\{\"start\": \"start\", \"scenes\": \{{scenes.join(",")}}}")
   for name in languages { write_file("languages/{name}.json", `{}`) }
   meter = start_command("story.json languages", has_terminal: true)
   wait(1s)
@@ -704,18 +700,16 @@ test "links to a map outside the folder aren't languages, and the map may be nam
 test "a chosen scene is forgotten when a save finishes the whole language" with scenarios {
   scenarios.run(main, autostart: false, () => {
     meter = start_demo()
-    first = read_file("languages/de.json") else panic("the demo has German")
     press(meter, "{tab}{end}", "dawn.2: not translated")
 
-    finished = first
+    finished = german_with_ferry_mended()
       .replace(`"dawn.2": ""`, `"dawn.2": "Die Boote kommen heim, {name}."`)
-      .replace(`{fare} Münzen.`, `{fare} Münzen, {name}.`)
       .replace(`"chapel.1": ""`, `"chapel.1": "{count} Kerzen brennen."`)
       .replace(`""`, `"Ja."`)
     write_file("languages/de.json", finished)
     expect comes_to_show(meter, "Every line is finished.")
 
-    write_file("languages/de.json", first)
+    write_file("languages/de.json", demo_file("de"))
     expect comes_to_show(meter, `ferry.1: missing {name}`) and not screen(meter).contains("dawn.2")
   })
 }

@@ -1,19 +1,8 @@
 import json
+import ./maps { one_line_map }
 import ./model { Model }
 import ./samples { ferry_map, file_without }
-import ./sheets { map_of, sheet_from }
-
-// Returns a file's text without the empty row and the mark, or none if it doesn't end with those.
-pub fn without_mark(contents: Str) -> Text? {
-  (above, last_row) = (try contents.strip_suffix("\n")).cut_last('\n')
-  if last_row?.starts_with("Meter's mark: ") == true and above.ends_with("\n") {
-    above
-  } else {
-    none
-  }
-}
-
-fn file_for(sheet: Sheet) -> Text { marked(sheet).into_text() else panic("a sheet is UTF-8") }
+import ./sheet_samples { file_for, sheet_from, without_mark }
 
 fn is_untouched(contents: [u8], sheet: Sheet) -> Bool { find_obstacle(contents, sheet) is none }
 
@@ -103,7 +92,10 @@ test "a sheet is untouched even if its names and texts look like parts of a shee
     file_for(tower()),
   )
   translated = each("", `{x}\n\n→ y\r\n`)
-  expect is_known_again(map_of(odd, odd, odd), "\{{json.encode(copy odd)}: \"{translated}\"}")
+  expect is_known_again(
+    one_line_map(odd, scene: odd, id: odd),
+    "\{{json.encode(copy odd)}: \"{translated}\"}",
+  )
 }
 
 test "a line isn't taken for an earlier one whose id begins like its own" {

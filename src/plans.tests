@@ -1,3 +1,4 @@
+import ./demo { demo_file, demo_map, german_with_ferry_mended }
 import ./figures { Figures }
 import ./sketches { sketch_map, sketch_translation }
 import ./translation { Translation }
@@ -59,20 +60,15 @@ test "a route may go through a named ending, and the start may be one" {
   expect plans_of("a 5") == ["a costs 5: (a, 5, 0)"]
 }
 
-const demo_map: [u8] = embed "../demo/story.json"
-const german: [u8] = embed "../demo/languages/de.json"
-const spanish: [u8] = embed "../demo/languages/es.json"
-const french: [u8] = embed "../demo/languages/fr.json"
-
 test "the demo's plans" {
-  expect plans_in(demo_map, german)
+  expect plans_in(demo_map, demo_file("de"))
     == ["dark costs 1: (ferry, 1, 10)", "dawn costs 2: (ferry, 1, 10) (dawn, 1, 1)"]
-  expect plans_in(demo_map, spanish) == [
+  expect plans_in(demo_map, demo_file("es")) == [
     "dark costs 5: (lighthouse, 4, 0) (dark, 1, 0)",
     "dawn costs 6: (lighthouse, 4, 0) (dawn, 2, 0)",
   ]
-  expect plans_in(demo_map, french)
+  expect plans_in(demo_map, demo_file("fr"))
     == ["dawn costs 1: (quay, 1, 27)", "dark costs 2: (quay, 1, 27) (dark, 1, 0)"]
-  expect plans_in(demo_map, german.replace(`{fare} Münzen.`, `{fare} Münzen, {name}.`))
+  expect plans_in(demo_map, german_with_ferry_mended())
     == ["dawn costs 1: (dawn, 1, 1)", "dark is playable"]
 }

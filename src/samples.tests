@@ -5,6 +5,7 @@
 //     ferry → island → tower        attic, which nothing leads to
 import json
 import ./figures { Figures }
+import ./maps { one_line_file, one_line_map }
 import ./markup { Style }
 import ./story { Story }
 import ./translation { Translation }
@@ -37,15 +38,6 @@ pub fn file_without(ids: [Str], changes: [(Str, Str)] = []) -> Text {
 pub fn translation_without(ids: [Str], changes: [(Str, Str)] = []) -> Translation {
   Translation.parse(file_without(ids, changes))
 }
-
-// Returns the map of a story that has one scene, with one line whose id is "a".
-pub fn one_line_map(original: Str, style: Style? = none) -> Text {
-  field = if style is some(named) { "\"placeholders\": \"{named.name}\", " } else { "" }
-  scenes = `{"only": {"lines": ` + one_line_file(original) + `}}`
-  `{` + field + `"start": "only", "scenes": ` + scenes + `}`
-}
-
-pub fn one_line_file(text: Str) -> Text { `{"a": ` + json.encode(copy text) + `}` }
 
 pub type Verdict = finished | damaged | untranslated
 

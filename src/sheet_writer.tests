@@ -3,7 +3,7 @@ import sim
 import system { FakeDisk }
 import tasks
 import ./samples { ferry_map, file_without }
-import ./sheets { sheet_from }
+import ./sheet_samples { file_for, sheet_from }
 
 fn disk_with_folder() -> FakeDisk {
   var disk = FakeDisk.new()
@@ -17,7 +17,7 @@ const path: Path = "languages/fr-tower.txt"
 
 // These are for the tower's plan, while the lines with these ids are still to do.
 fn text_for(ids: [Str], map: Str = ferry_map) -> Text {
-  marked(sheet_from(map, file_without(ids))).into_text() else panic("a sheet is UTF-8")
+  file_for(sheet_from(map, file_without(ids)))
 }
 
 fn write_for(ids: [Str], map: Str = ferry_map) -> Outcome {

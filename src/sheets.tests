@@ -1,20 +1,6 @@
-import json
+import ./maps { one_line_file, one_line_map }
 import ./model { Model }
-import ./samples { one_line_file, one_line_map }
-import ./story { Story }
-import ./translation { Translation }
-
-// Returns the sheet for the ending at this position in the list.
-pub fn sheet_from(map: Str, translation: Str, at: Size = 0) -> Sheet {
-  figures = Figures.of(Story.parse(map), Translation.parse(translation))
-  Sheet.of("fr", false, figures, figures.endings[at])
-}
-
-// Returns the map of a story with one scene and one line.
-pub fn map_of(scene: Text, id: Text, original: Text) -> Text {
-  (name, lines) = (json.encode(scene), json.encode(Map.of_pairs([(id, original)])))
-  "\{\"start\": {name}, \"scenes\": \{{name}: \{\"lines\": {lines}}}}"
-}
+import ./sheet_samples { sheet_from }
 
 fn name_for(ending: Str) -> Text {
   Sheet { language: "pt BR", ending, is_old: false, steps: [] }.file_name()
@@ -40,7 +26,7 @@ test "no ending's name leads out of the folder, or makes a sheet look like a lan
 
 test "each row of a text is indented, whichever kind of line break is before it" {
   line_break = each("\n", "\r\n", "\r")
-  sheet = sheet_from(map_of("acte 2/fin_é", "x", "One{line_break}Two"), `{}`)
+  sheet = sheet_from(one_line_map("One{line_break}Two", scene: "acte 2/fin_é", id: "x"), `{}`)
   expect sheet.file_name() == "fr-acte_2_fin_é.txt"
   expect sheet.text() == """
     fr: plan for acte 2/fin_é, 1 line to do
@@ -61,7 +47,7 @@ test "a damaged line has both of its texts, with their empty rows and all their 
 }
 
 test "a line break in a name, an id or a placeholder doesn't start a step or a line" {
-  sheet = sheet_from(map_of("a\n\n2. b", "x\ny", "Hi"), `{"x\ny": "{c\nd}"}`)
+  sheet = sheet_from(one_line_map("Hi", scene: "a\n\n2. b", id: "x\ny"), `{"x\ny": "{c\nd}"}`)
   expect sheet.text().lines().filter(row => not row.starts_with("  "))
     == ["fr: plan for a", "", "1. a", "x"]
 }

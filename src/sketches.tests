@@ -1,6 +1,7 @@
 // Stories that are written in a line, such as "a 0 → b c, b 3 → c, c 1". Each scene has five lines,
 // and the number says how many are unfinished. The first scene is the start.
 import json
+import ./maps { MapScene, map_of }
 
 data Sketch { name: Text, to_do: Int, exits: List<Text> }
 
@@ -12,23 +13,20 @@ fn read_sketch(sketch: Str) -> List<Sketch> {
   })
 }
 
-fn Sketch.lines_from(self, first: Int, text: Str) -> List<Text> {
-  List.filled_by(5 - first, at => "\"{@name}.{first + at + 1}\": \"{text}\"")
+fn Sketch.lines_from(self, first: Int, text: Str) -> List<(Text, Text)> {
+  List.filled_by(5 - first, at => ("{@name}.{first + at + 1}", copy text))
 }
 
 pub fn sketch_map(sketch: Str, endings: List<Text>? = none) -> Text {
-  scenes = read_sketch(sketch)
-  entries = scenes.map(scene => {
-    lines = scene.lines_from(0, "Hello").join(",")
-    choices = scene.exits.map(exit => "\{\"to\": \"{exit}\"}").join(",")
-    "\"{scene.name}\": \{\"lines\": \{{lines}}, \"choices\": [{choices}]}"
+  scenes = read_sketch(sketch).map(scene => {
+    MapScene { name: scene.name, lines: scene.lines_from(0, "Hello"), exits: scene.exits }
   })
 
-  field = if endings is some(names) { "\"endings\": {json.encode(names)}, " } else { "" }
-  "\{\"start\": \"{scenes[0].name}\", {field}\"scenes\": \{{entries.join(",")}}}"
+  map_of(scenes, endings: endings)
 }
 
 // A scene's unfinished lines are its first ones.
 pub fn sketch_translation(sketch: Str) -> Text {
-  "\{{read_sketch(sketch).flat_map(scene => scene.lines_from(scene.to_do, "Salut")).join(",")}}"
+  lines = read_sketch(sketch).flat_map(scene => scene.lines_from(scene.to_do, "Salut"))
+  json.encode(Map.of_pairs(lines))
 }

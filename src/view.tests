@@ -2,10 +2,11 @@
 import extra/tui { Frame }
 import ./json_file { Problem }
 import ./keys { ctrl_l, down, end, enter, left, right, shift_tab, tab, up }
+import ./maps { one_line_file, one_line_map }
 import ./marks { Obstacle }
 import ./markup
 import ./model { Model, ModelEnding, ModelJob }
-import ./samples { ferry, one_line_file, one_line_map, translation_without }
+import ./samples { ferry, translation_without }
 import ./sketches { sketch_map, sketch_translation }
 import ./translation { Translation }
 
