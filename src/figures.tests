@@ -1,5 +1,5 @@
 import ./model { Model }
-import ./samples { ferry, translation_without, verdict }
+import ./samples { ferry, translation_without }
 
 test "one choice's label in the opening keeps all the rest from being played" {
   figures = Figures.of(ferry(), translation_without(["q2"]))
@@ -24,77 +24,6 @@ test "a copied line is finished, a misspelled id is not, and both are pointed ou
   figures = Figures.of(ferry(), translation_without(["c1"], [("m1", "Eels!"), ("cl", "Oscuro.")]))
   expect figures.lines.finished == 11 and figures.damaged_lines == 0
   expect figures.copied_lines == 1 and figures.unknown_ids == ["cl"]
-}
-
-test "in the percent style, names and numbers have to survive, each in its position" {
-  expect verdict("Hi %s, %d coins", "Salut", :percent) == :damaged
-  expect verdict("Hi %s, %d coins", "Salut %s, %d pièces", :percent) == :finished
-  expect verdict("Hi %s, %d coins", "%d pièces, %s", :percent) == :damaged
-  expect verdict("Hi %s, %d coins", "%2$d pièces, %1$s", :percent) == :finished
-  expect verdict("%(who)s is 100%%sure, 50% done", "%(who)s en est sûr", :percent) == :finished
-  expect verdict("%.2f kg", "%f kg", :percent) == :damaged
-}
-
-test "in the bracket style, names have to survive, and so does what's in braces" {
-  tagged = `{i}Hi{/i} [name]`
-  expect verdict("Hi [name]", "Salut", :brackets) == :damaged
-  expect verdict("Hi [name]", "Salut [nom]", :brackets) == :damaged
-  expect verdict(tagged, "Salut [name]", :brackets) == :damaged
-  expect verdict("{tagged} [[sighs]", `[name], {i}salut{/i} [[soupire]`, :brackets) == :finished
-}
-
-test "a style that the map doesn't name is plain text" {
-  expect verdict("Quite sure", "100%ig sicher") == :finished
-  expect verdict("Quite sure", "100%ig sicher", :brackets) == :finished
-  expect verdict("[Leave]", "[Partir]") == :finished
-  expect verdict("[Leave]", "[Partir]", :percent) == :finished
-}
-
-const coins = `{n, plural, one {a coin} other {# coins}}`
-
-test "a plural's words may be translated, and it may add or drop labels" {
-  expect verdict(
-    `{n, plural, one {# coin} other {# coins}}`,
-    `{n, plural, one {# pièce} other {# pièces}}`,
-  ) == :finished
-  expect verdict(coins, `{n,plural,one{# moneta} few{# monety} other{# monet}}`) == :finished
-  expect verdict(coins, `{n, plural, other {#枚}}`) == :finished
-}
-
-test "a plural can't lose its number, translate a label or leave a branch blank" {
-  expect verdict(coins, `{n, plural, one {# pièce} other {des pièces}}`) == :damaged
-  expect verdict(coins, `{n, plural, un {# pièce} other {# pièces}}`) == :damaged
-  expect verdict(coins, `{n, plural, one {} other {# pièces}}`) == :damaged
-}
-
-test "a branch that the original doesn't have needs the placeholders of its other" {
-  original = `{n, plural, one {{who} has one} other {{who} has #}}`
-  polish = `{n, plural, one {{who} ma jedną} few {{who} ma #} other {{who} ma #}}`
-  expect verdict(original, polish) == :finished
-  expect verdict(original, polish.replace(`few {{who} ma`, `few {ma`)) == :damaged
-  expect verdict(
-    `{n, plural, other {[who] has #}}`,
-    `{n, plural, one {une} other {[who] en a #}}`,
-    :brackets,
-  ) == :damaged
-}
-
-test "a select keeps its labels, and may hold a plural" {
-  pronoun = `{g, select, male {He} other {They}}`
-  expect verdict(pronoun, `{g, select, other {Iel} male {Il}}`) == :finished
-  expect verdict(pronoun, `{g, select, homme {Il} other {Iel}}`) == :damaged
-  expect verdict(
-    `{g, select, other {{n, plural, other {# cats}}}}`,
-    `{g, select, other {{n, plural, one {un chat} other {# chats}}}}`,
-  ) == :finished
-}
-
-test "a translation can't have more partnerless braces than its original" {
-  expect verdict(`Hi {name}`, `Salut {name} {coins`) == :damaged
-  expect verdict(`Hi {name}`, `Salut {name} coins}`) == :damaged
-  expect verdict(`Press { now`, `Appuie sur {`) == :finished
-  expect verdict(`Press { now`, "Appuie") == :finished
-  expect verdict(`Press { now`, `Appuie sur { ou {`) == :damaged
 }
 
 fn Tally.counts(self) -> (Int, Int, Int) { (@playable, @finished, @total) }

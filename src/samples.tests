@@ -4,9 +4,6 @@
 //       ↓
 //     ferry → island → tower        attic, which nothing leads to
 import json
-import ./figures { Figures }
-import ./maps { one_line_file, one_line_map }
-import ./markup { Style }
 import ./story { Story }
 import ./translation { Translation }
 
@@ -37,18 +34,4 @@ pub fn file_without(ids: [Str], changes: [(Str, Str)] = []) -> Text {
 
 pub fn translation_without(ids: [Str], changes: [(Str, Str)] = []) -> Translation {
   Translation.parse(file_without(ids, changes))
-}
-
-pub type Verdict = finished | damaged | untranslated
-
-// Returns what the figures make of such a story and its translation, from their files.
-pub fn verdict(original: Str, translated: Str, style: Style? = none) -> Verdict {
-  story = Story.parse(one_line_map(original, style))
-  figures = Figures.of(story, Translation.parse(one_line_file(translated)))
-  match (figures.lines.playable, figures.damaged_lines) {
-    (1, 0) => :finished
-    (0, 1) => :damaged
-    (0, 0) => :untranslated
-    else => panic("the line is counted twice")
-  }
 }

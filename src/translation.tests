@@ -1,8 +1,12 @@
+// Every verdict on a single line is tested here: `flaw_of` gives what's wrong with it, and
+// `verdict` gives how it's counted.
 import random
 import ./drawn_lines { draw_line }
+import ./figures { Figures }
 import ./json_file { Problem }
 import ./line_model { model_is_finished, model_placeholders, model_strays }
-import ./samples { Verdict, verdict }
+import ./maps { one_line_file, one_line_map }
+import ./story { Story }
 
 fn flaw_of(original: Str, translated: Str, style: Style = :braces) -> Flaw? {
   find_flaw(original, translated, style)
@@ -11,6 +15,22 @@ fn flaw_of(original: Str, translated: Str, style: Style = :braces) -> Flaw? {
 fn mismatch(take missing: List<Text>, take extra: List<Text>, strays: Str = "") -> Flaw {
   :placeholders([Mismatch { missing, extra, strays }])
 }
+
+type Verdict = finished | damaged | untranslated
+
+// Returns what the figures make of a story with just this line, from its files.
+fn verdict(original: Str, translated: Str, style: Style? = none) -> Verdict {
+  story = Story.parse(one_line_map(original, style))
+  figures = Figures.of(story, Translation.parse(one_line_file(translated)))
+  match (figures.lines.playable, figures.damaged_lines) {
+    (1, 0) => :finished
+    (0, 1) => :damaged
+    (0, 0) => :untranslated
+    else => panic("the line is counted twice")
+  }
+}
+
+// Blank lines
 
 test "a line that's left out, null or blank is untranslated" {
   french = Translation.parse(`{"null": null, "empty": "", "spaces": " \t\u00a0\u3000"}`)
@@ -45,6 +65,8 @@ test "a blank original needs no translation, but can't gain a placeholder" {
   expect flaw_of("", `{name}`) == mismatch([], [`{name}`])
 }
 
+// Placeholders in braces
+
 test "placeholders may move" {
   expect flaw_of(`{name} pays {0} coins`, `{0}枚、{name}が払う`) is none
 }
@@ -70,6 +92,25 @@ test "a placeholder that holds another has to survive whole" {
   expect flaw_of(`{gold:{width}}`, `{or:{width}}`) == mismatch([`{gold:{width}}`], [`{or:{width}}`])
   expect flaw_of(`{gold:{width}d}`, `{width}`) == mismatch([`{gold:{width}d}`], [`{width}`])
   expect flaw_of(`Pay {gold:{width}d}.`, `Paie {gold:{width}d}.`) is none
+}
+
+test "a translation can't have more partnerless braces than its original" {
+  expect verdict(`Hi {name}`, `Salut {name} {coins`) == :damaged
+  expect verdict(`Hi {name}`, `Salut {name} coins}`) == :damaged
+  expect verdict(`Press { now`, `Appuie sur {`) == :finished
+  expect verdict(`Press { now`, "Appuie") == :finished
+  expect verdict(`Press { now`, `Appuie sur { ou {`) == :damaged
+}
+
+// The percent and brackets styles
+
+test "in the percent style, names and numbers have to survive, each in its position" {
+  expect verdict("Hi %s, %d coins", "Salut", :percent) == :damaged
+  expect verdict("Hi %s, %d coins", "Salut %s, %d pièces", :percent) == :finished
+  expect verdict("Hi %s, %d coins", "%d pièces, %s", :percent) == :damaged
+  expect verdict("Hi %s, %d coins", "%2$d pièces, %1$s", :percent) == :finished
+  expect verdict("%(who)s is 100%%sure, 50% done", "%(who)s en est sûr", :percent) == :finished
+  expect verdict("%.2f kg", "%f kg", :percent) == :damaged
 }
 
 test "a percent placeholder is named with its position if only that's wrong, or a line gives it" {
@@ -101,6 +142,62 @@ test "such a placeholder is numbered like any other, and only looked for in the 
   expect verdict("Press %c for %.1g kg", "Appuie sur %c pour %.1g kg", :percent) == :finished
   expect verdict("100%%light, 5%l, 5%lk", "Léger", :percent) == :finished
   expect verdict("%ld coins", "pièces") == :finished
+}
+
+test "in the bracket style, names have to survive, and so does what's in braces" {
+  tagged = `{i}Hi{/i} [name]`
+  expect verdict("Hi [name]", "Salut", :brackets) == :damaged
+  expect verdict("Hi [name]", "Salut [nom]", :brackets) == :damaged
+  expect verdict(tagged, "Salut [name]", :brackets) == :damaged
+  expect verdict("{tagged} [[sighs]", `[name], {i}salut{/i} [[soupire]`, :brackets) == :finished
+}
+
+test "a style that the map doesn't name is plain text" {
+  expect verdict("Quite sure", "100%ig sicher") == :finished
+  expect verdict("Quite sure", "100%ig sicher", :brackets) == :finished
+  expect verdict("[Leave]", "[Partir]") == :finished
+  expect verdict("[Leave]", "[Partir]", :percent) == :finished
+}
+
+// Branching placeholders
+
+const coins = `{n, plural, one {a coin} other {# coins}}`
+
+test "a plural's words may be translated, and it may add or drop labels" {
+  expect verdict(
+    `{n, plural, one {# coin} other {# coins}}`,
+    `{n, plural, one {# pièce} other {# pièces}}`,
+  ) == :finished
+  expect verdict(coins, `{n,plural,one{# moneta} few{# monety} other{# monet}}`) == :finished
+  expect verdict(coins, `{n, plural, other {#枚}}`) == :finished
+}
+
+test "a plural can't lose its number, translate a label or leave a branch blank" {
+  expect verdict(coins, `{n, plural, one {# pièce} other {des pièces}}`) == :damaged
+  expect verdict(coins, `{n, plural, un {# pièce} other {# pièces}}`) == :damaged
+  expect verdict(coins, `{n, plural, one {} other {# pièces}}`) == :damaged
+}
+
+test "a branch that the original doesn't have needs the placeholders of its other" {
+  original = `{n, plural, one {{who} has one} other {{who} has #}}`
+  polish = `{n, plural, one {{who} ma jedną} few {{who} ma #} other {{who} ma #}}`
+  expect verdict(original, polish) == :finished
+  expect verdict(original, polish.replace(`few {{who} ma`, `few {ma`)) == :damaged
+  expect verdict(
+    `{n, plural, other {[who] has #}}`,
+    `{n, plural, one {une} other {[who] en a #}}`,
+    :brackets,
+  ) == :damaged
+}
+
+test "a select keeps its labels, and may hold a plural" {
+  pronoun = `{g, select, male {He} other {They}}`
+  expect verdict(pronoun, `{g, select, other {Iel} male {Il}}`) == :finished
+  expect verdict(pronoun, `{g, select, homme {Il} other {Iel}}`) == :damaged
+  expect verdict(
+    `{g, select, other {{n, plural, other {# cats}}}}`,
+    `{g, select, other {{n, plural, one {un chat} other {# chats}}}}`,
+  ) == :finished
 }
 
 test "a plural that has lost its partner, or gained one, is named" {
@@ -152,6 +249,8 @@ test "a plural's # may be in a select, but not in another plural or placeholder"
   expect flaw_of(in_plural("cats"), in_plural("# chats")) is none
   expect flaw_of(numbered, bare) is none
 }
+
+// Generated lines
 
 type Piece = name | gold | doubled | word | space
 
@@ -308,6 +407,8 @@ test "no brace that's typed into a sound translation, or deleted from it, goes u
 test "any text is a sound translation of itself" (text: Text, style: Style) {
   expect flaw_of(text, text, style) is none
 }
+
+// Reading a translator's file
 
 test "no part of a file passes for a whole one" {
   file = "\u{feff}\{\"a\": \"Déjà \{name}\",\n \"b\": null}".bytes
