@@ -22,7 +22,7 @@ pub fn map_of(scenes: [MapScene], style: Style? = none, endings: List<Text>? = n
   "\{{fields.join(", ")}}"
 }
 
-fn field<T: Json>(name: Str, value: T) -> Text { "\"{name}\": {json.encode(value)}" }
+fn field<T: Json>(name: Str, value: T) -> Text { "{json.encode(copy name)}: {json.encode(value)}" }
 
 // Returns the map of a story that has one scene, with one line.
 pub fn one_line_map(

@@ -1,5 +1,4 @@
-import json
-import ./maps { one_line_map }
+import ./maps { MapScene, map_of, one_line_file, one_line_map }
 import ./model { Model }
 import ./samples { ferry_map, file_without }
 import ./sheet_samples { file_for, sheet_from, without_mark }
@@ -8,11 +7,6 @@ fn is_untouched(contents: [u8], sheet: Sheet) -> Bool { find_obstacle(contents, 
 
 fn is_work(contents: [u8], sheet: Sheet) -> Bool {
   find_obstacle(contents, sheet) == :someones_work
-}
-
-fn is_known_again(map: Str, translation: Str, at: Size = 0) -> Bool {
-  sheet = sheet_from(map, translation, at)
-  without_mark(file_for(sheet)) == sheet.text() and is_untouched(marked(sheet), sheet)
 }
 
 fn tower() -> Sheet {
@@ -74,14 +68,19 @@ test "a note is noticed wherever it's typed" {
   }
 }
 
-test "every sheet for a generated story is untouched" (drawn: Model) {
+// The file has all of the sheet's text, and then a mark that shows it to be untouched.
+fn is_text_and_mark(sheet: Sheet) -> Bool {
+  without_mark(file_for(sheet)) == sheet.text() and is_untouched(marked(sheet), sheet)
+}
+
+test "every sheet for a generated story is saved as its text and a good mark" (drawn: Model) {
   for at, ending in drawn.list_of_endings() {
     if ending.steps.is_empty() { continue }
-    expect is_known_again(drawn.map_file(), drawn.translation_file(), at)
+    expect is_text_and_mark(sheet_from(drawn.map_file(), drawn.translation_file(), at))
   }
 }
 
-test "a sheet is untouched even if its names and texts look like parts of a sheet" {
+test "the mark holds whatever is above it, even stray line breaks or another sheet's mark" {
   odd = each(
     "a, b: c",
     "1. a: plan for b (OLD)",
@@ -91,14 +90,9 @@ test "a sheet is untouched even if its names and texts look like parts of a shee
     "\{a\nb}",
     file_for(tower()),
   )
-  translated = each("", `{x}\n\n→ y\r\n`)
-  expect is_known_again(
-    one_line_map(odd, scene: odd, id: odd),
-    "\{{json.encode(copy odd)}: \"{translated}\"}",
-  )
-}
+  translation = one_line_file(each("", "\{x}\n\n→ y\r\n"), id: odd)
+  expect is_text_and_mark(sheet_from(one_line_map(odd, scene: odd, id: odd), translation))
 
-test "a line isn't taken for an earlier one whose id begins like its own" {
-  map = `{"start": "s", "scenes": {"s": {"lines": {"a": "One", "a: b": "Two"}}}}`
-  expect is_known_again(map, `{"a": "Un"}`)
+  alike_ids = map_of([MapScene { name: "s", lines: [("a", "One"), ("a: b", "Two")] }])
+  expect is_text_and_mark(sheet_from(alike_ids, one_line_file("Un")))
 }
