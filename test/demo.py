@@ -4,7 +4,7 @@ import os
 import shutil
 from pathlib import Path
 
-from meter import Meter
+from meter import LEFT, Meter
 
 shutil.copytree(Path(__file__).resolve().parent.parent / "demo", "demo")
 french = Path("demo/languages/fr.json")
@@ -25,7 +25,7 @@ with Meter("demo/story.json", "demo/languages") as meter:
     german.write_bytes(with_name[: len(with_name) // 2])
     meter.wait_for(*after, "OLD: can't read de.json")
     german.write_bytes(with_name)
-    meter.press("\x1b[D")
+    meter.press(LEFT)
     meter.wait_for("1. quay: 1 line to do, opens 27", "missing {coins}, extra {pièces}")
 
     meter.press("e")

@@ -3,25 +3,14 @@
 
 The opening leads to half of the scenes, and each of those to one chain through all the others.
 """
-import json
 import os
 import sys
 import time
 
 from meter import Meter
+from stories import save, scene, whole_translation
 
 half = int(sys.argv[1]) // 2 if len(sys.argv) > 1 else 10_000
-
-
-def scene(name, targets):
-    lines = {f"{name}.{n}": "Well met, {name}. You owe me {coins} coins." for n in range(10)}
-    return {"lines": lines, "choices": [{"to": target} for target in targets]}
-
-
-def save(path, value):
-    with open(path, "w") as file:
-        file.write(json.dumps(value))
-
 
 scenes = {"opening": scene("opening", [f"door{n}" for n in range(half)])}
 for n in range(half):
@@ -29,8 +18,7 @@ for n in range(half):
     scenes[f"hall{n}"] = scene(f"hall{n}", [f"hall{(n + 1) % half}"])
 save("story.json", {"start": "opening", "scenes": scenes})
 
-ids = [id for each in scenes.values() for id in each["lines"]]
-whole = {id: "Tu me dois {coins} pièces, {name}." for id in ids}
+whole = whole_translation(scenes)
 doors_shut = {id: text for id, text in whole.items() if not (id[:4] == "door" and id[-1] == "0")}
 os.mkdir("languages")
 for language in "abcdefgh":

@@ -4,7 +4,7 @@ import os
 import shutil
 from pathlib import Path
 
-from meter import Meter
+from meter import LEFT, Meter
 
 DEMO = Path(__file__).resolve().parent.parent / "demo"
 
@@ -38,7 +38,7 @@ for number, named in enumerate(["story.json", "languages/story.json"]):
         meter.wait_for("Move de-dark.txt away")
         assert outside.read_bytes() == as_written and (folder / "de-dark.txt").is_symlink()
 
-        meter.press("\x1b[D")
+        meter.press(LEFT)
         meter.wait_for("Can't read fr.json", "access is denied")
         meter.quit()
 

@@ -1,18 +1,13 @@
 #!/usr/bin/env python3
 """Runs lines with far more placeholders, branches and levels than a real one would have."""
-import json
 import os
 import sys
 import time
 
 from meter import Meter
+from stories import save
 
 size = int(sys.argv[1]) if len(sys.argv) > 1 else 3_000
-
-
-def save(path, value):
-    with open(path, "w") as file:
-        file.write(json.dumps(value))
 
 
 def nested(heading, words):

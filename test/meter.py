@@ -9,6 +9,9 @@ import subprocess
 import termios
 import time
 
+UP, DOWN, LEFT, END = "\x1b[A", "\x1b[B", "\x1b[D", "\x1b[F"
+TAB, CTRL_L = "\t", "\x0c"
+
 ESCAPE_CODE = re.compile(rb"\x1b\[[0-9;?]*[A-Za-z]")
 
 
@@ -41,7 +44,7 @@ class Meter:
         deadline, screen = time.monotonic() + 60, ""
         while time.monotonic() < deadline and self.process.poll() is None:
             self.read()
-            self.press("\x0c")  # Ctrl-L has the whole screen sent again.
+            self.press(CTRL_L)  # It has the whole screen sent again.
             screen = ESCAPE_CODE.sub(b"", self.read()).decode(errors="replace")
             if all(text in screen for text in texts) and not (without and without in screen):
                 return

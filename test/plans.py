@@ -3,25 +3,15 @@
 
 Each ending leads on to the same 5,000 finished halls, so every plan has those to count as well.
 """
-import json
 import os
 import sys
 import time
 
-from meter import Meter
+from meter import DOWN, END, TAB, UP, Meter
+from stories import save, scene, whole_translation
 
 quarter = int(sys.argv[1]) // 4 if len(sys.argv) > 1 else 5_000
 road = 2 * quarter
-
-
-def scene(name, targets):
-    lines = {f"{name}.{n}": "Well met, {name}. You owe me {coins} coins." for n in range(10)}
-    return {"lines": lines, "choices": [{"to": target} for target in targets]}
-
-
-def save(path, value):
-    with open(path, "w") as file:
-        file.write(json.dumps(value))
 
 
 def timed(what, keys, *texts):
@@ -40,19 +30,18 @@ for n in range(quarter):
     scenes[f"hall{n}"] = scene(f"hall{n}", [f"hall{(n + 1) % quarter}"])
 save("story.json", {"start": "road0", "endings": endings, "scenes": scenes})
 
-ids = [id for each in scenes.values() for id in each["lines"]]
-whole = {id: "Tu me dois {coins} pièces, {name}." for id in ids}
+whole = whole_translation(scenes)
 os.mkdir("languages")
-save("languages/a.json", {id: whole[id] for id in ids if id[:4] == "hall" or id[-1] != "0"})
+save("languages/a.json", {id: whole[id] for id in whole if id[:4] == "hall" or id[-1] != "0"})
 
 with Meter("story.json", "languages") as meter:
     timed("measuring", "", f"0/{quarter}")
     timed("e", "e", "Plan for end0 ", "1. road0: 1 line to do, opens 9")
-    timed("a hundred endings down", "\t" + "\x1b[B" * 100, "Plan for end100 ")
+    timed("a hundred endings down", TAB + DOWN * 100, "Plan for end100 ")
     last = endings[-1]
     last_step = f"{road + 1}. {last}: 1 line to do, opens {quarter * 10 + 9:,}"
-    timed("the last step of the last ending", "\x1b[F\t\x1b[F", last_step)
-    timed("a hundred rows up", "\x1b[A" * 100, f"{road - 35}. road{road - 36}: ")
+    timed("the last step of the last ending", END + TAB + END, last_step)
+    timed("a hundred rows up", UP * 100, f"{road - 35}. road{road - 36}: ")
 
     save("languages/a.json", whole)
     timed("a save", "", f"{quarter}/{quarter}", f"Plan for {last} ", "It's playable")

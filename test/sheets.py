@@ -1,12 +1,12 @@
 #!/usr/bin/env python3
 """Writes the sheet for a chain of 20,000 scenes, and meets what only a real disk has."""
-import json
 import os
 import stat
 import time
 from pathlib import Path
 
 from meter import Meter
+from stories import save
 
 count = 20_000
 
@@ -15,7 +15,7 @@ def save_chain(names):
     scenes = {name: {"lines": {f"{name}.1": "word " * 40}} for name in names}
     for name, following in zip(names, names[1:]):
         scenes[name]["choices"] = [{"to": following}]
-    Path("story.json").write_text(json.dumps({"start": names[0], "scenes": scenes}))
+    save("story.json", {"start": names[0], "scenes": scenes})
 
 
 def rows_in_two_seconds(keys, wanted):
