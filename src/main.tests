@@ -1,38 +1,22 @@
 // These tests run the real main on a simulated machine.
-import extra/tui
 import server/scenarios {
-  CommandResult, HostProcess, becomes_true, main_host, read_file, remove_file, run_command,
-  start_command, wait, write_file,
+  CommandResult, HostProcess, main_host, read_file, remove_file, run_command, wait, write_file,
 }
-import ./demo { demo_file, demo_languages, demo_map, german_with_ferry_mended }
+import ./demo { demo_file, german_with_ferry_mended }
 import ./keys { ctrl_c, down, end, home, left, right, tab, up }
 import ./maps { MapScene, map_of, one_line_file, one_line_map }
+import ./meters {
+  comes_to_show, edit_file, mend_german_ferry, on_machine, press, restart, row_of, screen,
+  start_demo, start_ferry, start_meter, write_demo,
+}
 import ./samples { ferry_map, file_without }
 import ./saves { Event, File, Memory, link, move }
 import ./sheet_samples { without_mark }
 import ./sketches { sketch_map, sketch_translation }
 
-fn screen(meter: HostProcess) -> Text {
-  var pane = tui.Pane.new(80, 24, 0)
-  _ = pane.push(meter.terminal_output().bytes)
-  pane.frame(0).text()
-}
-
-fn comes_to_show(meter: HostProcess, text: Str) -> Bool {
-  becomes_true(1s, () => screen(meter).contains(text))
-}
-
-fn start_meter() -> HostProcess {
-  write_file("story.json", ferry_map)
-  write_file("languages/es.json", file_without(["f1"]))
-  meter = start_command("story.json languages", has_terminal: true)
-  expect comes_to_show(meter, "es: 3 of 7 scenes playable")
-  meter
-}
-
 test "the screen follows a slow save with no key pressed, and q quits" with scenarios {
-  scenarios.run(main, autostart: false, () => {
-    meter = start_meter()
+  on_machine(() => {
+    meter = start_ferry()
     write_file("languages/es.json", file_without([])[..40])
     expect comes_to_show(meter, "OLD: can't read es.json")
     expect screen(meter).contains("es: 3 of 7 scenes playable")
@@ -46,8 +30,8 @@ test "the screen follows a slow save with no key pressed, and q quits" with scen
 }
 
 test "a file that's caught in a save just as the meter wakes up keeps its figures" with scenarios {
-  scenarios.run(main, autostart: false, () => {
-    meter = start_meter()
+  on_machine(() => {
+    meter = start_ferry()
     main_host().pause(1m)
     wait(59s)
     remove_file("languages/es.json")
@@ -58,18 +42,18 @@ test "a file that's caught in a save just as the meter wakes up keeps its figure
 }
 
 test "Ctrl-C isn't a success" with scenarios {
-  scenarios.run(main, autostart: false, () => {
-    meter = start_meter()
+  on_machine(() => {
+    meter = start_ferry()
     meter.type_text(ctrl_c)
     expect meter.wait_for_exit(1s) == 130
   })
 }
 
 test "the map may be among the translations, and half saved at the start" with scenarios {
-  scenarios.run(main, autostart: false, () => {
+  on_machine(() => {
     write_file("game/story.json", ferry_map[..40])
     write_file("game/es.json", file_without(["f1"]))
-    meter = start_command("game/story.json game", has_terminal: true)
+    meter = start_meter("game/story.json game")
     expect comes_to_show(meter, "Waiting for the map")
 
     write_file("game/story.json", ferry_map)
@@ -79,19 +63,19 @@ test "the map may be among the translations, and half saved at the start" with s
 
 test "a link to the map among the translations doesn't keep the meter from starting"
     with scenarios {
-  scenarios.run(main, autostart: false, () => {
+  on_machine(() => {
     write_file("languages/es.json", "")
     link("languages/story.json", to: "../story.json")
-    _ = start_meter()
+    _ = start_ferry()
   })
 }
 
 test "a map that's given by a link with another name isn't taken for a language" with scenarios {
-  scenarios.run(main, autostart: false, () => {
+  on_machine(() => {
     write_file("game/story.json", ferry_map)
     write_file("game/es.json", file_without(["f1"]))
     link("map.json", to: "game/story.json")
-    meter = start_command("map.json game", has_terminal: true)
+    meter = start_meter("map.json game")
     expect comes_to_show(meter, "es: 3 of 7")
     wait(1s)
     expect not screen(meter).contains("│story")
@@ -118,7 +102,7 @@ test "however the map is named and whatever is linked, the languages are the oth
   is_map = target is :map | :map_by_link_outside | :map_by_link_inside | :map_by_linked_folder
   named =
     each(map, "story.json", "alias.json", if is_map { "game/story.json" } else { "game/.map" })
-  scenarios.run(main, autostart: false, () => {
+  on_machine(() => {
     write_file(map, ferry_map)
     write_file("game/es.json", file_without(["f1"]))
     write_file("outside.json", file_without([]))
@@ -141,7 +125,7 @@ test "however the map is named and whatever is linked, the languages are the oth
       :itself => "story.json"
     })
 
-    meter = start_command("{named} game", has_terminal: true)
+    meter = start_meter("{named} game")
     wait(1s)
     expect row_of(meter, "es") == "es 33% 91% 1/3" and row_of(meter, "tale") == ""
     expect row_of(meter, "story") == match target {
@@ -157,7 +141,7 @@ test "however the map is named and whatever is linked, the languages are the oth
 }
 
 test "a mistyped name, or having no terminal, ends it with a message" with scenarios {
-  scenarios.run(main, autostart: false, () => {
+  on_machine(() => {
     write_file("story.json", ferry_map)
     write_file("languages/es.json", file_without([]))
     expect run_command("tale.json languages", has_terminal: false)
@@ -171,19 +155,13 @@ test "a mistyped name, or having no terminal, ends it with a message" with scena
   })
 }
 
-// Returns the words of a language's row, without its bar.
-fn row_of(meter: HostProcess, language: Str) -> Text {
-  row = screen(meter).lines().first_where(line => line.starts_with("│{language} ")) else ""
-  row.replace("│", " ").words().filter(word => word.is_ascii()).join(" ")
-}
-
 test "every language follows the style of the last good map, with no save of its own"
     with scenarios {
-  scenarios.run(main, autostart: false, () => {
+  on_machine(() => {
     write_file("story.json", one_line_map("Hi %s"))
     write_file("languages/de.json", one_line_file("Hallo"))
     write_file("languages/fr.json", one_line_file("Hallo"))
-    meter = start_command("story.json languages", has_terminal: true)
+    meter = start_meter()
     wait(3s)
     expect row_of(meter, "de") == "de 100% 100% 1/1" and row_of(meter, "fr") == "fr 100% 100% 1/1"
 
@@ -213,10 +191,10 @@ const ring = "a 0 → b, b 1 → c, c 1 → a"
 
 test "plans follow the map's list of endings, and stay as old ones while it's wrong"
     with scenarios {
-  scenarios.run(main, autostart: false, () => {
+  on_machine(() => {
     write_file("story.json", sketch_map(ring))
     write_file("languages/de.json", sketch_translation(ring))
-    meter = start_command("story.json languages", has_terminal: true)
+    meter = start_meter()
     expect comes_to_show(meter, "de: 1 of 3") and row_of(meter, "de") == "de 33% 86% 0/0"
     meter.type_text("e{tab}")
     expect comes_to_show(meter, "The map has no endings.")
@@ -246,10 +224,10 @@ test "plans follow the map's list of endings, and stay as old ones while it's wr
 }
 
 test "a plan judges lines in the map's style" with scenarios {
-  scenarios.run(main, autostart: false, () => {
+  on_machine(() => {
     write_file("story.json", one_line_map("Hi %s"))
     write_file("languages/de.json", one_line_file("Hallo"))
-    meter = start_command("story.json languages", has_terminal: true)
+    meter = start_meter()
     meter.type_text("e")
     wait(3s)
     expect plan_rows(meter).has("only playable")
@@ -269,10 +247,10 @@ type Bursts = List<Burst> where it.size <= 7
 test "after any mix of saves, half saves, renames and deletions, the screen follows the files" (
   bursts: Bursts,
 ) with scenarios {
-  scenarios.run(main, autostart: false, () => {
+  on_machine(() => {
     for file in File.all { write_file("{file.path}~", file.text(:second)) }
     for file in [File.map, :es] { write_file(file.path, file.text(:first)) }
-    meter = start_command("story.json languages", has_terminal: true)
+    meter = start_meter()
     expect comes_to_show(meter, "es: 3 of 7 scenes playable")
 
     var memory = Memory.new()
@@ -310,8 +288,8 @@ type Spells = List<Spell> where it.size <= 5
 test "a language is dropped just when the meter has watched its file stay away for 30 s" (
   spells: Spells,
 ) with scenarios {
-  scenarios.run(main, autostart: false, () => {
-    meter = start_meter()
+  on_machine(() => {
+    meter = start_ferry()
     var was = Whereabouts.in_place, seen_missing = 0s
     for spell in spells {
       held_up = 1s * Int(spell.held_up_seconds) + 100ms
@@ -327,28 +305,6 @@ test "a language is dropped just when the meter has watched its file stay away f
       expect row_of(meter, "es") == if seen_missing > 30s { "" } else { "es{mark} 33% 91% 1/3" }
     }
   })
-}
-
-fn write_demo() {
-  write_file("story.json", demo_map)
-  for (name, contents) in demo_languages { write_file("languages/{name}", contents) }
-}
-
-fn start_demo() -> HostProcess {
-  write_demo()
-  meter = start_command("story.json languages", has_terminal: true)
-  expect comes_to_show(meter, "de: 2 of 10 scenes playable") and comes_to_show(meter, "│fr ")
-  meter
-}
-
-fn press(meter: HostProcess, keys: Str, expected: Str) {
-  meter.type_text(keys)
-  expect comes_to_show(meter, expected)
-}
-
-fn mend_german_ferry() {
-  write_file("languages/de.json", german_with_ferry_mended())
-  wait(1s)
 }
 
 fn files_in(folder: Path) -> List<Text>? {
@@ -382,7 +338,7 @@ const later_dawn_sheet = """
   """
 
 test "w writes the selected plan, which adds no language and changes no figure" with scenarios {
-  scenarios.run(main, autostart: false, () => {
+  on_machine(() => {
     meter = start_demo()
     press(meter, "e{tab}{down}", "Plan for dawn")
     before = screen(meter)
@@ -396,7 +352,7 @@ test "w writes the selected plan, which adds no language and changes no figure" 
 }
 
 test "w works from the languages, and the sheet is there even if q follows at once" with scenarios {
-  scenarios.run(main, autostart: false, () => {
+  on_machine(() => {
     meter = start_demo()
     meter.type_text("{down}ewq")
     expect meter.wait_for_exit(1s) == 0
@@ -422,7 +378,7 @@ test "w works from the languages, and the sheet is there even if q follows at on
 }
 
 test "the sheet for a file that's cut off is the last good plan, marked as old" with scenarios {
-  scenarios.run(main, autostart: false, () => {
+  on_machine(() => {
     meter = start_demo()
     french = demo_file("fr")
     write_file("languages/fr.json", french.first_bytes(french.size / 2))
@@ -441,7 +397,7 @@ test "the sheet for a file that's cut off is the last good plan, marked as old" 
 }
 
 test "w makes no file on the ranking, or for an ending that's playable" with scenarios {
-  scenarios.run(main, autostart: false, () => {
+  on_machine(() => {
     meter = start_demo()
     press(meter, "w", "No sheet was written: press e first")
     mend_german_ferry()
@@ -454,7 +410,7 @@ test "w makes no file on the ranking, or for an ending that's playable" with sce
 
 test "while the folder is away, w fails without making it, and the meter carries on"
     with scenarios {
-  scenarios.run(main, autostart: false, () => {
+  on_machine(() => {
     meter = start_demo()
     press(meter, "e", "Plan for dark")
     move("languages", "away")
@@ -468,10 +424,10 @@ test "while the folder is away, w fails without making it, and the meter carries
 }
 
 test "an ending's name is made safe for its file, but not changed in the sheet" with scenarios {
-  scenarios.run(main, autostart: false, () => {
+  on_machine(() => {
     write_file("story.json", one_line_map("One\nTwo", scene: "acte 2/fin_é", id: "x"))
     write_file("languages/fr.json", `{}`)
-    meter = start_command("story.json languages", has_terminal: true)
+    meter = start_meter()
     expect comes_to_show(meter, "fr: 0 of 1")
     press(meter, "ew", "Wrote fr-acte_2_fin_é.txt")
     expect read_sheet("languages/fr-acte_2_fin_é.txt")
@@ -482,9 +438,9 @@ test "an ending's name is made safe for its file, but not changed in the sheet" 
 
 test "a teammate's meter brings a sheet up to date, but not once it's been written in"
     with scenarios {
-  scenarios.run(main, autostart: false, () => {
+  on_machine(() => {
     meter = start_demo()
-    teammate = start_command("story.json languages", has_terminal: true)
+    teammate = start_meter()
     press(meter, "e{tab}{down}w", "Wrote de-dawn.txt")
     mend_german_ferry()
     press(teammate, "ew", "Wrote de-dawn.txt")
@@ -502,7 +458,7 @@ test "a teammate's meter brings a sheet up to date, but not once it's been writt
 
 test "notes that are saved in a sheet while a slow disk is writing its next one are kept"
     with scenarios {
-  scenarios.run(main, autostart: false, () => {
+  on_machine(() => {
     meter = start_demo()
     press(meter, "e{tab}{down}w", "Wrote de-dawn.txt")
     mend_german_ferry()
@@ -517,21 +473,6 @@ test "notes that are saved in a sheet while a slow disk is writing its next one 
 }
 
 const dawn_file = "languages/de-dawn.txt"
-
-fn edit_file(path: Str, was: Str, now: Str) -> Text {
-  text = read_file(path) else panic("there's no file to edit")
-  expect text.contains(was)
-  write_file(path, text.replace(was, now))
-  text.replace(was, now)
-}
-
-fn restart(meter: HostProcess, map: Str = "story.json") -> HostProcess {
-  meter.type_text("q")
-  expect meter.wait_for_exit(1s) == 0
-  next = start_command("{map} languages", has_terminal: true)
-  wait(1s)
-  next
-}
 
 // Writes de's sheet for dawn, and lets people work. Returns a meter that has that plan selected,
 // which is either the same one or one that was started afterwards.
@@ -551,7 +492,7 @@ fn after_dawn_sheet(restarts: Bool, work: fn()) -> HostProcess {
 
 test "a note below a damaged line is kept once the line is mended" with scenarios {
   restarts = each(false, true)
-  scenarios.run(main, autostart: false, () => {
+  on_machine(() => {
     var edited = ""
     meter = after_dawn_sheet(restarts, () => {
       edited = edit_file(dawn_file, "Münzen.\n", "Münzen.\n  Ask about the currency.\n")
@@ -584,7 +525,7 @@ fn SheetEdit.apply(self, text: Str) -> Text {
 
 test "an edit to a sheet is kept, even one that looks like a meter's work" with scenarios {
   (restarts, change) = (each(false, true), each(SheetEdit.all))
-  scenarios.run(main, autostart: false, () => {
+  on_machine(() => {
     var edited = ""
     meter = after_dawn_sheet(restarts, () => {
       edited = change.apply(read_file(dawn_file) else panic("it was written"))
@@ -599,7 +540,7 @@ test "an edit to a sheet is kept, even one that looks like a meter's work" with 
 
 test "an untouched sheet is replaced once the lines that it quotes are reworded" with scenarios {
   restarts = each(false, true)
-  scenarios.run(main, autostart: false, () => {
+  on_machine(() => {
     meter = after_dawn_sheet(restarts, () => {
       _ = edit_file("story.json", "The boats come", "Boats come")
       _ = edit_file("languages/de.json", `Das macht {fare} Münzen.`, `Macht {fare}.`)
@@ -621,7 +562,7 @@ fn start_with_endings(first: Str, second: Str, languages: [Str]) -> HostProcess 
   ]))
 
   for name in languages { write_file("languages/{name}.json", `{}`) }
-  meter = start_command("story.json languages", has_terminal: true)
+  meter = start_meter()
   wait(1s)
   meter
 }
@@ -634,7 +575,7 @@ fn is_refused_as_another_plans(meter: HostProcess, file_name: Str) -> Bool {
 test "a sheet isn't replaced by that of another ending whose file has the same name"
     with scenarios {
   restarts = each(false, true)
-  scenarios.run(main, autostart: false, () => {
+  on_machine(() => {
     var meter = start_with_endings("end?", "end!", ["fr"])
     press(meter, "e{tab}w", "Wrote fr-end_.txt")
     first = read_file("languages/fr-end_.txt")
@@ -651,7 +592,7 @@ test "a sheet isn't replaced by that of another ending whose file has the same n
 }
 
 test "a sheet isn't replaced by another language's whose file has the same name" with scenarios {
-  scenarios.run(main, autostart: false, () => {
+  on_machine(() => {
     meter = start_with_endings("BR-dawn", "dawn", ["pt", "pt-BR"])
     press(meter, "e{tab}w", "Wrote pt-BR-dawn.txt")
     press(meter, "{right}{down}w", "No sheet was written")
@@ -677,11 +618,11 @@ fn languages_on(meter: HostProcess) -> List<Text> {
 test "links to a map outside the folder aren't languages, and the map may be named by one"
     with scenarios {
   named = each("story.json", "languages/story.json")
-  scenarios.run(main, autostart: false, () => {
+  on_machine(() => {
     write_demo()
     link("languages/story.json", to: "../story.json")
     link("languages/adventure.json", to: "../story.json")
-    meter = start_command("{named} languages", has_terminal: true)
+    meter = start_meter("{named} languages")
     wait(1s)
     expect languages_on(meter) == ["de", "es", "fr"] and row_of(meter, "de").starts_with("de 27% ")
 
@@ -698,7 +639,7 @@ test "links to a map outside the folder aren't languages, and the map may be nam
 }
 
 test "a chosen scene is forgotten when a save finishes the whole language" with scenarios {
-  scenarios.run(main, autostart: false, () => {
+  on_machine(() => {
     meter = start_demo()
     press(meter, "{tab}{end}", "dawn.2: not translated")
 
