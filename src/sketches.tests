@@ -30,3 +30,11 @@ pub fn sketch_translation(sketch: Str) -> Text {
   lines = read_sketch(sketch).flat_map(scene => scene.lines_from(scene.to_do, "Salut"))
   json.encode(Map.of_pairs(lines))
 }
+
+pub const four_endings = "a 0 → w x y, v 0, w 0, x 2, y 1"
+
+// The scenes s1 to s30 are in a chain, with two lines to do in each. y and z are after the last.
+pub fn long_chain() -> Text {
+  links = List.filled_by(29, at => "s{at + 1} 2 → s{at + 2}")
+  "{links.join(", ")}, s30 2 → y z, y 1, z 2"
+}

@@ -1,54 +1,11 @@
-// A Session runs the view with no terminal.
-import extra/tui { Frame }
 import ./json_file { Problem }
 import ./keys { ctrl_l, down, end, enter, left, right, shift_tab, tab, up }
 import ./maps { one_line_file, one_line_map }
 import ./marks { Obstacle }
 import ./markup
 import ./model { Model, ModelEnding, ModelJob }
-import ./samples { ferry, translation_without }
-import ./sketches { sketch_map, sketch_translation }
-import ./translation { Translation }
-
-// `sheets` has each one that the view has asked to write, and `outcome` is what it's told.
-type Screen {
-  board: Board,
-  choices: Choices = Choices.new(),
-  session: ui.Session,
-  sheets: List<Sheet> = [],
-  outcome: Outcome = :written,
-}
-
-fn Screen.new(size: (Int, Int) = (80, 24)) -> Screen {
-  var screen = Screen { board: Board.new(), session: ui.Session.new(size, theme) }
-  screen.board.update_story(:good(Frozen.of(ferry())))
-  screen.save("fr", ["q2"])
-  screen.save("es", ["m1"], [("f1", `Paga {tarifa}.`)])
-  screen
-}
-
-fn Screen.save(edit self, name: Str, without: [Str], changes: [(Str, Str)] = []) {
-  @board.update_language(name, :good(Frozen.of(translation_without(without, changes))))
-}
-
-fn Screen.frame_after(edit self, keys: Str) -> Frame {
-  @session.send_keys(keys)
-  @session.render((edit provider) => with ui.View = edit provider {
-    show(@board, edit @choices, sheet => {
-      @sheets.push(sheet)
-      @outcome
-    })
-  })
-}
-
-// Returns the text on the screen after these keys are typed.
-fn Screen.after(edit self, keys: Str = "") -> Text { @frame_after(keys).text() }
-
-// Returns the words of the first row that has this text.
-fn Screen.row_with(edit self, text: Str) -> Text {
-  row = @after().lines().first_where(line => line.contains(text)) else ""
-  row.replace("│", " ").words().list().join(" ")
-}
+import ./screens { Clutter, Screen, panel_rows }
+import ./sketches { four_endings, long_chain }
 
 test "each language has its playable and finished shares, its endings and a bar" {
   var screen = Screen.new()
@@ -130,9 +87,8 @@ test "a stray brace is pointed out" {
 
 // Returns what the scene's panel says to mend in a story of one line.
 fn advice(original: Str, translated: Str, style: markup.Style? = none) -> Text {
-  var screen = Screen { board: Board.new(), session: ui.Session.new((400, 24), theme) }
-  screen.board.update_story(:good(Frozen.of(Story.parse(one_line_map(original, style)))))
-  screen.board.update_language("pl", :good(Frozen.of(Translation.parse(one_line_file(translated)))))
+  file = one_line_file(translated)
+  var screen = Screen.of_files(one_line_map(original, style), [("pl", file)], (400, 24))
   expect screen.after().contains("1 line has wrong placeholders.")
   panel_rows(screen.after(), 1)[1].trim_prefix("a: ")
 }
@@ -215,7 +171,7 @@ test "the selected scene is the one that was moved to until it's finished, and e
       chosen = if at == 0 { none } else { ranked[at] }
     }
 
-    expect ui.highlighted_text(screen.frame_after(key)).words().list() == ["es", ranked[at]]
+    expect screen.selected_after(key) == "es {ranked[at]}"
   }
 }
 
@@ -266,7 +222,7 @@ test "g hides the charts and brings them back, and a low screen has none" {
 
 test "only the selected names are reversed, and never a bar" {
   var screen = Screen.new()
-  expect ui.highlighted_text(screen.frame_after(down)).words().list() == ["fr", "quay"]
+  expect screen.selected_after(down) == "fr quay"
 }
 
 test "a narrow screen still has the scenes' names, and their lines below" {
@@ -300,33 +256,6 @@ test "a small pane has the ranking before it has a scene's lines" {
   expect screen.row_with("│ferry") == "ferry 1 6 lines"
 }
 
-// Each number is the length in words of something that the screen has to say, if it has to.
-data Clutter {
-  more_languages: u8,
-  unknown_id: u8?,
-  map_problem: u8?,
-  file_problem: u8?,
-  folder_problem: u8?,
-  has_line_breaks: Bool,
-}
-
-fn Clutter.text(self, words: u8) -> Text {
-  (if @has_line_breaks { "word\n" } else { "word " }).repeat(words)
-}
-
-fn Clutter.problem(self, words: u8) -> Problem { Problem { message: @text(words) } }
-
-fn Screen.clutter(edit self, clutter: Clutter) {
-  for number in 0..clutter.more_languages % 8 { @save("x{number}", []) }
-  if clutter.unknown_id is some(words) { @save("es", ["f1"], [(clutter.text(words), "x")]) }
-  if clutter.map_problem is some(words) { @board.update_story(:bad(clutter.problem(words))) }
-  if clutter.file_problem is some(words) {
-    @board.update_language("es", :bad(clutter.problem(words)))
-  }
-
-  @board.set_folder_problem(clutter.folder_problem.map(words => clutter.problem(words)))
-}
-
 test "whatever else there is to say, the best scene shows at 80 by 24, and is the last panel to go" (
   clutter: Clutter,
 ) {
@@ -347,13 +276,6 @@ test "whatever else there is to say, the best scene shows at 80 by 24, and is th
       }
     }
   }
-}
-
-fn Screen.of_model(drawn: Model) -> Screen {
-  var screen = Screen { board: Board.new(), session: ui.Session.new((120, 40), theme) }
-  screen.board.update_story(:good(Frozen.of(Story.parse(drawn.map_file()))))
-  screen.board.update_language("fr", :good(Frozen.of(Translation.parse(drawn.translation_file()))))
-  screen
 }
 
 fn model_percent(part: Int, whole: Int) -> Text {
@@ -419,17 +341,6 @@ fn model_gain(job: ModelJob) -> (Text, Text) {
   (lines, "Opens {lines.replace(" ", " finished ")}, and {scenes}.")
 }
 
-// Returns the words of each row that has any, in the list's panel (0) or the one beside it (1).
-fn panel_rows(shown: Str, panel: Size) -> List<Text> {
-  below = shown.cut_text("Finish next").1
-    else shown.cut_text(" Endings ─").1
-    else panic("neither list is on the screen")
-  below.lines().filter_map(line => {
-    words = (try line.split_text("│").get(2 * panel + 1)).words().list()
-    if words.is_empty() { none } else { words.join(" ") }
-  })
-}
-
 test "the ranking's rows, and each scene's panel, are the model's" (drawn: Model) {
   var screen = Screen.of_model(drawn)
   ranked = drawn.ranking()
@@ -443,29 +354,6 @@ test "the ranking's rows, and each scene's panel, are the model's" (drawn: Model
     expect details.filter(row => row.contains(":")).map(row => copy row.cut(':').0) == job.line_ids
   }
 }
-
-// Its languages are de and fr, and the sketch is that of both.
-fn Screen.of_sketch(sketch: Str, size: (Int, Int) = (80, 24)) -> Screen {
-  var screen = Screen { board: Board.new(), session: ui.Session.new(size, theme) }
-  screen.save_map(sketch)
-  for name in ["de", "fr"] { screen.save_sketch(name, sketch) }
-  screen
-}
-
-fn Screen.save_map(edit self, sketch: Str, endings: List<Text>? = none) {
-  @board.update_story(:good(Frozen.of(Story.parse(sketch_map(sketch, endings)))))
-}
-
-fn Screen.save_sketch(edit self, name: Str, sketch: Str) {
-  @board.update_language(name, :good(Frozen.of(Translation.parse(sketch_translation(sketch)))))
-}
-
-// Returns the selected language, and the selected scene or ending.
-fn Screen.selected_after(edit self, keys: Str = "") -> Text {
-  ui.highlighted_text(@frame_after(keys)).words().list().join(" ")
-}
-
-const four_endings = "a 0 → w x y, v 0, w 0, x 2, y 1"
 
 test "e swaps the ranking for the endings and back, from any panel" {
   var screen = Screen.new()
@@ -615,12 +503,6 @@ test "the plan beside an ending has its steps, each with its lines and what to m
   expect screen.after().contains(" Plan for tower ")
   expect panel_rows(screen.after("{tab}{down}"), 1) == ["It's playable, so there's nothing to do."]
   expect panel_rows(screen.after(down), 1) == ["No way leads here from the start."]
-}
-
-// The scenes s1 to s30 are in a chain, with two lines to do in each. y and z are after the last.
-fn long_chain() -> Text {
-  links = List.filled_by(29, at => "s{at + 1} 2 → s{at + 2}")
-  "{links.join(", ")}, s30 2 → y z, y 1, z 2"
 }
 
 test "the arrows reach every step of a long plan, and each of its lines" {
