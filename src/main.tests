@@ -1,7 +1,7 @@
 // How the whole meter starts and ends. The main_*.tests files have the rest of what it does.
 import server/scenarios { CommandResult, run_command, write_file }
 import ./keys { ctrl_c }
-import ./meters { comes_to_show, on_machine, screen, start_ferry }
+import ./meters { comes_to_show, on_machine, screen, start_ferry, write_demo }
 import ./samples { ferry_map, file_without }
 
 test "the screen follows a slow save with no key pressed, and q quits" with scenarios {
@@ -39,5 +39,17 @@ test "a mistyped name, or having no terminal, ends it with a message" with scena
     without_terminal = run_command("story.json languages")
     expect without_terminal.exit_code == 1
     expect without_terminal.stderr.starts_with("meter: can't use the terminal")
+  })
+}
+
+test "a file that's given as the folder, or a folder as the map, ends it with a message"
+    with scenarios {
+  on_machine(() => {
+    write_demo()
+    expect run_command("story.json story.json")
+      == CommandResult { exit_code: 1, stderr: "meter: \"story.json\": it isn't a folder\n" }
+
+    folder_as_map = run_command("languages languages")
+    expect folder_as_map.exit_code == 1 and folder_as_map.stderr.starts_with(`meter: "languages": `)
   })
 }

@@ -5,6 +5,7 @@ import ./keys { down, end, tab }
 import ./maps { one_line_file, one_line_map }
 import ./meters {
   comes_to_show, on_machine, press, row_of, screen, start_demo, start_ferry, start_meter,
+  write_demo,
 }
 import ./saves { Event, File, Memory, move }
 import ./sketches { sketch_map, sketch_translation }
@@ -37,6 +38,47 @@ test "a chosen scene is forgotten when a save finishes the whole language" with 
 
     write_file("languages/de.json", demo_file("de"))
     expect comes_to_show(meter, `ferry.1: missing {name}`) and not screen(meter).contains("dawn.2")
+  })
+}
+
+// Changes to the folder
+
+test "an empty folder asks for a translation, and the first one shows with no key pressed"
+    with scenarios {
+  on_machine(() => {
+    write_demo()
+    for name in ["de", "es", "fr"] { move("languages/{name}.json", "{name}.json") }
+    meter = start_meter()
+    meter.resize(100, 24)
+    wait(1s)
+    expect screen(meter, columns: 100).contains(
+      "There are no translations yet. Save one in the folder, with a name such as fr.json."
+    )
+
+    move("fr.json", "languages/fr.json")
+    wait(1s)
+    shown = screen(meter, columns: 100)
+    expect shown.contains("fr: 0 of 10 scenes playable. The opening, quay, is unfinished.")
+    expect not shown.contains("no translations")
+  })
+}
+
+test "while the folder is away, the screen says so, and every language keeps its figures as old"
+    with scenarios {
+  on_machine(() => {
+    meter = start_demo()
+    shares = [("de", "27%"), ("es", "55%"), ("fr", "0%")]
+    move("languages", "away")
+    wait(1s)
+    expect screen(meter).contains("Can't look for translations: languages: no such file or folder")
+    for (name, share) in shares {
+      expect row_of(meter, name).starts_with("{name} OLD {share} ")
+    }
+
+    move("away", "languages")
+    wait(1s)
+    expect not screen(meter).contains("Can't look") and not screen(meter).contains("OLD")
+    for (name, share) in shares { expect row_of(meter, name).starts_with("{name} {share} ") }
   })
 }
 

@@ -6,7 +6,7 @@ import ./keys { down, left, right, tab, up }
 import ./maps { MapScene, map_of, one_line_map }
 import ./meters {
   comes_to_show, edit_file, mend_german_ferry, on_machine, press, restart, screen, start_demo,
-  start_meter,
+  start_meter, write_demo,
 }
 import ./saves { move }
 import ./sheet_samples { without_mark }
@@ -36,6 +36,12 @@ const later_dawn_sheet = """
 
   """
 
+// Teams have sheets on their disks that end like this, so no byte of these rows may change.
+const dawn_mark = "Meter's mark: bcd609b3a0c8d1e843be669499b00bdb-35e8627eed108524c21e8158f2b8f371"
+
+const later_dawn_mark =
+  "Meter's mark: bcd609b3a0c8d1e843be669499b00bdb-7eed6497efe1f87da551a41db8b5585d"
+
 // Returns what a sheet has above its mark.
 fn read_sheet(path: Str) -> Text? { without_mark(try read_file(path)) }
 
@@ -56,6 +62,13 @@ test "w writes the selected plan, which adds no language and changes no figure" 
     meter.type_text("z")
     wait(3s)
     expect screen(meter) == before
+  })
+}
+
+test "a sheet's file is exactly its text, an empty row and its mark" with scenarios {
+  on_machine(() => {
+    press(start_demo(), "e{tab}{down}w", "Wrote de-dawn.txt")
+    expect read_file(dawn_file) == "{dawn_sheet}\n{dawn_mark}\n"
   })
 }
 
@@ -160,6 +173,18 @@ fn after_dawn_sheet(restarts: Bool, work: fn()) -> HostProcess {
   press(next, "e{tab}", "Plan for ")
   if not screen(next).contains("Plan for dawn") { press(next, down, "Plan for dawn") }
   next
+}
+
+test "a sheet that a team already has is replaced" with scenarios {
+  on_machine(() => {
+    write_demo()
+    write_file(dawn_file, "{dawn_sheet}\n{dawn_mark}\n")
+    mend_german_ferry()
+    meter = start_meter()
+    expect comes_to_show(meter, "de: ")
+    press(meter, "ew", "Wrote de-dawn.txt")
+    expect read_file(dawn_file) == "{later_dawn_sheet}\n{later_dawn_mark}\n"
+  })
 }
 
 test "an untouched sheet is replaced once the lines that it quotes are reworded" with scenarios {

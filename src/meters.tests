@@ -39,8 +39,8 @@ pub fn restart(meter: HostProcess, map: Str = "story.json") -> HostProcess {
   next
 }
 
-pub fn screen(meter: HostProcess) -> Text {
-  var pane = tui.Pane.new(80, 24, 0)
+pub fn screen(meter: HostProcess, columns: Int = 80) -> Text {
+  var pane = tui.Pane.new(columns, 24, 0)
   _ = pane.push(meter.terminal_output().bytes)
   pane.frame(0).text()
 }

@@ -250,6 +250,37 @@ test "a plural's # may be in a select, but not in another plural or placeholder"
   expect flaw_of(numbered, bare) is none
 }
 
+// The limits that README.md gives
+
+test "an apostrophe before a placeholder isn't noticed" {
+  expect verdict(`Take the {item}.`, `Prends l'{item}.`) == :finished
+}
+
+test "only a plural's other has to keep its #" {
+  original = `{n, plural, one {# coin} other {# coins}}`
+  expect verdict(original, `{n, plural, one {pièce} other {# pièces}}`) == :finished
+}
+
+test "a branch can't gain the plural's own placeholder, though it may gain a #" {
+  original = `{n, plural, one {a coin} other {{n} coins}}`
+  named = `{n, plural, one {{n} pièce} other {{n} pièces}}`
+  expect verdict(original, named) == :damaged
+  expect flaw_of(original, named)
+    == :placeholders([Mismatch { place: `branch one of {n, plural, …}`, extra: [`{n}`] }])
+  expect verdict(original, `{n, plural, one {# pièce} other {{n} pièces}}`) == :finished
+}
+
+test "swapped tags pass, and so does a change to a tag that holds brackets" {
+  expect verdict(`{i}No{/i}`, `{/i}Non{i}`) == :finished
+  expect verdict("[items[0]]", "[objets[0]]", :brackets) == :finished
+}
+
+test "in the percent style, a word after a lone % can start a placeholder" {
+  expect verdict("100%complete", "terminé", :percent) == :damaged
+  expect flaw_of("100%complete", "terminé", :percent) == mismatch(["%c"], [])
+  expect verdict("100%%complete", "terminé", :percent) == :finished
+}
+
 // Generated lines
 
 type Piece = name | gold | doubled | word | space

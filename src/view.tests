@@ -1,6 +1,6 @@
 import ./json_file { Problem }
 import ./keys { ctrl_l, down, end, enter, left, right, shift_tab, tab, up }
-import ./maps { one_line_file, one_line_map }
+import ./maps { MapScene, map_of, one_line_file, one_line_map }
 import ./marks { Obstacle }
 import ./markup
 import ./model { Model, ModelEnding, ModelJob }
@@ -31,6 +31,17 @@ test "likely slips are pointed out" {
   expect screen.row_with("wrong placeholders")
     == "1 line has wrong placeholders. 1 line is the same as the original. The map has no line x1, nor 1 more."
   expect screen.after().contains("Even the original has no way to attic.")
+}
+
+test "scenes that nothing leads to are pointed out, and listed in the map's order" {
+  map = map_of(["a", "d", "b", "c"].map(name => MapScene { name, lines: [(name, "Hello")] }))
+  french = `{"a": "Salut", "d": "Salut", "b": "Salut", "c": "Salut"}`
+  var screen = Screen.of_files(map, [("fr", french)], (80, 24))
+  expect screen.after().contains("Even the original has no way to d, nor to 2 more.")
+  expect screen.after().contains("fr: 1 of 4 scenes playable. No player meets a gap.")
+  expect screen.row_with("│fr").starts_with("fr 25% 100% 1/4 ")
+  expect panel_rows(screen.after("e"), 0)[1..]
+    == ["a playable", "d no way in", "b no way in", "c no way in"]
 }
 
 test "old figures stay, and are marked, whichever language is selected" {
@@ -109,6 +120,14 @@ test "the panel names each branch that's at fault, and what's wrong in it" {
   )
     == `in branch one of {n, plural, …} in branch other of {g, select, …}: `
       + "missing %1$s %2$d, extra %1$d %2$s"
+}
+
+test "the panel names what README.md's limits refuse" {
+  expect advice("100%complete", "terminé", :percent) == "missing %c"
+  expect advice(
+    `{n, plural, one {a coin} other {{n} coins}}`,
+    `{n, plural, one {{n} pièce} other {{n} pièces}}`,
+  ) == `in branch one of {n, plural, …}: extra {n}`
 }
 
 test "the panel says which label keeps a plural from being one" {
