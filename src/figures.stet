@@ -5,7 +5,7 @@ import ./plans { Planner }
 import ./ranking { Job, is_most_first, lists_each_once }
 import ./story { Story }
 import ./survey {
-  Survey, count_finished, is_playable, is_translated, lists_unfinished, translated_flags,
+  Survey, count_finished, is_playable, is_scene_finished, lists_unfinished, finished_flags,
 }
 import ./translation { Translation }
 import ./ways { free_means_playable }
@@ -44,20 +44,19 @@ pub fn Figures.of(story: Story, translation: Translation) -> Figures {
 
   claim result.scenes.total == story.scenes.size
   claim result.scenes.finished
-    == story.scenes.count(scene => is_translated(scene, translation, story.style))
+    == story.scenes.count(scene => is_scene_finished(scene, translation, story.style))
   claim result.scenes.playable
     == story.numbers().count(number => is_playable(story, translation, number))
 
   // The ranking has each unfinished scene once, with its own lines and what it would really open.
-  claim lists_each_once(result.jobs, translated_flags(story, translation)),
-    is_most_first(result.jobs)
+  claim lists_each_once(result.jobs, finished_flags(story, translation)), is_most_first(result.jobs)
   claim every job in result.jobs {
     story.scenes.get(job.scene) is some(scene)
       and job.name == scene.name
       and lists_unfinished(job.lines, scene, translation, story.style)
       and job.opens_as_said(
         story,
-        translated_flags(story, translation),
+        finished_flags(story, translation),
         finished_counts(story, translation),
       )
   }
@@ -150,7 +149,7 @@ spec fn Tally.counts_lines_in(
 
 spec fn plans_for(planner: Planner, story: Story, translation: Translation) -> Bool {
   planner.routes == story.routes
-    and planner.is_finished == translated_flags(story, translation)
+    and planner.is_finished == finished_flags(story, translation)
     and every number in 0..story.scenes.size {
       finished = finished_in(story, translation, number)
       planner.finished_counts[number] == finished

@@ -1,6 +1,6 @@
 // A slow model of when a line is finished, written from the rules in README.md. It tries every
 // piece of a text against them, and calls nothing of the code's.
-import ./markup { Style }
+import ./markup { PlaceholderStyle }
 
 fn partner_of(text: Str, open: Size) -> Size? {
   if text[open] != '{' { return none }
@@ -35,7 +35,7 @@ fn is_layout(text: Str) -> Bool {
 
 fn is_bare_percent(text: Str) -> Bool { text.starts_with("%") and is_format(text[1..]) }
 
-fn is_in_style(text: Str, style: Style) -> Bool {
+fn is_in_style(text: Str, style: PlaceholderStyle) -> Bool {
   match style {
     :braces => false
     :brackets => is_between(text, "[", "]", `[]{}`)
@@ -53,14 +53,14 @@ fn cuts(text: Str) -> List<Int> {
   List.filled_by(text.size + 1, at => at).filter(at => text.is_boundary(at))
 }
 
-table escape(style: Style) -> Str? {
+table escape(style: PlaceholderStyle) -> Str? {
   :braces   => none
   :percent  => "%%"
   :brackets => "[["
 }
 
 // Returns the placeholders of a text that has none in braces.
-fn in_style(text: Str, style: Style) -> List<Text> {
+fn in_style(text: Str, style: PlaceholderStyle) -> List<Text> {
   if text == "" { return [] }
   if escape(style) is some(plain) and text.starts_with(plain) { return in_style(text[2..], style) }
   for to in cuts(text) {
@@ -100,7 +100,7 @@ fn as_branching(text: Str) -> ModelBranching? {
 }
 
 // Returns the placeholders that have to match exactly, and the branching ones.
-fn as_written(text: Str, style: Style) -> (List<Text>, List<ModelBranching>) {
+fn as_written(text: Str, style: PlaceholderStyle) -> (List<Text>, List<ModelBranching>) {
   for open in 0..text.size {
     close = partner_of(text, open) else continue
     if as_branching(text[open..=close]) is some(branching) {
@@ -118,7 +118,7 @@ fn as_written(text: Str, style: Style) -> (List<Text>, List<ModelBranching>) {
   (in_style(text, style), [])
 }
 
-pub fn model_placeholders(text: Str, style: Style = :braces) -> List<Text> {
+pub fn model_placeholders(text: Str, style: PlaceholderStyle = :braces) -> List<Text> {
   all = as_written(text, style).0
   List.filled_by(all.size, at => {
     position = all[..=at].count(is_bare_percent)
@@ -142,7 +142,7 @@ fn ModelBranching.labels(self) -> List<Text> { @branches.map(branch => branch.0)
 
 // A # that's part of another placeholder doesn't show the number, but one in a select's branch
 // does.
-fn has_number(text: Str, style: Style) -> Bool {
+fn has_number(text: Str, style: PlaceholderStyle) -> Bool {
   (exact, branchings) = as_written(text, style)
   taken = exact + branchings.map(branching => branching.text)
   text.count("#") > taken.sum(placeholder => placeholder.count("#"))
@@ -151,7 +151,11 @@ fn has_number(text: Str, style: Style) -> Bool {
     })
 }
 
-fn are_partners(original: ModelBranching, translated: ModelBranching, style: Style) -> Bool {
+fn are_partners(
+  original: ModelBranching,
+  translated: ModelBranching,
+  style: PlaceholderStyle,
+) -> Bool {
   fits_kind = if original.kind == "select" {
     original.labels() == translated.labels()
   } else {
@@ -166,11 +170,11 @@ fn are_partners(original: ModelBranching, translated: ModelBranching, style: Sty
 }
 
 // The sort is stable, so those with the same name and kind stay in order.
-fn sorted_branchings(text: Str, style: Style) -> List<ModelBranching> {
+fn sorted_branchings(text: Str, style: PlaceholderStyle) -> List<ModelBranching> {
   as_written(text, style).1.sorted_by(branching => (branching.name[..], branching.kind[..]))
 }
 
-pub fn model_is_finished(original: Str, translated: Str, style: Style) -> Bool {
+pub fn model_is_finished(original: Str, translated: Str, style: PlaceholderStyle) -> Bool {
   wanted = sorted_branchings(original, style)
   found = sorted_branchings(translated, style)
   (original.is_blank() or not translated.is_blank())

@@ -1,6 +1,6 @@
 // Writes the files for stories that a test makes up.
 import json { Json }
-import ./markup { Style }
+import ./markup { PlaceholderStyle }
 
 // Each line is an id and its original. `exits` names the scenes that its choices lead to.
 pub data MapScene { name: Text, lines: List<(Text, Text)> = [], exits: List<Text> = [] }
@@ -9,7 +9,11 @@ data SceneJson is Json { lines: Map<Text, Text>, choices: List<ChoiceJson> }
 data ChoiceJson is Json { to: Text }
 
 // The first scene is the start. The map only has the other fields if they're given.
-pub fn map_of(scenes: [MapScene], style: Style? = none, endings: List<Text>? = none) -> Text {
+pub fn map_of(
+  scenes: [MapScene],
+  style: PlaceholderStyle? = none,
+  endings: List<Text>? = none,
+) -> Text {
   entries = Map.of(scenes, scene => {
     choices = scene.exits.map(to => ChoiceJson { to })
     (scene.name, SceneJson { lines: Map.of_pairs(scene.lines), choices })
@@ -27,7 +31,7 @@ fn field<T: Json>(name: Str, value: T) -> Text { "{json.encode(copy name)}: {jso
 // Returns the map of a story that has one scene, with one line.
 pub fn one_line_map(
   original: Str,
-  style: Style? = none,
+  style: PlaceholderStyle? = none,
   scene: Str = "only",
   id: Str = "a",
 ) -> Text {

@@ -1,7 +1,7 @@
 // Finds the parts of a line that the game reads, and a translation has to keep.
 
 // Which placeholders a game has besides those in braces: none, those like %s, or those like [name].
-pub type Style = braces | percent | brackets
+pub type PlaceholderStyle = braces | percent | brackets
 
 pub type Kind = plural | selectordinal | select
 
@@ -33,7 +33,7 @@ pub data Markup {
   gives_positions: Bool = false,
 }
 
-const marks = ascii_set("#%[")
+const special_signs = ascii_set("#%[")  // Only these can mean anything outside braces.
 const digits = ascii_set("0123456789")
 const flags = ascii_set("-+0#")
 const lengths = ["hh", "h", "ll", "l", "L", "z"]  // The first that fits is taken.
@@ -43,7 +43,7 @@ const brackets_and_braces = ascii_set(`[]{}`)
 const separators = ascii_set(" \t\n\x0b\x0c\r,\{}")
 const plural_labels = ["zero", "one", "two", "few", "many", "other"]
 
-pub fn Markup.of(text: Str, style: Style) -> Markup {
+pub fn Markup.of(text: Str, style: PlaceholderStyle) -> Markup {
   // A branch is shorter than its line, so the branches within branches come to an end.
   claim result.has_branches_under(text.size)
 
@@ -77,7 +77,7 @@ pub spec fn Markup.has_branches_under(self, size: Int) -> Bool {
 
 // Says whether a plural's branch has a # for its number. One in a select's branch will do, but one
 // in a further plural is that plural's own.
-pub fn shows_number(branch: Str, style: Style) -> Bool {
+pub fn shows_number(branch: Str, style: PlaceholderStyle) -> Bool {
   var pending: List<Text> = [branch]
   while pending.pop() is some(text) {
     markup = Markup.of(text, style)
@@ -170,9 +170,9 @@ fn is_plural_label(label: Str) -> Bool {
 }
 
 // Reads a stretch of the line that's outside the placeholders in braces.
-fn Markup.read_words(edit self, words: Str, style: Style) {
+fn Markup.read_words(edit self, words: Str, style: PlaceholderStyle) {
   var at: Size = 0
-  while words.bytes[at..].find_in(marks) is some(skipped) {
+  while words.bytes[at..].find_in(special_signs) is some(skipped) {
     at += skipped
     if words[at] == '#' { @has_number_sign = true }
     size = match (style, words[at]) {

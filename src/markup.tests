@@ -1,6 +1,6 @@
 import ./line_model { model_placeholders }
 
-fn placeholders(text: Str, style: Style = :braces) -> List<Text> {
+fn placeholders(text: Str, style: PlaceholderStyle = :braces) -> List<Text> {
   Markup.of(text, style).placeholders
 }
 

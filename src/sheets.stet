@@ -57,8 +57,8 @@ pub fn Sheet.file_name(self) -> Text {
 
 pub fn Sheet.text(self) -> Text {
   to_do = @steps.sum(step => step.lines.size).with_noun("line", "lines")
-  mark = if @is_old { " (OLD)" } else { "" }
-  var text = entry("{@language}: plan for {@ending}, {to_do} to do{mark}")
+  age = if @is_old { " (OLD)" } else { "" }
+  var text = entry("{@language}: plan for {@ending}, {to_do} to do{age}")
   for at, step in @steps {
     text.add("\n")
     text.add(entry(wording.step_heading(at + 1, step.scene, step.lines.size, step.opens_lines)))

@@ -1,7 +1,7 @@
 // The developer's map of scenes and choices, and how it's read from its file.
 import json { Json }
 import ./json_file { Problem }
-import ./markup { Style }
+import ./markup { PlaceholderStyle }
 import ./routes { Routes }
 
 // Something that a player reads. A translation refers to it by its id.
@@ -13,7 +13,7 @@ pub data Scene { name: Text, lines: List<Line>, is_ending: Bool }
 // `routes` and `distances` number the scenes by their positions in `scenes`.
 pub data Story {
   title: Text,
-  style: Style,
+  style: PlaceholderStyle,
   scenes: List<Scene>,
   routes: Routes,
   line_ids: Set<Text>,
@@ -22,7 +22,7 @@ pub data Story {
 
 data MapFile is Json {
   title: Text = "",
-  placeholders: Style = :braces,
+  placeholders: PlaceholderStyle = :braces,
   start: Text,
   endings: List<Text>?,
   scenes: Map<Text, SceneEntry>,

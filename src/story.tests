@@ -47,7 +47,7 @@ fn with_style(value: Str) -> Text {
 
 test "a map may name its style of placeholder, and has braces otherwise" {
   expect Story.parse(ferry).style == :braces
-  for style in Style.all {
+  for style in PlaceholderStyle.all {
     expect Story.parse(with_style("\"{style.name}\"")).style == style
   }
 }

@@ -1,6 +1,6 @@
 // Sets a translation beside the story, to find which lines are unfinished and which scenes can be
 // played.
-import ./markup { Style }
+import ./markup { PlaceholderStyle }
 import ./story { Line, Scene, Story }
 import ./translation { Flaw, Translation, find_flaw }
 
@@ -15,9 +15,9 @@ pub data Survey {
 
 pub fn Survey.of(story: Story, translation: Translation) -> Survey {
   claim result.unfinished.size == result.is_finished.size == story.scenes.size
-  claim result.is_finished == translated_flags(story, translation)
+  claim result.is_finished == finished_flags(story, translation)
   claim every number, scene in story.scenes {
-    result.is_finished[number] == is_translated(scene, translation, story.style)
+    result.is_finished[number] == is_scene_finished(scene, translation, story.style)
       and lists_unfinished(result.unfinished[number], scene, translation, story.style)
       and result.unfinished[number].size
         == scene.lines.size - count_finished(scene, translation, story.style)
@@ -34,7 +34,7 @@ pub fn Survey.of(story: Story, translation: Translation) -> Survey {
 
   // A player who keeps to the playable scenes never meets an unfinished line.
   claim every number in result.playable {
-    is_translated(story.scenes[number], translation, story.style)
+    is_scene_finished(story.scenes[number], translation, story.style)
   }
 
   unfinished = story.scenes.map(scene => unfinished_lines(scene, translation, story.style))
@@ -60,24 +60,28 @@ pub spec fn Survey.finished_counts(self, story: Story) -> [Int] {
   story.numbers().map(number => story.size_of(number) - (@unfinished.get(number)?.size else 0))
 }
 
-pub spec fn flaw_in(line: Line, translation: Translation, style: Style) -> Flaw? {
+pub spec fn flaw_in(line: Line, translation: Translation, style: PlaceholderStyle) -> Flaw? {
   find_flaw(line.original, translation.text_of(line.id), style)
 }
 
-pub spec fn is_translated(scene: Scene, translation: Translation, style: Style) -> Bool {
+pub spec fn is_scene_finished(
+  scene: Scene,
+  translation: Translation,
+  style: PlaceholderStyle,
+) -> Bool {
   every line in scene.lines { flaw_in(line, translation, style) is none }
 }
 
-pub spec fn count_finished(scene: Scene, translation: Translation, style: Style) -> Int {
+pub spec fn count_finished(scene: Scene, translation: Translation, style: PlaceholderStyle) -> Int {
   scene.lines.count(line => flaw_in(line, translation, style) is none)
 }
 
-pub spec fn translated_flags(story: Story, translation: Translation) -> [Bool] {
-  story.scenes.map(scene => is_translated(scene, translation, story.style))
+pub spec fn finished_flags(story: Story, translation: Translation) -> [Bool] {
+  story.scenes.map(scene => is_scene_finished(scene, translation, story.style))
 }
 
 pub spec fn is_playable(story: Story, translation: Translation, number: Int) -> Bool {
-  story.routes.can_play(number, translated_flags(story, translation))
+  story.routes.can_play(number, finished_flags(story, translation))
 }
 
 // The list has just the scene's unfinished lines, in order, each with its own texts and flaw.
@@ -85,22 +89,31 @@ pub spec fn lists_unfinished(
   list: [UnfinishedLine],
   scene: Scene,
   translation: Translation,
-  style: Style,
+  style: PlaceholderStyle,
 ) -> Bool {
   flawed = scene.lines.filter(line => flaw_in(line, translation, style) is not none)
   list.size == flawed.size
     and every at, item in list { item.describes(flawed[at], translation, style) }
 }
 
-spec fn UnfinishedLine.describes(self, line: Line, translation: Translation, style: Style) -> Bool {
+spec fn UnfinishedLine.describes(
+  self,
+  line: Line,
+  translation: Translation,
+  style: PlaceholderStyle,
+) -> Bool {
   @id == line.id
     and @original == line.original
     and @translated == translation.text_of(line.id)
     and flaw_in(line, translation, style) == @flaw
 }
 
-fn unfinished_lines(scene: Scene, translation: Translation, style: Style) -> List<UnfinishedLine> {
-  claim result.is_empty() == is_translated(scene, translation, style)
+fn unfinished_lines(
+  scene: Scene,
+  translation: Translation,
+  style: PlaceholderStyle,
+) -> List<UnfinishedLine> {
+  claim result.is_empty() == is_scene_finished(scene, translation, style)
   claim result.size == scene.lines.size - count_finished(scene, translation, style)
   claim lists_unfinished(result, scene, translation, style)
 

@@ -1,7 +1,7 @@
 // A translator's file, and the rule for when one of its lines is finished.
 import unicode
 import ./json_file
-import ./markup { Branches, Heading, Markup, Style, shows_number, without_position }
+import ./markup { Branches, Heading, Markup, PlaceholderStyle, shows_number, without_position }
 
 // The translated text for each line's id. A null stands for a line that's still to do.
 pub data Translation { texts: Map<Text, Text?> }
@@ -39,7 +39,7 @@ data Passage { place: Text = "", original: Text, translated: Text, needs_number:
 
 // The rule for a line, and for each of its branches at any depth. A branch is always shorter than
 // its line, and saying so here shows that the recursion ends.
-spec fn is_finished(original: Str, translated: Str, style: Style) -> Bool {
+spec fn is_finished(original: Str, translated: Str, style: PlaceholderStyle) -> Bool {
   decreases translated.size
 
   wanted = Markup.of(original, style)
@@ -79,7 +79,7 @@ spec fn keeps_number(
   label: Str,
   original: Str,
   words: Str,
-  style: Style,
+  style: PlaceholderStyle,
 ) -> Bool {
   if heading.kind != :select and label == "other" and shows_number(original, style) {
     shows_number(words, style)
@@ -88,17 +88,17 @@ spec fn keeps_number(
   }
 }
 
-spec fn Passage.is_sound(self, style: Style) -> Bool {
+spec fn Passage.is_sound(self, style: PlaceholderStyle) -> Bool {
   is_finished(@original, @translated, style)
     and (not @needs_number or shows_number(@translated, style))
 }
 
-spec fn Passage.is_copy(self, style: Style) -> Bool {
+spec fn Passage.is_copy(self, style: PlaceholderStyle) -> Bool {
   @original == @translated and (not @needs_number or shows_number(@original, style))
 }
 
 // Returns none if the line is finished.
-pub fn find_flaw(original: Str, translated: Str, style: Style) -> Flaw? {
+pub fn find_flaw(original: Str, translated: Str, style: PlaceholderStyle) -> Flaw? {
   claim (result is none) == is_finished(original, translated, style)
 
   // A line that's the same as its original is always finished.
@@ -128,7 +128,7 @@ pub fn find_flaw(original: Str, translated: Str, style: Style) -> Flaw? {
 }
 
 // Returns what's wrong with the passage, apart from what's in its branching placeholders.
-fn Passage.mismatch(self, wanted: Markup, found: Markup, style: Style) -> Mismatch {
+fn Passage.mismatch(self, wanted: Markup, found: Markup, style: PlaceholderStyle) -> Mismatch {
   claim result.is_empty()
     == ((is_blank(@original) or not is_blank(@translated))
       and keeps_markup(wanted, found)
@@ -179,7 +179,12 @@ fn labels_only_in(these: Branches, those: Branches) -> List<Text> {
 }
 
 // Sets each translated branch beside the original's with its label, or else the original's other.
-fn pair_branches(place: Str, wanted: Markup, found: Markup, style: Style) -> List<Passage> {
+fn pair_branches(
+  place: Str,
+  wanted: Markup,
+  found: Markup,
+  style: PlaceholderStyle,
+) -> List<Passage> {
   claim (every passage in result { passage.is_sound(style) })
     == every heading, branches in found.branchings {
       if wanted.branchings.get(heading) is some(originals) {

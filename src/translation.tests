@@ -8,7 +8,7 @@ import ./line_model { model_is_finished, model_placeholders, model_strays }
 import ./maps { one_line_file, one_line_map }
 import ./story { Story }
 
-fn flaw_of(original: Str, translated: Str, style: Style = :braces) -> Flaw? {
+fn flaw_of(original: Str, translated: Str, style: PlaceholderStyle = :braces) -> Flaw? {
   find_flaw(original, translated, style)
 }
 
@@ -19,7 +19,7 @@ fn mismatch(take missing: List<Text>, take extra: List<Text>, strays: Str = "") 
 type Verdict = finished | damaged | untranslated
 
 // Returns what the figures make of a story with just this line, from its files.
-fn verdict(original: Str, translated: Str, style: Style? = none) -> Verdict {
+fn verdict(original: Str, translated: Str, style: PlaceholderStyle? = none) -> Verdict {
   story = Story.parse(one_line_map(original, style))
   figures = Figures.of(story, Translation.parse(one_line_file(translated)))
   match (figures.lines.playable, figures.damaged_lines) {
@@ -376,7 +376,7 @@ test "in every style, a line is finished just when the model says so" (
   parts = drawn.map(bit => copy bits[bit % bits.size])
   original = parts.join("") + "."
   translated = slipped(parts, slips) + "!"
-  for style in Style.all {
+  for style in PlaceholderStyle.all {
     expected: Verdict = if model_is_finished(original, translated, style) {
       :finished
     } else {
@@ -392,7 +392,7 @@ test "with branches at any depth, a line is finished just when the model says so
   var rng = random.new(seed), finished_count = 0
   for number in 0..120 {
     line = draw_line(edit rng, depth: 1 + number % 3)
-    style = Style.all[rng.below(3)]
+    style = PlaceholderStyle.all[rng.below(3)]
     is_finished = verdict(line.original, line.translated, style) == :finished
     expect (style, line, is_finished)
       == (style, line, model_is_finished(line.original, line.translated, style))
@@ -406,7 +406,11 @@ test "with branches at any depth, a line is finished just when the model says so
 
 test "losing or gaining one placeholder anywhere in a line leaves it unfinished" (seed: u64) {
   var rng = random.new(seed)
-  for (style, placeholder) in [(Style.braces, `{who}`), (:percent, "%s"), (:brackets, "[who]")] {
+  for (style, placeholder) in [
+    (PlaceholderStyle.braces, `{who}`),
+    (:percent, "%s"),
+    (:brackets, "[who]"),
+  ] {
     for _ in 0..10 {
       original = draw_line(edit rng, depth: 2).original
       parts = original.split_text(placeholder)
@@ -435,7 +439,7 @@ test "no brace that's typed into a sound translation, or deleted from it, goes u
   }
 }
 
-test "any text is a sound translation of itself" (text: Text, style: Style) {
+test "any text is a sound translation of itself" (text: Text, style: PlaceholderStyle) {
   expect flaw_of(text, text, style) is none
 }
 

@@ -2,7 +2,7 @@ import ./json_file { Problem }
 import ./keys { ctrl_l, down, end, enter, left, right, shift_tab, tab, up }
 import ./maps { MapScene, map_of, one_line_file, one_line_map }
 import ./marks { Obstacle }
-import ./markup
+import ./markup { PlaceholderStyle }
 import ./model { Model, ModelEnding, ModelJob }
 import ./screens { Clutter, Screen, panel_rows }
 import ./sketches { four_endings, long_chain }
@@ -97,7 +97,7 @@ test "a stray brace is pointed out" {
 }
 
 // Returns what the scene's panel says to mend in a story of one line.
-fn advice(original: Str, translated: Str, style: markup.Style? = none) -> Text {
+fn advice(original: Str, translated: Str, style: PlaceholderStyle? = none) -> Text {
   file = one_line_file(translated)
   var screen = Screen.of_files(one_line_map(original, style), [("pl", file)], (400, 24))
   expect screen.after().contains("1 line has wrong placeholders.")
