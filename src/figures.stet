@@ -2,7 +2,7 @@
 import ./counting { sum_of_members }
 import ./endings { Ending, is_listing }
 import ./plans { Planner }
-import ./ranking { Job, is_most_first, lists_each_once }
+import ./ranking { Gap, is_most_first, lists_each_once }
 import ./story { Story }
 import ./survey {
   Survey, count_finished, is_playable, is_scene_finished, lists_unfinished, finished_flags,
@@ -26,7 +26,7 @@ pub data Figures {
   // Ids that the map doesn't have, which are often misspelled ones.
   unknown_ids: List<Text>,
   // The unfinished scenes, with the one that opens the most first.
-  jobs: List<Job>,
+  gaps: List<Gap>,
   endings: List<Ending>,
   planner: Planner,
 }
@@ -49,12 +49,12 @@ pub fn Figures.of(story: Story, translation: Translation) -> Figures {
     == story.numbers().count(number => is_playable(story, translation, number))
 
   // The ranking has each unfinished scene once, with its own lines and what it would really open.
-  claim lists_each_once(result.jobs, finished_flags(story, translation)), is_most_first(result.jobs)
-  claim every job in result.jobs {
-    story.scenes.get(job.scene) is some(scene)
-      and job.name == scene.name
-      and lists_unfinished(job.lines, scene, translation, story.style)
-      and job.opens_as_said(
+  claim lists_each_once(result.gaps, finished_flags(story, translation)), is_most_first(result.gaps)
+  claim every gap in result.gaps {
+    story.scenes.get(gap.scene) is some(scene)
+      and gap.name == scene.name
+      and lists_unfinished(gap.lines, scene, translation, story.style)
+      and gap.opens_as_said(
         story,
         finished_flags(story, translation),
         finished_counts(story, translation),
@@ -129,7 +129,7 @@ pub fn Figures.of(story: Story, translation: Translation) -> Figures {
     damaged_lines: survey.unfinished.sum(each => each.count(line => line.flaw is :placeholders(_))),
     copied_lines: count_copies(story, translation),
     unknown_ids: unknown_ids(story, translation),
-    jobs: ranking.rank(story, survey),
+    gaps: ranking.rank(story, survey),
     endings: endings.list(story, planner.ways),
     planner,
   }

@@ -43,16 +43,16 @@ test "the counts agree with trying every way" (drawn: Model) {
 }
 
 test "the ranking agrees with trying every way, down to the order of ties" (drawn: Model) {
-  jobs = figures_from_files(drawn).jobs
+  gaps = figures_from_files(drawn).gaps
   ranked = drawn.ranking()
-  expect jobs.map(job => job.name) == ranked.map(job => job.name)
-  for at, job in jobs {
+  expect gaps.map(gap => gap.name) == ranked.map(gap => gap.name)
+  for at, gap in gaps {
     expected = ranked[at]
-    expect "s{job.scene}" == expected.name
-    expect job.lines.map(line => line.id) == expected.line_ids
-    expect job.opens_lines == expected.opens_lines and job.opens_scenes == expected.opens_scenes
-    expect (job.standing == :in_the_way) == expected.is_in_the_way
-    expect (job.standing == :cut_off) == (expected.distance is none)
+    expect "s{gap.scene}" == expected.name
+    expect gap.lines.map(line => line.id) == expected.line_ids
+    expect gap.opens_lines == expected.opens_lines and gap.opens_scenes == expected.opens_scenes
+    expect (gap.standing == :in_the_way) == expected.is_in_the_way
+    expect (gap.standing == :cut_off) == (expected.distance is none)
   }
 }
 

@@ -74,17 +74,17 @@ fn add_up(tallies: [Tally]) -> Tally {
   sum
 }
 
-// Bars that have this many columns each give up one as a gap.
+// Bars that have this many columns each give up one as a space.
 const spaced_bar_width = 3
 
 // Spreads the tallies across `width` columns as upright bars. The last row is left for labels.
 fn draw_chart(edit frame: Frame, tallies: [Tally], width: Size, is_old: Bool) {
   if frame.rows < 2 { return }
   height = u8.of(frame.rows - 1) else panic("the view keeps charts low")
-  has_gaps = width >= spaced_bar_width * tallies.size
+  has_spaces = width >= spaced_bar_width * tallies.size
   for column in 0..width {
     at = column * tallies.size / width
-    if has_gaps and (column + 1) * tallies.size / width > at { continue }
+    if has_spaces and (column + 1) * tallies.size / width > at { continue }
     for level in 0..height {
       (mark, part) = upright_cell(tallies[at], level, height)
       frame.put(column, height - 1 - level, mark, style_of(part, is_old))

@@ -5,7 +5,7 @@ pub type LineState = done | copied | absent | blank | misspelled_id | lost_name 
 pub data ModelScene { lines: List<LineState>, is_all_done: Bool, exits: [Place?; 3] }
 pub data Model { scenes: [ModelScene; 7], start: Place, named_endings: [Bool; 7]? }
 
-pub data ModelJob {
+pub data ModelGap {
   name: Text,
   line_ids: List<Text>,
   is_in_the_way: Bool,
@@ -133,10 +133,10 @@ pub fn Model.nearest_gaps(self) -> (Int, List<Text>)? {
   (choices, stopped.filter(way => way.size - 1 == choices).map(way => "s{way[choices]}"))
 }
 
-fn Model.job(self, place: Int) -> ModelJob {
+fn Model.gap(self, place: Int) -> ModelGap {
   before = @playable(@finished())
   opened = @playable(@finished() + [place]).filter(other => not before.has(other))
-  ModelJob {
+  ModelGap {
     name: "s{place}",
     line_ids: @to_do(place),
     is_in_the_way: opened.has(place),
@@ -146,7 +146,7 @@ fn Model.job(self, place: Int) -> ModelJob {
   }
 }
 
-fn ModelJob.beats(self, other: ModelJob) -> Bool {
+fn ModelGap.beats(self, other: ModelGap) -> Bool {
   if @opens_lines != other.opens_lines { return @opens_lines > other.opens_lines }
   if @is_in_the_way != other.is_in_the_way { return @is_in_the_way }
   if @distance != other.distance {
@@ -157,9 +157,9 @@ fn ModelJob.beats(self, other: ModelJob) -> Bool {
   @name < other.name
 }
 
-pub fn Model.ranking(self) -> List<ModelJob> {
-  jobs = places.filter(place => not @finished().has(place)).map(place => @job(place))
-  jobs.sorted_by(job => jobs.count(other => other.beats(job)))
+pub fn Model.ranking(self) -> List<ModelGap> {
+  gaps = places.filter(place => not @finished().has(place)).map(place => @gap(place))
+  gaps.sorted_by(gap => gaps.count(other => other.beats(gap)))
 }
 
 fn Model.endings(self) -> List<Int> {

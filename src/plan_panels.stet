@@ -3,7 +3,7 @@ import extra/term_ui as ui
 import extra/tui { Style }
 import ./endings { Ending }
 import ./figures { Figures }
-import ./job_panels { lay_out, unfinished_line }
+import ./gap_panels { lay_out, unfinished_line }
 import ./plans { Step }
 import ./wording
 
@@ -85,12 +85,12 @@ fn step_list(figures: Figures, steps: [Step]) {
   ui.scroll_list("steps", count, item => {
     at = first_items.partition_point(first => first <= item) - 1
     step = steps[at]
-    job = figures.jobs.first_where(job => job.scene == step.scene)
-      else panic("each unfinished scene has a job")
+    gap = figures.gaps.first_where(gap => gap.scene == step.scene)
+      else panic("each unfinished scene is ranked")
     if item == first_items[at] {
-      ui.text(wording.step_heading(at + 1, job.name, step.to_do, step.opens_lines), style: bold)
+      ui.text(wording.step_heading(at + 1, gap.name, step.to_do, step.opens_lines), style: bold)
     }
 
-    unfinished_line(job.lines[item - first_items[at]])
+    unfinished_line(gap.lines[item - first_items[at]])
   })
 }

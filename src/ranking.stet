@@ -10,8 +10,8 @@ pub type Standing =
   | behind      // Every way to it goes through another unfinished scene.
   | cut_off     // Even the original has no way to it.
 
-// An unfinished scene, and what would become playable if it alone were finished.
-pub data Job {
+// A gap is an unfinished scene. This has what would become playable if it alone were finished.
+pub data Gap {
   scene: Size,
   name: Text,
   standing: Standing,
@@ -22,20 +22,20 @@ pub data Job {
   opens_scenes: Size = 0,
 }
 
-// Each unfinished scene has one job, and no other scene has any.
-pub spec fn lists_each_once(jobs: [Job], is_finished: [Bool]) -> Bool {
-  jobs.all_distinct(job => job.scene)
-    and (every job in jobs { job.scene < is_finished.size and not is_finished[job.scene] })
+// Each unfinished scene is listed once, and no other scene is.
+pub spec fn lists_each_once(gaps: [Gap], is_finished: [Bool]) -> Bool {
+  gaps.all_distinct(gap => gap.scene)
+    and (every gap in gaps { gap.scene < is_finished.size and not is_finished[gap.scene] })
     and every scene in 0..is_finished.size {
-      is_finished[scene] or any job in jobs { job.scene == scene }
+      is_finished[scene] or any gap in gaps { gap.scene == scene }
     }
 }
 
-pub spec fn is_most_first(jobs: [Job]) -> Bool {
-  every later in 1..jobs.size { jobs[later - 1].opens_lines >= jobs[later].opens_lines }
+pub spec fn is_most_first(gaps: [Gap]) -> Bool {
+  every later in 1..gaps.size { gaps[later - 1].opens_lines >= gaps[later].opens_lines }
 }
 
-spec fn Job.wins_tie(self, other: Job, story: Story) -> Bool {
+spec fn Gap.wins_tie(self, other: Gap, story: Story) -> Bool {
   if @standing != other.standing {
     return @standing == :in_the_way or other.standing == :cut_off
   }
@@ -45,13 +45,13 @@ spec fn Job.wins_tie(self, other: Job, story: Story) -> Bool {
   @scene < other.scene
 }
 
-spec fn Job.distance(self, story: Story) -> Int {
+spec fn Gap.distance(self, story: Story) -> Int {
   if story.distances.get(@scene) is some(some(choices)) { choices } else { 0 }
 }
 
-// What the job is said to open is what would become playable if its scene alone were finished.
+// What the gap is said to open is what would become playable if it alone were finished.
 // `finished_counts` has the number of finished lines in each scene.
-pub spec fn Job.opens_as_said(
+pub spec fn Gap.opens_as_said(
   self,
   story: Story,
   is_finished: [Bool],
@@ -64,16 +64,16 @@ pub spec fn Job.opens_as_said(
     and (@standing == :in_the_way) == story.routes.would_open(@scene, @scene, is_finished)
 }
 
-spec fn Job.is_true_to(self, story: Story, survey: Survey) -> Bool {
+spec fn Gap.is_true_to(self, story: Story, survey: Survey) -> Bool {
   story.scenes.get(@scene)?.name == @name
     and survey.unfinished.get(@scene) == @lines
     and @opens_as_said(story, survey.is_finished, survey.finished_counts(story))
 }
 
-pub fn rank(story: Story, survey: Survey) -> List<Job> {
+pub fn rank(story: Story, survey: Survey) -> List<Gap> {
   proved require survey.fits(story)
   claim lists_each_once(result, survey.is_finished)
-  claim every job in result { job.is_true_to(story, survey) }
+  claim every gap in result { gap.is_true_to(story, survey) }
 
   // No scene is ranked below one that opens less.
   claim is_most_first(result)
@@ -83,53 +83,53 @@ pub fn rank(story: Story, survey: Survey) -> List<Job> {
     }
   }
 
-  var jobs = list_jobs(story, survey)
-  jobs.sort_by(job => {
-    (-job.opens_lines, Int(job.standing), story.distances[job.scene] else 0, job.lines.size)
+  var gaps = list_gaps(story, survey)
+  gaps.sort_by(gap => {
+    (-gap.opens_lines, Int(gap.standing), story.distances[gap.scene] else 0, gap.lines.size)
   })
 
-  jobs
+  gaps
 }
 
 // Each scene that's in the way takes a search of the finished scenes that are waiting behind it.
-fn list_jobs(story: Story, survey: Survey) -> List<Job> {
+fn list_gaps(story: Story, survey: Survey) -> List<Gap> {
   proved require survey.fits(story)
   claim lists_each_once(result, survey.is_finished)
-  claim every job in result { job.is_true_to(story, survey) }
+  claim every gap in result { gap.is_true_to(story, survey) }
   claim is_in_map_order(result)
 
   is_met = met_flags(story, survey)
   is_waiting = survey.waiting_flags()
-  var jobs = List<Job>()
+  var gaps = List<Gap>()
   for scene, lines in survey.unfinished {
-    invariant lists_each_once(jobs, survey.is_finished[..scene]), is_in_map_order(jobs)
+    invariant lists_each_once(gaps, survey.is_finished[..scene]), is_in_map_order(gaps)
 
     if lines.is_empty() { continue }
     standing = standing_of(is_met[scene], story.distances[scene] is not none)
-    var job = Job { scene, name: story.scenes[scene].name, standing, lines }
+    var gap = Gap { scene, name: story.scenes[scene].name, standing, lines }
     if standing is :in_the_way {
       opened = story.routes.explore(scene, is_waiting)
-      job.opens_lines = opened.sum(each => survey.finished_lines(story, each))
-      job.opens_scenes = opened.size - 1
+      gap.opens_lines = opened.sum(each => survey.finished_lines(story, each))
+      gap.opens_scenes = opened.size - 1
 
       // The search skips the playable scenes, and still finds all that this one would open.
       proof gap_opens_what_waits(story.routes, scene, survey.is_finished, is_waiting)
-      proof amounts_add_up(job, opened, story, survey.is_finished, survey.finished_counts(story))
+      proof amounts_add_up(gap, opened, story, survey.is_finished, survey.finished_counts(story))
     } else {
       // Finishing a scene that no player can get to opens nothing, so its amounts stay at 0.
       proof unmet_gap_opens_nothing(story.routes, scene, survey.is_finished)
-      proof amounts_add_up(job, [], story, survey.is_finished, survey.finished_counts(story))
+      proof amounts_add_up(gap, [], story, survey.is_finished, survey.finished_counts(story))
     }
 
-    jobs.push(job)
+    gaps.push(gap)
   }
 
-  jobs
+  gaps
 }
 
-spec fn is_in_map_order(jobs: [Job]) -> Bool {
-  every later in 0..jobs.size {
-    every earlier in 0..later { jobs[earlier].scene < jobs[later].scene }
+spec fn is_in_map_order(gaps: [Gap]) -> Bool {
+  every later in 0..gaps.size {
+    every earlier in 0..later { gaps[earlier].scene < gaps[later].scene }
   }
 }
 
@@ -164,33 +164,33 @@ table standing_of(is_met: Bool, has_route: Bool) -> Standing {
 
 // The amounts can be added up from a list of the opened scenes, in whatever order they were found.
 proof fn amounts_add_up(
-  job: Job,
+  gap: Gap,
   opened: [Size],
   story: Story,
   is_finished: [Bool],
   finished_counts: [Int],
 ) {
-  require job.scene < story.scenes.size
+  require gap.scene < story.scenes.size
   require opened.all_distinct(scene => scene), every scene in opened { scene < story.scenes.size }
   require every scene: Size {
-    opened.has(scene) == story.routes.would_open(job.scene, scene, is_finished)
+    opened.has(scene) == story.routes.would_open(gap.scene, scene, is_finished)
   }
 
-  require job.opens_lines == opened.sum(scene => finished_counts.get(scene) else 0)
-  require job.opens_scenes == opened.size - if opened.has(job.scene) { 1 } else { 0 }
-  require (job.standing == :in_the_way) == opened.has(job.scene)
-  claim job.opens_as_said(story, is_finished, finished_counts)
+  require gap.opens_lines == opened.sum(scene => finished_counts.get(scene) else 0)
+  require gap.opens_scenes == opened.size - if opened.has(gap.scene) { 1 } else { 0 }
+  require (gap.standing == :in_the_way) == opened.has(gap.scene)
+  claim gap.opens_as_said(story, is_finished, finished_counts)
 
   sum_of_members(
     opened,
     story.scenes.size,
-    scene => story.routes.would_open(job.scene, scene, is_finished),
+    scene => story.routes.would_open(gap.scene, scene, is_finished),
     scene => finished_counts.get(scene) else 0,
   )
   sum_of_members(
     opened,
     story.scenes.size,
-    scene => story.routes.would_open(job.scene, scene, is_finished),
+    scene => story.routes.would_open(gap.scene, scene, is_finished),
     _ => 1,
   )
 }

@@ -2,8 +2,8 @@ import ./samples { ferry, translation_without }
 
 fn ranked_without(ids: [Str]) -> List<(Text, Standing, Size, Size)> {
   story = ferry()
-  jobs = rank(story, Survey.of(story, translation_without(ids)))
-  jobs.map(job => (job.name, job.standing, job.opens_lines, job.opens_scenes))
+  gaps = rank(story, Survey.of(story, translation_without(ids)))
+  gaps.map(gap => (gap.name, gap.standing, gap.opens_lines, gap.opens_scenes))
 }
 
 test "the scene that opens the most is first, and its own finished lines count" {
@@ -28,7 +28,7 @@ test "of the scenes that open nothing, those that a player would meet sooner com
 test "between equals, the scene with less left to do comes first" {
   scenes = `"a": {"choices": [{"to": "b"}, {"to": "c"}]}, "b": {"lines": {"1": "x", "2": "x"}},`
   story = Story.parse(`{"start": "a", "scenes": {` + scenes + `"c": {"lines": {"3": "x"}}}}`)
-  expect rank(story, Survey.of(story, translation_without([]))).map(job => job.name) == ["c", "b"]
+  expect rank(story, Survey.of(story, translation_without([]))).map(gap => gap.name) == ["c", "b"]
 }
 
 test "a finished translation leaves nothing to rank" { expect ranked_without([]) == [] }

@@ -1,4 +1,4 @@
-// Where a story's choices lead. Scenes are just numbers here.
+// Where a story's choices lead. Scenes are just numbers here, and a gap is an unfinished one.
 import graph { Network }
 
 part routes_lemmas

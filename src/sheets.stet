@@ -3,7 +3,7 @@ import unicode
 import ./endings { Ending }
 import ./figures { Figures }
 import ./plans { Step }
-import ./ranking { Job }
+import ./ranking { Gap }
 import ./survey { UnfinishedLine }
 import ./wording
 
@@ -12,34 +12,34 @@ pub data SheetStep { scene: Text, opens_lines: Int, lines: List<UnfinishedLine> 
 
 pub fn Sheet.of(language: Str, is_old: Bool, figures: Figures, ending: Ending) -> Sheet {
   claim result.language == language and result.ending == ending.name and result.is_old == is_old
-  claim sets_out(result.steps, figures.planner.steps_to(ending.scene), figures.jobs)
+  claim sets_out(result.steps, figures.planner.steps_to(ending.scene), figures.gaps)
 
-  steps = with_lines(figures.planner.steps_to(ending.scene), figures.jobs)
+  steps = with_lines(figures.planner.steps_to(ending.scene), figures.gaps)
   Sheet { language, ending: ending.name, is_old, steps }
 }
 
 // The sheet has just these steps, in order, each with its own scene's name and unfinished lines.
-spec fn sets_out(on_sheet: [SheetStep], steps: [Step], jobs: [Job]) -> Bool {
+spec fn sets_out(on_sheet: [SheetStep], steps: [Step], gaps: [Gap]) -> Bool {
   on_sheet.size == steps.size and every at, step in steps {
-    on_sheet[at].opens_lines == step.opens_lines and any job in jobs {
-      job.scene == step.scene and job.name == on_sheet[at].scene and job.lines == on_sheet[at].lines
+    on_sheet[at].opens_lines == step.opens_lines and any gap in gaps {
+      gap.scene == step.scene and gap.name == on_sheet[at].scene and gap.lines == on_sheet[at].lines
     }
   }
 }
 
-fn with_lines(steps: [Step], jobs: [Job]) -> List<SheetStep> {
-  claim sets_out(result, steps, jobs)
+fn with_lines(steps: [Step], gaps: [Gap]) -> List<SheetStep> {
+  claim sets_out(result, steps, gaps)
 
   var positions = Map<Size, Size>()
-  for at, job in jobs {
-    invariant every scene, found in positions { jobs.get(found)?.scene == scene }
+  for at, gap in gaps {
+    invariant every scene, found in positions { gaps.get(found)?.scene == scene }
 
-    positions[job.scene] = at
+    positions[gap.scene] = at
   }
 
   steps.map(step => {
-    job = jobs[positions.get(step.scene) else panic("each unfinished scene has a job")]
-    SheetStep { scene: job.name, opens_lines: step.opens_lines, lines: job.lines }
+    gap = gaps[positions.get(step.scene) else panic("each unfinished scene is ranked")]
+    SheetStep { scene: gap.name, opens_lines: step.opens_lines, lines: gap.lines }
   })
 }
 

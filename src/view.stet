@@ -4,7 +4,7 @@ import extra/tui { Style }
 import ./board { Board, Language }
 import ./figures { Figures, Tally }
 import ./graphs { percent }
-import ./job_panels
+import ./gap_panels
 import ./plan_panels
 import ./sheet_writer { Outcome }
 import ./sheets { Sheet }
@@ -145,7 +145,7 @@ fn report(outcome: Outcome, file_name: Str) -> Notice {
 fn Choices.forget_finished_scene(edit self, board: Board) {
   (some(language), some(name)) = (@language, @scene) else return
   figures = board.languages.get(language)?.figures else return
-  if not figures.jobs.any(job => job.name == name) { @scene = none }
+  if not figures.gaps.any(gap => gap.name == name) { @scene = none }
 }
 
 // A save can take an ending away while the list is out of sight.
@@ -165,7 +165,7 @@ fn lower_panels(language: Str, figures: Figures, edit choices: Choices, is_wide:
   if choices.shows_endings {
     plan_panels.show(language, figures, edit choices.ending, is_wide)
   } else {
-    job_panels.show(figures.jobs, edit choices.scene, is_wide)
+    gap_panels.show(figures.gaps, edit choices.scene, is_wide)
   }
 }
 
@@ -282,8 +282,9 @@ fn language_report(board: Board, name: Str, language: Language, is_wide: Bool) {
 
 fn how_far(story: Story, figures: Figures) -> Text {
   playable = "{figures.scenes.playable.with_commas()} of {figures.scenes.total.with_noun("scene", "scenes")} playable."
-  gaps = figures.jobs.filter_map(job => (try story.distances[job.scene], job.name))
-  (choices, scene) = gaps.min_by(gap => gap.0) else return "{playable} No player meets a gap."
+  reached = figures.gaps.filter_map(gap => (try story.distances[gap.scene], gap.name))
+  (choices, scene) =
+    reached.min_by(((distance, _)) => distance) else return "{playable} No player meets a gap."
   if choices == 0 { return "{playable} The opening, {scene}, is unfinished." }
   "{playable} The nearest gap is {choices.with_noun("choice", "choices")} in, at {scene}."
 }

@@ -3,7 +3,7 @@ import ./keys { ctrl_l, down, end, enter, left, right, shift_tab, tab, up }
 import ./maps { MapScene, map_of, one_line_file, one_line_map }
 import ./marks { Obstacle }
 import ./markup { PlaceholderStyle }
-import ./model { Model, ModelEnding, ModelJob }
+import ./model { Model, ModelEnding, ModelGap }
 import ./screens { Clutter, Screen, panel_rows }
 import ./sketches { four_endings, long_chain }
 
@@ -177,7 +177,7 @@ test "the selected scene is the one that was moved to until it's finished, and e
     }
 
     ranked =
-      screen.board.languages["es"].figures?.jobs.map(job => job.name) else panic("no figures")
+      screen.board.languages["es"].figures?.gaps.map(gap => gap.name) else panic("no figures")
     if not ranked.any(name => name == chosen) { chosen = none }
     was = ranked.find_where(name => name == chosen) else 0
     (key, at) = match move {
@@ -345,16 +345,16 @@ test "a language's shares, bar, counts and nearest gap are the model's" (drawn: 
 }
 
 // Returns what the ranking says that the scene opens, and what its own panel says.
-fn model_gain(job: ModelJob) -> (Text, Text) {
-  if job.distance is none { return ("no way in", "No way leads here from the start.") }
-  if not job.is_in_the_way {
+fn model_gain(gap: ModelGap) -> (Text, Text) {
+  if gap.distance is none { return ("no way in", "No way leads here from the start.") }
+  if not gap.is_in_the_way {
     return ("nothing yet", "It's behind another unfinished scene.")
   }
 
-  lines = job.opens_lines.with_noun("line", "lines")
-  scenes = match job.opens_scenes {
+  lines = gap.opens_lines.with_noun("line", "lines")
+  scenes = match gap.opens_scenes {
     0 => "no other scene"
-    else => job.opens_scenes.with_noun("more scene", "more scenes")
+    else => gap.opens_scenes.with_noun("more scene", "more scenes")
   }
 
   (lines, "Opens {lines.replace(" ", " finished ")}, and {scenes}.")
@@ -363,14 +363,14 @@ fn model_gain(job: ModelJob) -> (Text, Text) {
 test "the ranking's rows, and each scene's panel, are the model's" (drawn: Model) {
   var screen = Screen.of_model(drawn)
   ranked = drawn.ranking()
-  rows = ranked.map(job => "{job.name} {job.line_ids.size} {model_gain(job).0}")
+  rows = ranked.map(gap => "{gap.name} {gap.line_ids.size} {model_gain(gap).0}")
   expect panel_rows(screen.after(), 0)
     == if rows.is_empty() { ["Every line is finished."] } else { ["Scene To do Opens up"] + rows }
 
-  for at, job in ranked {
+  for at, gap in ranked {
     details = panel_rows(screen.after(if at == 0 { tab } else { down }), 1)
-    expect details[0] == model_gain(job).1
-    expect details.filter(row => row.contains(":")).map(row => copy row.cut(':').0) == job.line_ids
+    expect details[0] == model_gain(gap).1
+    expect details.filter(row => row.contains(":")).map(row => copy row.cut(':').0) == gap.line_ids
   }
 }
 

@@ -1,7 +1,7 @@
 // The ranking of unfinished scenes, beside the lines that are left to do in the selected one.
 import extra/term_ui as ui
 import extra/tui { Style }
-import ./ranking { Job }
+import ./ranking { Gap }
 import ./survey { UnfinishedLine }
 import ./wording
 
@@ -17,13 +17,13 @@ const columns = [
 const min_panel_rows = 4
 
 // `scene` names the selected scene. While it's none, the selection stays on the best one.
-pub fn show(jobs: [Job], edit scene: Text?, is_wide: Bool) {
-  if jobs.is_empty() {
+pub fn show(gaps: [Gap], edit scene: Text?, is_wide: Bool) {
+  if gaps.is_empty() {
     ui.panel("Finish next", height: :fill, () => ui.text("Every line is finished."))
     return
   }
 
-  lay_out(is_wide, has_details => panels(jobs, edit scene, has_details))
+  lay_out(is_wide, has_details => panels(gaps, edit scene, has_details))
 }
 
 // Puts a list beside or above its details. `draw` is told whether there's room for those.
@@ -37,55 +37,55 @@ pub fn lay_out(is_wide: Bool, draw: fn(Bool)) {
   })
 }
 
-fn panels(jobs: [Job], edit scene: Text?, has_details: Bool) {
-  was = jobs.find_where(job => job.name == scene) else 0
+fn panels(gaps: [Gap], edit scene: Text?, has_details: Bool) {
+  was = gaps.find_where(gap => gap.name == scene) else 0
   var selected = was
   ui.panel("Finish next", width: :weighted(5), () => {
-    selected = ui.table_list("scenes", columns, jobs.size, was, (row, column) => {
-      job_cell(jobs[row], column, is_selected: row == was)
+    selected = ui.table_list("scenes", columns, gaps.size, was, (row, column) => {
+      gap_cell(gaps[row], column, is_selected: row == was)
     })
   })
 
-  job = jobs[selected]
+  gap = gaps[selected]
   if has_details {
-    ui.panel(job.name, width: :weighted(6), () => ui.component(job.name, () => details(job)))
+    ui.panel(gap.name, width: :weighted(6), () => ui.component(gap.name, () => details(gap)))
   }
 
   if selected != was {
-    scene = if selected == 0 { none } else { job.name }
+    scene = if selected == 0 { none } else { gap.name }
   }
 }
 
-fn job_cell(job: Job, column: Size, is_selected: Bool) {
-  style = if job.standing is :in_the_way { Style {} } else { muted }
+fn gap_cell(gap: Gap, column: Size, is_selected: Bool) {
+  style = if gap.standing is :in_the_way { Style {} } else { muted }
   match column {
-    0 => ui.label(job.name, style: Style { ..style, reverse: is_selected })
-    1 => ui.label("{job.lines.size}", style: style, align: :right)
-    else => ui.label(short_gain(job), style: style, align: :right)
+    0 => ui.label(gap.name, style: Style { ..style, reverse: is_selected })
+    1 => ui.label("{gap.lines.size}", style: style, align: :right)
+    else => ui.label(short_gain(gap), style: style, align: :right)
   }
 }
 
-fn short_gain(job: Job) -> Text {
-  match job.standing {
-    :in_the_way => job.opens_lines.with_noun("line", "lines")
+fn short_gain(gap: Gap) -> Text {
+  match gap.standing {
+    :in_the_way => gap.opens_lines.with_noun("line", "lines")
     :behind => "nothing yet"
     :cut_off => "no way in"
   }
 }
 
-fn long_gain(job: Job) -> Text {
-  lines = job.opens_lines.with_noun("finished line", "finished lines")
-  match job.standing {
-    :in_the_way if job.opens_scenes == 0 => "Opens {lines}, and no other scene."
-    :in_the_way => "Opens {lines}, and {job.opens_scenes.with_noun("more scene", "more scenes")}."
+fn long_gain(gap: Gap) -> Text {
+  lines = gap.opens_lines.with_noun("finished line", "finished lines")
+  match gap.standing {
+    :in_the_way if gap.opens_scenes == 0 => "Opens {lines}, and no other scene."
+    :in_the_way => "Opens {lines}, and {gap.opens_scenes.with_noun("more scene", "more scenes")}."
     :behind => "It's behind another unfinished scene."
     :cut_off => "No way leads here from the start."
   }
 }
 
-fn details(job: Job) {
-  ui.text(long_gain(job), style: muted)
-  ui.scroll_list("lines", job.lines.size, at => unfinished_line(job.lines[at]))
+fn details(gap: Gap) {
+  ui.text(long_gain(gap), style: muted)
+  ui.scroll_list("lines", gap.lines.size, at => unfinished_line(gap.lines[at]))
 }
 
 pub fn unfinished_line(line: UnfinishedLine) {
