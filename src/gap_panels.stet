@@ -1,20 +1,15 @@
 // The ranking of unfinished scenes, beside the lines that are left to do in the selected one.
 import extra/term_ui as ui
 import extra/tui { Style }
+import ./looks { muted }
 import ./ranking { Gap }
-import ./survey { UnfinishedLine }
-import ./wording
-
-const muted = Style { dim: true }
+import ./widgets { list_with_details, unfinished_line }
 
 const columns = [
   ui.TableColumn { title: "Scene" },
   ui.TableColumn { title: "To do", width: :fixed(5), align: :right },
   ui.TableColumn { title: "Opens up", width: :fixed(13), align: :right },
 ]
-
-// The ranking needs a border, a header and one scene. The lines are left out unless it has those.
-const min_panel_rows = 4
 
 // `scene` names the selected scene. While it's none, the selection stays on the best one.
 pub fn show(gaps: [Gap], edit scene: Text?, is_wide: Bool) {
@@ -23,18 +18,7 @@ pub fn show(gaps: [Gap], edit scene: Text?, is_wide: Bool) {
     return
   }
 
-  lay_out(is_wide, has_details => panels(gaps, edit scene, has_details))
-}
-
-// Puts a list beside or above its details. `draw` is told whether there's room for those.
-pub fn lay_out(is_wide: Bool, draw: fn(Bool)) {
-  ui.with_size((_, rows) => {
-    if is_wide {
-      ui.row(height: :fill, () => draw(rows >= min_panel_rows))
-    } else {
-      draw(rows >= 2 * min_panel_rows)
-    }
-  })
+  list_with_details(is_wide, has_details => panels(gaps, edit scene, has_details))
 }
 
 fn panels(gaps: [Gap], edit scene: Text?, has_details: Bool) {
@@ -86,13 +70,4 @@ fn long_gain(gap: Gap) -> Text {
 fn details(gap: Gap) {
   ui.text(long_gain(gap), style: muted)
   ui.scroll_list("lines", gap.lines.size, at => unfinished_line(gap.lines[at]))
-}
-
-pub fn unfinished_line(line: UnfinishedLine) {
-  is_damaged = line.flaw is :placeholders(_)
-  ui.text(wording.line_heading(line), style: Style { color: if is_damaged { :red } else { :cyan } })
-
-  ui.column(padding: (2, 0), () => {
-    for text in wording.line_texts(line) { ui.text(text) }
-  })
 }

@@ -1,8 +1,7 @@
 // Draws tallies. Each part has its own mark as well as its own color, so color isn't needed.
 import extra/tui { Frame, Run, Style }
 import ./figures { Tally }
-
-const muted = Style { dim: true }
+import ./looks { muted }
 
 pub table Part | mark: Str | title: Str    | style: Style {
   playable     | "█"       | "playable"    | Style { color: :green }

@@ -8,6 +8,7 @@ import tasks
 import terminal
 import extra/term_ui as ui
 import ./board { Board }
+import ./looks
 import ./sheet_writer
 import ./view
 import ./watcher { Project }
@@ -57,7 +58,7 @@ fn leads_to(map: Path, entry: Path) -> Bool {
 
 fn run_screen(folder: Path, changes: tasks.Notify) -> ui.Ending {
   var choices = view.Choices.new()
-  options = ui.Options { theme: view.theme, redraw_on: changes }
+  options = ui.Options { theme: looks.theme, redraw_on: changes }
   ui.run(edit choices, options, (edit draft, edit provider) => with ui.View = edit provider {
     view.show(Latest.get(), edit draft, sheet => sheet_writer.write(folder, sheet))
   })

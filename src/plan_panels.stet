@@ -3,12 +3,10 @@ import extra/term_ui as ui
 import extra/tui { Style }
 import ./endings { Ending }
 import ./figures { Figures }
-import ./gap_panels { lay_out, unfinished_line }
+import ./looks { bold, muted }
 import ./plans { Step }
+import ./widgets { list_with_details, unfinished_line }
 import ./wording
-
-const bold = Style { bold: true }
-const muted = Style { dim: true }
 
 const columns = [
   ui.TableColumn { title: "Ending" },
@@ -23,7 +21,7 @@ pub fn show(language: Str, figures: Figures, edit chosen: Text?, is_wide: Bool) 
     return
   }
 
-  lay_out(is_wide, has_plan => {
+  list_with_details(is_wide, has_plan => {
     ending = figures.endings[ending_list(figures.endings, edit chosen)]
     if has_plan {
       ui.panel("Plan for {ending.name}", width: :weighted(6), () => plan(language, figures, ending))

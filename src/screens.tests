@@ -3,6 +3,7 @@ import extra/term_ui as ui
 import extra/tui { Frame }
 import ./board { Board }
 import ./json_file { Problem }
+import ./looks { theme }
 import ./model { Model }
 import ./samples { ferry_map, file_without }
 import ./sheet_writer { Outcome }
@@ -10,7 +11,7 @@ import ./sheets { Sheet }
 import ./sketches { sketch_map, sketch_translation }
 import ./story { Story }
 import ./translation { Translation }
-import ./view { Choices, show, theme }
+import ./view { Choices, show }
 
 // `sheets` has each one that the view has asked to write, and `outcome` is what it's told.
 pub data Screen {

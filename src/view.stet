@@ -3,12 +3,14 @@ import extra/term_ui as ui
 import extra/tui { Style }
 import ./board { Board, Language }
 import ./figures { Figures, Tally }
-import ./graphs { percent }
 import ./gap_panels
+import ./graphs { percent }
+import ./looks { alarm, bold, muted, warning }
 import ./plan_panels
 import ./sheet_writer { Outcome }
 import ./sheets { Sheet }
 import ./story { Story }
+import ./widgets { message }
 
 // What the user has chosen. It goes by names, since a save can move things up and down their lists.
 pub type Choices {
@@ -24,13 +26,6 @@ pub type Choices {
 data Notice { text: Text, style: Style = warning }
 
 pub fn Choices.new() -> Choices { Choices {} }
-
-const bold = Style { bold: true }
-const warning = Style { color: :yellow }
-const alarm = Style { color: :red, bold: true }
-
-// Reverse video across a whole row would turn its bar inside out, so the lists only reverse a name.
-pub const theme = ui.Theme { selection: bold, inactive_selection: Style {} }
 
 // On a narrower screen, the legend and the charts are left out, and the panels are stacked.
 const min_wide_columns = 70
@@ -176,13 +171,8 @@ fn key_line(shows_endings: Bool) {
     hide = if columns >= min_wide_columns { "g graphs   " } else { "" }
     sheet = if shows_endings and columns >= min_columns_for_all_keys { "w sheet   " } else { "" }
     keys = "↑↓ move   ←→ language   Tab next panel   {swap}   {sheet}{hide}q quit"
-    ui.label(keys, style: Style { dim: true })
+    ui.label(keys, style: muted)
   })
-}
-
-// A message can quote any amount of a file, so it's cut off before it takes the ranking's room.
-fn message(text: Str, style: Style, is_wide: Bool) {
-  ui.column(height: :at_most(if is_wide { 2 } else { 4 }), () => ui.text(text, style: style))
 }
 
 fn heading(board: Board, is_wide: Bool) {
