@@ -32,6 +32,9 @@ pub type Board {
 
 pub fn Board.new() -> Board { Board {} }
 
+// They're in the order that the screen lists them.
+pub fn Board.language_names(self) -> List<Text> { @languages.keys().sorted() }
+
 // A language's figures are old while its own file or the map can't be read.
 pub fn Board.is_old(self, language: Language) -> Bool {
   claim result == not (language.problem is none and @story_problem is none)

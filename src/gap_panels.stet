@@ -3,6 +3,7 @@ import extra/term_ui as ui
 import extra/tui { Style }
 import ./looks { muted }
 import ./ranking { Gap }
+import ./selection { Selection }
 import ./widgets { list_with_details, unfinished_line }
 
 const columns = [
@@ -11,18 +12,17 @@ const columns = [
   ui.TableColumn { title: "Opens up", width: :fixed(13), align: :right },
 ]
 
-// `scene` names the selected scene. While it's none, the selection stays on the best one.
-pub fn show(gaps: [Gap], edit scene: Text?, is_wide: Bool) {
+pub fn show(gaps: [Gap], edit selection: Selection, is_wide: Bool) {
   if gaps.is_empty() {
     ui.panel("Finish next", height: :fill, () => ui.text("Every line is finished."))
     return
   }
 
-  list_with_details(is_wide, has_details => panels(gaps, edit scene, has_details))
+  list_with_details(is_wide, has_details => panels(gaps, edit selection, has_details))
 }
 
-fn panels(gaps: [Gap], edit scene: Text?, has_details: Bool) {
-  was = gaps.find_where(gap => gap.name == scene) else 0
+fn panels(gaps: [Gap], edit selection: Selection, has_details: Bool) {
+  was = selection.gap_among(gaps)
   var selected = was
   ui.panel("Finish next", width: :weighted(5), () => {
     selected = ui.table_list("scenes", columns, gaps.size, was, (row, column) => {
@@ -35,9 +35,7 @@ fn panels(gaps: [Gap], edit scene: Text?, has_details: Bool) {
     ui.panel(gap.name, width: :weighted(6), () => ui.component(gap.name, () => details(gap)))
   }
 
-  if selected != was {
-    scene = if selected == 0 { none } else { gap.name }
-  }
+  if selected != was { selection.choose_gap(gaps, selected) }
 }
 
 fn gap_cell(gap: Gap, column: Size, is_selected: Bool) {

@@ -57,9 +57,9 @@ fn leads_to(map: Path, entry: Path) -> Bool {
 }
 
 fn run_screen(folder: Path, changes: tasks.Notify) -> ui.Ending {
-  var choices = view.Choices.new()
+  var state = view.State.new()
   options = ui.Options { theme: looks.theme, redraw_on: changes }
-  ui.run(edit choices, options, (edit draft, edit provider) => with ui.View = edit provider {
+  ui.run(edit state, options, (edit draft, edit provider) => with ui.View = edit provider {
     view.show(Latest.get(), edit draft, sheet => sheet_writer.write(folder, sheet))
   })
 }

@@ -5,6 +5,7 @@ import ./endings { Ending }
 import ./figures { Figures }
 import ./looks { bold, muted }
 import ./plans { Step }
+import ./selection { Selection }
 import ./widgets { list_with_details, unfinished_line }
 import ./wording
 
@@ -14,28 +15,23 @@ const columns = [
   ui.TableColumn { title: "Steps", width: :fit, align: :right },
 ]
 
-// `chosen` names the selected ending. While it's none, the selection stays on the top one.
-pub fn show(language: Str, figures: Figures, edit chosen: Text?, is_wide: Bool) {
+pub fn show(language: Str, figures: Figures, edit selection: Selection, is_wide: Bool) {
   if figures.endings.is_empty() {
     ui.panel("Endings", height: :fill, () => ui.text("The map has no endings."))
     return
   }
 
   list_with_details(is_wide, has_plan => {
-    ending = figures.endings[ending_list(figures.endings, edit chosen)]
+    ending = figures.endings[ending_list(figures.endings, edit selection)]
     if has_plan {
       ui.panel("Plan for {ending.name}", width: :weighted(6), () => plan(language, figures, ending))
     }
   })
 }
 
-pub fn position_of(chosen: Text?, listed: [Ending]) -> Size {
-  listed.find_where(ending => ending.name == chosen) else 0
-}
-
 // Returns the position of the selected ending.
-fn ending_list(listed: [Ending], edit chosen: Text?) -> Size {
-  was = position_of(chosen, listed)
+fn ending_list(listed: [Ending], edit selection: Selection) -> Size {
+  was = selection.ending_among(listed)
   var selected = was
   ui.panel("Endings", width: :weighted(5), () => {
     selected = ui.table_list("endings", columns, listed.size, was, (row, column) => {
@@ -43,7 +39,7 @@ fn ending_list(listed: [Ending], edit chosen: Text?) -> Size {
     })
   })
 
-  if selected != was { chosen = listed[selected].name }
+  if selected != was { selection.choose_ending(listed[selected]) }
   selected
 }
 

@@ -11,12 +11,12 @@ import ./sheets { Sheet }
 import ./sketches { sketch_map, sketch_translation }
 import ./story { Story }
 import ./translation { Translation }
-import ./view { Choices, show }
+import ./view { State, show }
 
 // `sheets` has each one that the view has asked to write, and `outcome` is what it's told.
 pub data Screen {
   board: Board = Board.new(),
-  choices: Choices = Choices.new(),
+  state: State = State.new(),
   session: ui.Session,
   sheets: List<Sheet> = [],
   outcome: Outcome = :written,
@@ -69,7 +69,7 @@ pub fn Screen.save_sketch(edit self, name: Str, sketch: Str) {
 fn Screen.frame_after(edit self, keys: Str) -> Frame {
   @session.send_keys(keys)
   @session.render((edit provider) => with ui.View = edit provider {
-    show(@board, edit @choices, sheet => {
+    show(@board, edit @state, sheet => {
       @sheets.push(sheet)
       @outcome
     })

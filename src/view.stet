@@ -7,16 +7,15 @@ import ./gap_panels
 import ./graphs { percent }
 import ./looks { alarm, bold, muted, warning }
 import ./plan_panels
+import ./selection { Selection }
 import ./sheet_writer { Outcome }
 import ./sheets { Sheet }
 import ./story { Story }
 import ./widgets { message }
 
-// What the user has chosen. It goes by names, since a save can move things up and down their lists.
-pub type Choices {
-  language: Text? = none,
-  scene: Text? = none,
-  ending: Text? = none,
+// All that the view keeps from one key to the next.
+pub type State {
+  selection: Selection = Selection.new(),
   shows_endings: Bool = false,
   hides_charts: Bool = false,
   // What came of `w`, until the next key.
@@ -25,7 +24,7 @@ pub type Choices {
 
 data Notice { text: Text, style: Style = warning }
 
-pub fn Choices.new() -> Choices { Choices {} }
+pub fn State.new() -> State { State {} }
 
 // On a narrower screen, the legend and the charts are left out, and the panels are stacked.
 const min_wide_columns = 70
@@ -50,59 +49,57 @@ const language_columns = [
   ui.TableColumn { title: "Lines" },
 ]
 
-pub fn show(board: Board, edit choices: Choices, write: fn(Sheet) -> Outcome) {
-  choices.forget_finished_scene(board)
-  choices.forget_lost_ending(board)
+pub fn show(board: Board, edit state: State, write: fn(Sheet) -> Outcome) {
+  state.selection.forget_what_is_gone(board)
   ui.intercept_keys(event => {
-    if event is not :key(:char('l'), :ctrl) { choices.notice = none }
+    if event is not :key(:char('l'), :ctrl) { state.notice = none }
     false
   })
 
   ui.with_size((columns, rows) => {
     is_wide = columns >= min_wide_columns
     heading(board, is_wide)
-    if board.languages.is_empty() {
-      ui.text("There are no translations yet. Save one in the folder, with a name such as fr.json.")
-    } else {
-      name = language_table(board, edit choices, max_rows: max(rows / 6, 2))
+    if state.selection.language_on(board) is some(was) {
+      name = language_table(board, was, max_rows: max(rows / 6, 2))
+      state.selection.choose_language(name)
       language = board.languages[name]
       language_report(board, name, language, is_wide)
       if language.figures is some(figures) {
-        wants_charts = not choices.hides_charts and is_wide and rows >= min_rows_for_charts
+        wants_charts = not state.hides_charts and is_wide and rows >= min_rows_for_charts
         ui.with_size((_, rows_left) => {
           height = min(min(rows / 4 + 1, 12), rows_left - rows_kept_for_ranking)
           if wants_charts and height >= min_chart_height {
             charts(figures, language.history, board.is_old(language), height)
           }
 
-          lower_panels(name, figures, edit choices, is_wide)
+          lower_panels(name, figures, edit state, is_wide)
         })
       }
+    } else {
+      ui.text("There are no translations yet. Save one in the folder, with a name such as fr.json.")
     }
   })
 
-  if ui.is_pressed(:char('e')) { choices.swap_lists() }
-  if ui.is_pressed(:char('g')) { choices.hides_charts = not choices.hides_charts }
+  if ui.is_pressed(:char('e')) { state.swap_lists() }
+  if ui.is_pressed(:char('g')) { state.hides_charts = not state.hides_charts }
   if ui.is_pressed(:char('q')) { ui.quit() }
-  if ui.is_pressed(:char('w')) { choices.notice = write_sheet(board, choices, write) }
-  if choices.notice is some(notice) {
+  if ui.is_pressed(:char('w')) { state.notice = write_sheet(board, state, write) }
+  if state.notice is some(notice) {
     ui.with_size(height: :fit, (columns, _) => {
       message(notice.text, notice.style, is_wide: columns >= min_wide_columns)
     })
   }
 
-  key_line(choices.shows_endings)
+  key_line(state.shows_endings)
 }
 
-fn write_sheet(board: Board, choices: Choices, write: fn(Sheet) -> Outcome) -> Notice {
-  if not choices.shows_endings { return no_sheet("press e first, and choose an ending") }
-  if board.languages.is_empty() { return no_sheet("there are no translations yet") }
-  names = board.languages.keys().sorted()
-  name = names[choices.language_among(names)]
+fn write_sheet(board: Board, state: State, write: fn(Sheet) -> Outcome) -> Notice {
+  if not state.shows_endings { return no_sheet("press e first, and choose an ending") }
+  name = state.selection.language_on(board) else return no_sheet("there are no translations yet")
   language = board.languages[name]
   figures = language.figures else return no_sheet("{name} has no figures yet")
 
-  ending = figures.endings.get(plan_panels.position_of(choices.ending, figures.endings))
+  ending = figures.endings.get(state.selection.ending_among(figures.endings))
     else return no_sheet("the map has no endings")
 
   match ending.outlook {
@@ -136,31 +133,18 @@ fn report(outcome: Outcome, file_name: Str) -> Notice {
   }
 }
 
-// A save can finish the chosen scene while the ranking is empty or out of sight.
-fn Choices.forget_finished_scene(edit self, board: Board) {
-  (some(language), some(name)) = (@language, @scene) else return
-  figures = board.languages.get(language)?.figures else return
-  if not figures.gaps.any(gap => gap.name == name) { @scene = none }
-}
-
-// A save can take an ending away while the list is out of sight.
-fn Choices.forget_lost_ending(edit self, board: Board) {
-  (some(story), some(name)) = (board.story, @ending) else return
-  if not story.scenes.any(scene => scene.is_ending and scene.name == name) { @ending = none }
-}
-
-fn Choices.swap_lists(edit self) {
+fn State.swap_lists(edit self) {
   @shows_endings = not @shows_endings
   if not ui.has_focus("languages") {
     ui.focus(if @shows_endings { "endings" } else { "scenes" })
   }
 }
 
-fn lower_panels(language: Str, figures: Figures, edit choices: Choices, is_wide: Bool) {
-  if choices.shows_endings {
-    plan_panels.show(language, figures, edit choices.ending, is_wide)
+fn lower_panels(language: Str, figures: Figures, edit state: State, is_wide: Bool) {
+  if state.shows_endings {
+    plan_panels.show(language, figures, edit state.selection, is_wide)
   } else {
-    gap_panels.show(figures.gaps, edit choices.scene, is_wide)
+    gap_panels.show(figures.gaps, edit state.selection, is_wide)
   }
 }
 
@@ -207,14 +191,10 @@ fn describe(story: Story) -> Text {
   if story.title.is_empty() { size } else { "{story.title}: {size}" }
 }
 
-fn Choices.language_among(self, names: [Text]) -> Size {
-  names.find_where(name => name == @language) else 0
-}
-
-// Returns the name of the selected language.
-fn language_table(board: Board, edit choices: Choices, max_rows: Size) -> Text {
-  names = board.languages.keys().sorted()
-  was = choices.language_among(names)
+// Returns the language that's selected once the user has had the chance to move.
+fn language_table(board: Board, current: Str, max_rows: Size) -> Text {
+  names = board.language_names()
+  was = names.find_where(name => name == current) else panic("the language is on the board")
   var selected = was
   ui.panel("Languages", () => {
     height = ui.Length.fixed(min(names.size, max_rows) + 1)
@@ -233,9 +213,6 @@ fn language_table(board: Board, edit choices: Choices, max_rows: Size) -> Text {
   // These work from any panel.
   if ui.is_pressed(:right) { selected = (selected + 1) % names.size }
   if ui.is_pressed(:left) { selected = (selected + names.size - 1) % names.size }
-
-  if choices.language != names[selected] { choices.scene = none }
-  choices.language = names[selected]
   names[selected]
 }
 
