@@ -4,7 +4,8 @@ import extra/tui { Style }
 import ./board { Board, Language }
 import ./figures { Figures, Tally }
 import ./gap_panels
-import ./graphs { percent }
+import ./graphs
+import ./language_table
 import ./looks { alarm, bold, muted, warning }
 import ./plan_panels
 import ./selection { Selection }
@@ -39,16 +40,6 @@ const min_rows_for_charts = 22
 const rows_kept_for_ranking = 6
 const min_chart_height = 4
 
-// The OLD mark comes before the figures, since a narrow screen cuts columns off from the right.
-const language_columns = [
-  ui.TableColumn { title: "Language", width: :at_most(20) },
-  ui.TableColumn { title: "", width: :fixed(3) },
-  ui.TableColumn { title: "Playable", width: :fixed(8), align: :right },
-  ui.TableColumn { title: "Finished", width: :fixed(8), align: :right },
-  ui.TableColumn { title: "Endings", width: :fit, align: :right },
-  ui.TableColumn { title: "Lines" },
-]
-
 pub fn show(board: Board, edit state: State, write: fn(Sheet) -> Outcome) {
   state.selection.forget_what_is_gone(board)
   ui.intercept_keys(event => {
@@ -60,7 +51,7 @@ pub fn show(board: Board, edit state: State, write: fn(Sheet) -> Outcome) {
     is_wide = columns >= min_wide_columns
     heading(board, is_wide)
     if state.selection.language_on(board) is some(was) {
-      name = language_table(board, was, max_rows: max(rows / 6, 2))
+      name = language_table.show(board, was, max_rows: max(rows / 6, 2))
       state.selection.choose_language(name)
       language = board.languages[name]
       language_report(board, name, language, is_wide)
@@ -189,49 +180,6 @@ fn describe(story: Story) -> Text {
   scenes = story.scenes.size.with_noun("scene", "scenes")
   size = "{scenes}, {story.line_count().with_noun("line", "lines")}"
   if story.title.is_empty() { size } else { "{story.title}: {size}" }
-}
-
-// Returns the language that's selected once the user has had the chance to move.
-fn language_table(board: Board, current: Str, max_rows: Size) -> Text {
-  names = board.language_names()
-  was = names.find_where(name => name == current) else panic("the language is on the board")
-  var selected = was
-  ui.panel("Languages", () => {
-    height = ui.Length.fixed(min(names.size, max_rows) + 1)
-    selected = ui.table_list(
-      "languages",
-      language_columns,
-      names.size,
-      was,
-      height: height,
-      (row, column) => {
-        language_cell(board, names[row], column, is_selected: row == was)
-      },
-    )
-  })
-
-  // These work from any panel.
-  if ui.is_pressed(:right) { selected = (selected + 1) % names.size }
-  if ui.is_pressed(:left) { selected = (selected + names.size - 1) % names.size }
-  names[selected]
-}
-
-fn language_cell(board: Board, name: Str, column: Size, is_selected: Bool) {
-  language = board.languages[name]
-  is_old = board.is_old(language)
-  if column == 0 { return ui.label(name, style: Style { reverse: is_selected }) }
-  figures = language.figures else return ui.label(if column == 5 { "no figures yet" } else { "" })
-  lines = figures.lines
-  match column {
-    1 => ui.label(if is_old { "OLD" } else { "" }, style: alarm)
-    2 => ui.label(percent(lines.playable, lines.total), style: bold, align: :right)
-    3 => ui.label(percent(lines.finished, lines.total), align: :right)
-    4 => {
-      playable = figures.endings.count(ending => ending.outlook is :playable)
-      ui.label("{playable}/{figures.endings.size}", align: :right)
-    }
-    else => ui.canvas(height: :fixed(1), (edit frame) => graphs.draw_bar(edit frame, lines, is_old))
-  }
 }
 
 fn language_report(board: Board, name: Str, language: Language, is_wide: Bool) {
