@@ -1,6 +1,5 @@
 // What the screen shows, and what each key does.
 import extra/term_ui as ui
-import extra/tui { Style }
 import ./board { Board, Language }
 import ./figures { Figures, Tally }
 import ./gap_panels
@@ -9,6 +8,7 @@ import ./language_table
 import ./looks { alarm, bold, muted, warning }
 import ./plan_panels
 import ./selection { Selection }
+import ./sheet_key { Notice }
 import ./sheet_writer { Outcome }
 import ./sheets { Sheet }
 import ./story { Story }
@@ -22,8 +22,6 @@ pub type State {
   // What came of `w`, until the next key.
   notice: Notice? = none,
 }
-
-data Notice { text: Text, style: Style = warning }
 
 pub fn State.new() -> State { State {} }
 
@@ -74,7 +72,10 @@ pub fn show(board: Board, edit state: State, write: fn(Sheet) -> Outcome) {
   if ui.is_pressed(:char('e')) { state.swap_lists() }
   if ui.is_pressed(:char('g')) { state.hides_charts = not state.hides_charts }
   if ui.is_pressed(:char('q')) { ui.quit() }
-  if ui.is_pressed(:char('w')) { state.notice = write_sheet(board, state, write) }
+  if ui.is_pressed(:char('w')) {
+    state.notice = sheet_key.press(board, state.selection, state.shows_endings, write)
+  }
+
   if state.notice is some(notice) {
     ui.with_size(height: :fit, (columns, _) => {
       message(notice.text, notice.style, is_wide: columns >= min_wide_columns)
@@ -82,46 +83,6 @@ pub fn show(board: Board, edit state: State, write: fn(Sheet) -> Outcome) {
   }
 
   key_line(state.shows_endings)
-}
-
-fn write_sheet(board: Board, state: State, write: fn(Sheet) -> Outcome) -> Notice {
-  if not state.shows_endings { return no_sheet("press e first, and choose an ending") }
-  name = state.selection.language_on(board) else return no_sheet("there are no translations yet")
-  language = board.languages[name]
-  figures = language.figures else return no_sheet("{name} has no figures yet")
-
-  ending = figures.endings.get(state.selection.ending_among(figures.endings))
-    else return no_sheet("the map has no endings")
-
-  match ending.outlook {
-    :playable => no_sheet("{ending.name} is playable, so there's nothing to do")
-    :no_way_in => no_sheet("no way leads to {ending.name} from the start")
-    :work(_, _) => {
-      sheet = Sheet.of(name, board.is_old(language), figures, ending)
-      report(write(sheet), sheet.file_name())
-    }
-  }
-}
-
-fn no_sheet(reason: Str) -> Notice { Notice { text: "No sheet was written: {reason}." } }
-
-// The reason comes before the name, which may be too long to show.
-fn report(outcome: Outcome, file_name: Str) -> Notice {
-  match outcome {
-    :written => Notice { text: "Wrote {file_name}", style: bold }
-    :in_the_way(obstacle) => {
-      harm = match obstacle {
-        :someones_work => "might replace someone's work"
-        :another_plan => "would replace another plan's sheet"
-      }
-
-      no_sheet("it {harm}. Move {file_name} away, and press w again")
-    }
-    :failed(reason) => Notice {
-      text: "The sheet couldn't be written: {reason} ({file_name})",
-      style: alarm,
-    }
-  }
 }
 
 fn State.swap_lists(edit self) {
