@@ -1,7 +1,7 @@
 // All that the screen says about one language.
 import ./counting { sum_of_members }
 import ./endings { Ending, is_listing }
-import ./plans { Planner }
+import ./plans { Planner, Step }
 import ./ranking { Gap, is_most_first, lists_each_once }
 import ./story { Story }
 import ./survey {
@@ -14,22 +14,29 @@ import ./ways { free_means_playable }
 pub data Tally { playable: Size = 0, finished: Size = 0, total: Size = 0 }
   where playable <= finished <= total
 
-pub data Figures {
-  lines: Tally,
-  scenes: Tally,
+pub type Figures {
+  pub readonly lines: Tally,
+  pub readonly scenes: Tally,
   // The lines of the scenes that are 0, 1, 2… choices from the start, by the shortest way.
-  by_distance: List<Tally>,
+  pub readonly by_distance: List<Tally>,
   // Lines that are written, but have lost or gained a placeholder.
-  damaged_lines: Size,
+  pub readonly damaged_lines: Size,
   // Lines that are the same as the original. They count as finished.
-  copied_lines: Size,
+  pub readonly copied_lines: Size,
   // Ids that the map doesn't have, which are often misspelled ones.
-  unknown_ids: List<Text>,
+  pub readonly unknown_ids: List<Text>,
   // The unfinished scenes, with the one that opens the most first.
-  gaps: List<Gap>,
-  endings: List<Ending>,
-  planner: Planner,
+  pub readonly gaps: List<Gap>,
+  pub readonly endings: List<Ending>,
+  pub readonly planner: Planner,
+  // Where each scene is among the gaps, if it's unfinished.
+  gap_positions: List<Size?>,
 }
+  claim are_positions_in(@gap_positions, @gaps)
+
+// A step of a plan, with its scene's name and unfinished lines. `opens_lines` is the step's figure,
+// whereas the gap's own is for finishing it with no steps before it.
+pub data PlannedGap { gap: read Gap, opens_lines: Size }
 
 pub fn Figures.of(story: Story, translation: Translation) -> Figures {
   claim result.lines.counts_lines_in(story.numbers(), story, translation)
@@ -118,6 +125,7 @@ pub fn Figures.of(story: Story, translation: Translation) -> Figures {
     free_means_playable(planner.ways, story.routes, planner.to_do, planner.is_finished, scene)
   }
 
+  gaps = ranking.rank(story, survey)
   Figures {
     lines,
     scenes: Tally {
@@ -129,9 +137,49 @@ pub fn Figures.of(story: Story, translation: Translation) -> Figures {
     damaged_lines: survey.unfinished.sum(each => each.count(line => line.flaw is :placeholders(_))),
     copied_lines: count_copies(story, translation),
     unknown_ids: unknown_ids(story, translation),
-    gaps: ranking.rank(story, survey),
+    gap_positions: positions_in(gaps, story.scenes.size),
+    gaps,
     endings: endings.list(story, planner.ways),
     planner,
+  }
+}
+
+// Returns the ending's steps, in order. The plan's panel and its sheet both set out this one list,
+// so that they can't disagree. The panel asks at every key, so no gap is searched for or copied.
+pub fn Figures.plan_for(self, ending: Ending) -> List<PlannedGap> {
+  from self
+  claim joins(result, @planner.steps_to(ending.scene), @gaps)
+
+  @planner.steps_to(ending.scene).map(step => {
+    at = @gap_positions[step.scene] else panic("each unfinished scene is ranked")
+    PlannedGap { gap: @gaps[at], opens_lines: step.opens_lines }
+  })
+}
+
+pub spec fn joins(plan: [PlannedGap], steps: [Step], gaps: [Gap]) -> Bool {
+  plan.size == steps.size and every at, step in steps {
+    plan[at].opens_lines == step.opens_lines
+      and plan[at].gap.scene == step.scene
+      and any gap in gaps { identical(gap, plan[at].gap) }
+  }
+}
+
+fn positions_in(gaps: [Gap], scene_count: Size) -> List<Size?> {
+  claim are_positions_in(result, gaps)
+
+  var positions = List<Size?>.filled(scene_count, none)
+  for at, gap in gaps {
+    invariant are_positions_in(positions, gaps)
+
+    positions[gap.scene] = at
+  }
+
+  positions
+}
+
+spec fn are_positions_in(positions: [Size?], gaps: [Gap]) -> Bool {
+  every scene, found in positions {
+    if found is some(at) { gaps.get(at)?.scene == scene }
   }
 }
 

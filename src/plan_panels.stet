@@ -2,9 +2,8 @@
 import extra/term_ui as ui
 import extra/tui { Style }
 import ./endings { Ending }
-import ./figures { Figures }
+import ./figures { Figures, PlannedGap }
 import ./looks { bold, muted }
-import ./plans { Step }
 import ./selection { Selection }
 import ./widgets { list_with_details, unfinished_line }
 import ./wording
@@ -62,27 +61,26 @@ fn plan(language: Str, figures: Figures, ending: Ending) {
     :playable => ui.text("It's playable, so there's nothing to do.", style: muted)
     :no_way_in => ui.text("No way leads here from the start.", style: muted)
     :work(_, _) => {
-      step_list(figures, figures.planner.steps_to(ending.scene))
+      step_list(figures.plan_for(ending))
       if ui.has_changed("plan", "{language}/{ending.name}") { ui.scroll_to("steps", 0) }
     }
   }
 }
 
 // The list has an item for each line, so that only those in sight are drawn however long a step is.
-fn step_list(figures: Figures, steps: [Step]) {
+fn step_list(steps: [PlannedGap]) {
   var first_items = List<Size>(), count: Size = 0
   for step in steps {
     first_items.push(count)
-    count += step.to_do
+    count += step.gap.lines.size
   }
 
   ui.scroll_list("steps", count, item => {
     at = first_items.partition_point(first => first <= item) - 1
     step = steps[at]
-    gap = figures.gaps.first_where(gap => gap.scene == step.scene)
-      else panic("each unfinished scene is ranked")
+    gap = step.gap
     if item == first_items[at] {
-      ui.text(wording.step_heading(at + 1, gap.name, step.to_do, step.opens_lines), style: bold)
+      ui.text(wording.step_heading(at + 1, gap.name, gap.lines, step.opens_lines), style: bold)
     }
 
     unfinished_line(gap.lines[item - first_items[at]])

@@ -14,7 +14,10 @@ pub fn Sheet.of(language: Str, is_old: Bool, figures: Figures, ending: Ending) -
   claim result.language == language and result.ending == ending.name and result.is_old == is_old
   claim sets_out(result.steps, figures.planner.steps_to(ending.scene), figures.gaps)
 
-  steps = with_lines(figures.planner.steps_to(ending.scene), figures.gaps)
+  steps = figures.plan_for(ending).map(step => {
+    SheetStep { scene: step.gap.name, opens_lines: step.opens_lines, lines: step.gap.lines }
+  })
+
   Sheet { language, ending: ending.name, is_old, steps }
 }
 
@@ -25,22 +28,6 @@ spec fn sets_out(on_sheet: [SheetStep], steps: [Step], gaps: [Gap]) -> Bool {
       gap.scene == step.scene and gap.name == on_sheet[at].scene and gap.lines == on_sheet[at].lines
     }
   }
-}
-
-fn with_lines(steps: [Step], gaps: [Gap]) -> List<SheetStep> {
-  claim sets_out(result, steps, gaps)
-
-  var positions = Map<Size, Size>()
-  for at, gap in gaps {
-    invariant every scene, found in positions { gaps.get(found)?.scene == scene }
-
-    positions[gap.scene] = at
-  }
-
-  steps.map(step => {
-    gap = gaps[positions.get(step.scene) else panic("each unfinished scene is ranked")]
-    SheetStep { scene: gap.name, opens_lines: step.opens_lines, lines: gap.lines }
-  })
 }
 
 pub fn Sheet.file_name(self) -> Text {
@@ -61,7 +48,7 @@ pub fn Sheet.text(self) -> Text {
   var text = entry("{@language}: plan for {@ending}, {to_do} to do{age}")
   for at, step in @steps {
     text.add("\n")
-    text.add(entry(wording.step_heading(at + 1, step.scene, step.lines.size, step.opens_lines)))
+    text.add(entry(wording.step_heading(at + 1, step.scene, step.lines, step.opens_lines)))
     for line in step.lines { text.add(line_entry(line)) }
   }
 

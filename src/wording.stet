@@ -3,8 +3,9 @@ import ./markup { find_label_slip }
 import ./survey { UnfinishedLine }
 import ./translation { Flaw, Mismatch }
 
-pub fn step_heading(number: Int, scene: Str, to_do: Int, opens_lines: Int) -> Text {
-  "{number}. {scene}: {to_do.with_noun("line", "lines")} to do, opens {opens_lines.with_commas()}"
+pub fn step_heading(number: Int, scene: Str, lines: [UnfinishedLine], opens_lines: Int) -> Text {
+  to_do = lines.size.with_noun("line", "lines")
+  "{number}. {scene}: {to_do} to do, opens {opens_lines.with_commas()}"
 }
 
 pub fn line_heading(line: UnfinishedLine) -> Text { "{line.id}: {describe(line.flaw)}" }
