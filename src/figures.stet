@@ -64,7 +64,7 @@ pub fn Figures.of(story: Story, translation: Translation) -> Figures {
       and gap.opens_as_said(
         story,
         finished_flags(story, translation),
-        finished_counts(story, translation),
+        finished_in_each(story, translation),
       )
   }
 
@@ -77,7 +77,7 @@ pub fn Figures.of(story: Story, translation: Translation) -> Figures {
   }
 
   survey = Survey.of(story, translation)
-  prove survey.finished_counts(story) == finished_counts(story, translation)
+  prove survey.finished_counts(story) == finished_in_each(story, translation)
   proof sum_of_members(
     survey.playable,
     story.scenes.size,
@@ -213,7 +213,7 @@ spec fn finished_in(story: Story, translation: Translation, number: Int) -> Int 
   }
 }
 
-spec fn finished_counts(story: Story, translation: Translation) -> [Int] {
+spec fn finished_in_each(story: Story, translation: Translation) -> [Int] {
   story.numbers().map(number => finished_in(story, translation, number))
 }
 

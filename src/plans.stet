@@ -25,14 +25,7 @@ pub type Planner {
   claim @to_do.size == @is_finished.size == @finished_counts.size
   claim every scene, lines in @to_do { @is_finished.get(scene) == (lines == 0) }
   claim are_cheapest(@ways, @routes, @to_do)
-  claim marks_waiting(@is_waiting, @routes, @is_finished)
-
-// It marks the scenes that are finished, but can't be played yet.
-spec fn marks_waiting(is_waiting: [Bool], routes: Routes, is_finished: [Bool]) -> Bool {
-  is_waiting.size == is_finished.size and every scene in 0..is_waiting.size {
-    is_waiting[scene] == (is_finished[scene] and not routes.can_play(scene, is_finished))
-  }
-}
+  claim @routes.marks_waiting(@is_waiting, @is_finished)
 
 // Which scenes would be finished once these steps were done.
 pub spec fn Planner.after(self, steps: [Step]) -> [Bool] {
@@ -98,7 +91,7 @@ pub fn Planner.steps_to(self, goal: Size) -> List<Step> {
   var steps = List<Step>(), is_waiting = copy @is_waiting
   for passed, scene in route {
     // What a step opens is no longer waiting, so no line is counted twice.
-    invariant marks_waiting(is_waiting, @routes, @after(steps))
+    invariant @routes.marks_waiting(is_waiting, @after(steps))
 
     // The route is playable this far.
     invariant if passed == 0 {
@@ -140,11 +133,11 @@ fn Planner.take_step(
   edit is_waiting: [Bool],
   earlier: ProofOnly<List<Step>>,
 ) -> Step {
-  proved require scene < @to_do.size and marks_waiting(is_waiting, @routes, @after(earlier))
+  proved require scene < @to_do.size and @routes.marks_waiting(is_waiting, @after(earlier))
   proved require not @after(earlier)[scene] and @routes.can_meet(scene, @after(earlier))
   claim result.scene == scene and result.to_do == @to_do[scene] and @is_true_step(result, earlier)
   claim @routes.can_play(scene, @after(earlier).with_item_at(scene, true))
-  claim marks_waiting(is_waiting, @routes, @after(earlier).with_item_at(scene, true))
+  claim @routes.marks_waiting(is_waiting, @after(earlier).with_item_at(scene, true))
 
   spec is_finished = @after(earlier)
   proof gap_opens_what_waits(@routes, scene, is_finished, is_waiting)

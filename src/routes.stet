@@ -63,12 +63,17 @@ pub spec fn Routes.can_meet(self, gap: Size, is_finished: [Bool]) -> Bool {
     or any scene in 0..@exits.size { @can_play(scene, is_finished) and @exits[scene].has(gap) }
 }
 
+// `is_waiting` marks the scenes that are finished, but can't be played yet.
+pub spec fn Routes.marks_waiting(self, is_waiting: [Bool], is_finished: [Bool]) -> Bool {
+  is_waiting.size == is_finished.size and every scene in 0..is_waiting.size {
+    is_waiting[scene] == (is_finished[scene] and not @can_play(scene, is_finished))
+  }
+}
+
 // Returns the scenes that a player can reach and get through without meeting an unfinished line.
 pub fn Routes.playable(self, is_finished: [Bool]) -> List<Size> {
   require is_finished.size == @exits.size
-  claim every scene: Size {
-    result.has(scene) == (is_finished[@start] and @can_walk(@start, scene, is_finished))
-  }
+  claim every scene: Size { result.has(scene) == @can_play(scene, is_finished) }
 
   // No playable scene has an unfinished line, and none is counted twice.
   claim every scene in result { scene < is_finished.size and is_finished[scene] }

@@ -60,12 +60,9 @@ pub proof fn gap_opens_what_waits(
   is_finished: [Bool],
   is_waiting: [Bool],
 ) {
-  require gap < routes.exits.size, routes.exits.size == is_finished.size == is_waiting.size
+  require gap < routes.exits.size, routes.exits.size == is_finished.size
   require not is_finished[gap], routes.can_meet(gap, is_finished)
-  require every scene in 0..is_waiting.size {
-    is_waiting[scene] == (is_finished[scene] and not routes.can_play(scene, is_finished))
-  }
-
+  require routes.marks_waiting(is_waiting, is_finished)
   claim every scene: Size {
     routes.would_open(gap, scene, is_finished) == routes.can_walk(gap, scene, is_waiting)
   }

@@ -14,23 +14,15 @@ pub data Survey {
 }
 
 pub fn Survey.of(story: Story, translation: Translation) -> Survey {
-  claim result.unfinished.size == result.is_finished.size == story.scenes.size
+  claim result.fits(story)
   claim result.is_finished == finished_flags(story, translation)
   claim every number, scene in story.scenes {
-    result.is_finished[number] == is_scene_finished(scene, translation, story.style)
-      and lists_unfinished(result.unfinished[number], scene, translation, story.style)
+    lists_unfinished(result.unfinished[number], scene, translation, story.style)
       and result.unfinished[number].size
         == scene.lines.size - count_finished(scene, translation, story.style)
   }
 
-  claim every number: Size {
-    result.playable.has(number)
-      == (result.is_finished[story.routes.start]
-        and story.routes.can_walk(story.routes.start, number, result.is_finished))
-  }
-
   claim result.playable.all_distinct(number => number)
-  claim result.fits(story)
 
   // A player who keeps to the playable scenes never meets an unfinished line.
   claim every number in result.playable {
