@@ -1,7 +1,8 @@
 // The last good copy of each file, and the figures that follow from them.
-import ./figures { Figures, Tally }
+import ./figures { Figures }
 import ./json_file { Problem }
 import ./story { Story }
+import ./tallies { Tally }
 import ./translation { Translation }
 
 // What came of reading a file.

@@ -26,7 +26,7 @@ test "a copied line is finished, a misspelled id is not, and both are pointed ou
   expect figures.copied_lines == 1 and figures.unknown_ids == ["cl"]
 }
 
-fn Tally.counts(self) -> (Int, Int, Int) { (@playable, @finished, @total) }
+fn counts(tally: Tally) -> (Int, Int, Int) { (tally.playable, tally.finished, tally.total) }
 
 fn figures_from_files(drawn: Model) -> Figures {
   Figures.of(Story.parse(drawn.map_file()), Translation.parse(drawn.translation_file()))
@@ -34,9 +34,9 @@ fn figures_from_files(drawn: Model) -> Figures {
 
 test "the counts agree with trying every way" (drawn: Model) {
   figures = figures_from_files(drawn)
-  expect figures.scenes.counts() == drawn.scene_counts()
-  expect figures.lines.counts() == drawn.line_counts()
-  expect figures.by_distance.map(tally => tally.counts()) == drawn.counts_by_distance()
+  expect counts(figures.scenes) == drawn.scene_counts()
+  expect counts(figures.lines) == drawn.line_counts()
+  expect figures.by_distance.map(counts) == drawn.counts_by_distance()
   expect figures.damaged_lines == drawn.count_lines([:lost_name, :extra_name])
   expect figures.copied_lines == drawn.count_lines([:copied])
   expect figures.unknown_ids == drawn.unknown_ids()

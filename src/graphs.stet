@@ -1,7 +1,7 @@
 // Draws tallies. Each part has its own mark as well as its own color, so color isn't needed.
 import extra/tui { Frame, Run, Style }
-import ./figures { Tally }
 import ./looks { muted }
+import ./tallies { Tally }
 
 pub table Part | mark: Str | title: Str    | style: Style {
   playable     | "█"       | "playable"    | Style { color: :green }

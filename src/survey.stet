@@ -14,15 +14,7 @@ pub data Survey {
 }
 
 pub fn Survey.of(story: Story, translation: Translation) -> Survey {
-  claim result.fits(story)
-  claim result.is_finished == finished_flags(story, translation)
-  claim every number, scene in story.scenes {
-    lists_unfinished(result.unfinished[number], scene, translation, story.style)
-      and result.unfinished[number].size
-        == scene.lines.size - count_finished(scene, translation, story.style)
-  }
-
-  claim result.playable.all_distinct(number => number)
+  claim result.is_true_to(story, translation)
 
   // A player who keeps to the playable scenes never meets an unfinished line.
   claim every number in result.playable {
@@ -33,6 +25,18 @@ pub fn Survey.of(story: Story, translation: Translation) -> Survey {
   is_finished = unfinished.map(lines => lines.is_empty())
   playable = story.routes.playable(is_finished)
   Survey { unfinished, is_finished, playable }
+}
+
+// It's the survey of this translation of this story.
+pub spec fn Survey.is_true_to(self, story: Story, translation: Translation) -> Bool {
+  @fits(story)
+    and @is_finished == finished_flags(story, translation)
+    and @playable.all_distinct(number => number)
+    and every number, scene in story.scenes {
+      lists_unfinished(@unfinished[number], scene, translation, story.style)
+        and @unfinished[number].size
+          == scene.lines.size - count_finished(scene, translation, story.style)
+    }
 }
 
 // The survey's parts agree with each other, and with the story.
@@ -66,6 +70,18 @@ pub spec fn is_scene_finished(
 
 pub spec fn count_finished(scene: Scene, translation: Translation, style: PlaceholderStyle) -> Int {
   scene.lines.count(line => flaw_in(line, translation, style) is none)
+}
+
+pub spec fn finished_in(story: Story, translation: Translation, number: Int) -> Int {
+  if story.scenes.get(number) is some(scene) {
+    count_finished(scene, translation, story.style)
+  } else {
+    0
+  }
+}
+
+pub spec fn finished_in_each(story: Story, translation: Translation) -> [Int] {
+  story.numbers().map(number => finished_in(story, translation, number))
 }
 
 pub spec fn finished_flags(story: Story, translation: Translation) -> [Bool] {

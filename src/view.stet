@@ -1,7 +1,7 @@
 // Lays out the screen, and says what each key does that doesn't belong to a list.
 import extra/term_ui as ui
 import ./board { Board }
-import ./figures { Figures, Tally }
+import ./figures { Figures }
 import ./gap_panels
 import ./graphs
 import ./language_table
@@ -12,6 +12,7 @@ import ./selection { Selection }
 import ./sheet_key { Notice }
 import ./sheet_writer { Outcome }
 import ./sheets { Sheet }
+import ./tallies { Tally }
 import ./widgets { message }
 
 // All that the view keeps from one key to the next.
