@@ -121,6 +121,9 @@ pub fn find_flaw(original: Str, translated: Str, style: PlaceholderStyle) -> Fla
     mismatch = passage.mismatch(wanted, found, style)
     if not mismatch.is_empty() { mismatches.push(mismatch) }
     mismatches += label_mismatches(passage.place, wanted, found)
+
+    // The last to be added is the first to be taken. So the branches go in backward, for their
+    // mismatches to be listed in the order that the translator wrote them.
     pending += pair_branches(passage.place, wanted, found, style).reversed()
   }
 
