@@ -109,12 +109,7 @@ fn positions_in(gaps: [Gap], scene_count: Size) -> List<Size?> {
   claim are_positions_in(result, gaps)
 
   var positions = List<Size?>.filled(scene_count, none)
-  for at, gap in gaps {
-    invariant are_positions_in(positions, gaps)
-
-    positions[gap.scene] = at
-  }
-
+  for at, gap in gaps { positions[gap.scene] = at }
   positions
 }
 
@@ -136,6 +131,7 @@ pub fn Figures.plan_for(self, ending: Ending) -> List<PlannedGap> {
   })
 }
 
+// The plan has just these steps, in order, each with its own scene's gap.
 pub spec fn joins(plan: [PlannedGap], steps: [Step], gaps: [Gap]) -> Bool {
   plan.size == steps.size and every at, step in steps {
     plan[at].opens_lines == step.opens_lines

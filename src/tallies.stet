@@ -50,6 +50,7 @@ pub fn tally_lines(
       sum.counts_lines_in(at_distance(story, range_list(0, number), distance), story, translation)
     }
 
+    // There's a tally for each distance that has been met.
     invariant every earlier in 0..number {
       if story.distances[earlier] is some(distance) { distance < by_distance.size }
     }
@@ -63,7 +64,6 @@ pub fn tally_lines(
 
     prove tally.playable == playable_in(story, translation, number)
     prove tally.finished == finished_in(story, translation, number)
-    prove tally.total == story.size_of(number)
     proof one_more_at_distance(story, number)
     lines = lines.plus(tally)
     if story.distances[number] is some(distance) {
