@@ -1,14 +1,21 @@
 # Playable Translation Meter
-A terminal screen for game translators. It shows how far a player can get in each language before
-meeting an unfinished line, and which scene to finish next to open up the most finished work. It
-also plans the cheapest way to each ending, and writes a plan out as a work sheet. It watches the
-files, and keeps up with each save.
+This is a progress screen for people who translate branching games. A translation can be nearly
+finished and still be unplayable, because one unfinished line near the start blocks all that lies
+behind it. The meter shows how far a player can get in each language, and which scene to finish next
+to open up the most finished work. It also plans the cheapest way to each ending, and can write a plan
+out as a work sheet. It runs in a terminal, and keeps up as the files are saved.
+
+## Try it
+Run these commands from the top of the project. They build the meter, copy the demo into tmp/, and
+start the meter with the copy's map and its folder of translations.
 
     stet build
-    tmp/main demo/story.json demo/languages
+    cp -R demo tmp/
+    tmp/main tmp/demo/story.json tmp/demo/languages
 
-In the demo, French is 93% finished and 0% playable. Press ← to see why, then change `{pièces}` to
-`{coins}` in demo/languages/fr.json, and save.
+French is 93% finished and 0% playable. Press ← to select it, and the screen shows that a line in the
+opening has lost a placeholder. Leave the meter running, and open tmp/demo/languages/fr.json in an
+editor. Change `{pièces}` to `{coins}`, and save. French is now 96% playable. Press `q` to quit.
 
 | Key | What it does |
 |-|-|
@@ -20,10 +27,11 @@ In the demo, French is 93% finished and 0% playable. Press ← to see why, then 
 | g | Hide or show the charts |
 | q | Quit |
 
-Bars and charts count lines. █ is playable, ▒ is finished but locked away, and · is unfinished.
-"Along the story" has a bar for each number of choices from the start, and "Save by save" has one
-for each change since the meter started. While a file can't be read, as happens halfway through a
-save, the last good figures stay, marked OLD.
+Percentages, bars and charts count lines. Percentages round down, so 100% means that nothing is left.
+In a bar, █ is playable, ▒ is finished but locked away, and · is unfinished. The screen calls an
+unfinished scene a gap. "Along the story" has a bar for each number of choices from the start, and
+"Save by save" has one for each change since the meter started. While a file can't be read, as happens
+halfway through a save, the last good figures stay, marked OLD.
 
 ## The files
 The first argument is the developer's map. Each line has an id that's unique in the whole story. A
@@ -165,103 +173,48 @@ Figures, plans and sheets have limits too.
 - A translation that's a link out of the folder is listed, but can't be read.
 - A teammate's sheet can only be replaced if your account may write to it.
 - A save to a sheet is lost if it comes in the very instant that a new sheet takes its place.
-- A story of 20,000 scenes and 200,000 lines can take a second or two to measure in each language, and
-  ten seconds or more if it has ten choices to a scene. Branches that are nested 3,000 deep take about
+- A story of 20,000 scenes and 200,000 lines can take a second or two to measure in each language, or
+  ten seconds if it has ten choices to a scene. Branches that are nested 3,000 deep take about
   3 seconds, and that grows with the square of the depth.
 
 ## What's proved
-The proofs are about working out the figures from a map and a translation. Noticing a save, reading
-the files, telling that one is half saved, and drawing the screen are only tested. Nor do the proofs
+`stet prove` proves these for every map and translation, once the files have been read. It doesn't
 rule out a panic.
-- A line is finished exactly when it meets the rules above, in every branch at every depth. Finding a
-  text's placeholders, branches, `#` and partnerless braces is only tested. So are numbering its
-  percent placeholders and its branching ones, and telling what's blank.
-- A line that's the same as its original is finished.
-- A scene is found to be playable exactly when some series of choices leads to it from the start,
-  and every line is finished in it and in each scene on the way.
-- The counts of playable, finished and total lines and scenes are exact. So are the counts of lines
-  at each distance from the start, given the scenes' distances. Finding those is only tested.
-- The ranking has each unfinished scene once, with just its unfinished lines, and no other scene.
-- A scene is said to open exactly as many finished lines and other scenes as would become playable
-  if it alone were finished.
-- No scene is ranked below one that opens less. Ties go as NOTES.md says, given the scenes'
-  distances and which ones nothing leads to.
-- The list of endings has each ending once, in the order given under "Endings and plans", with its
-  plan's cost and number of steps. Finding which scenes are endings is only tested.
-- An ending is called playable exactly when a player can reach it and read it without meeting an
-  unfinished line, and "no way in" exactly when no translation would make it playable. Finishing a
-  plan's steps makes its ending playable, and no smaller number of lines would. These rely on the
-  routes being checked each time, as "What's checked as it runs" says. Which of several equally cheap
-  routes a plan takes is only tested.
-- Each step is an unfinished scene that a player can get to once the steps before it are done. It's
-  said to open exactly as many finished lines as would then become playable.
-- The share behind a percentage or a bar rounds down, and is only full when nothing is left.
-- A file that can't be read leaves the figures as they were, and makes them old. They're fresh again
-  as soon as both the map and the translation have been read.
-- Figures follow from the last good map, in its style, and the last good translation that the meter
-  has measured. While it's still measuring a save, they aren't marked OLD.
-- Reading or dropping one language's file never changes another's figures, or whether they're old.
-
-The rules for work sheets are only partly proved.
-- **A sheet has exactly the selected plan's steps and lines.** It's proved that the meter gathers just
-  a plan's steps, in order, each with its scene's name, its unfinished lines and what it opens. That
-  it takes the selected plan, and that all of this gets into the sheet's text, are only tested.
-- **If the meter says that it wrote a sheet, the whole sheet is there.** It's proved that a sheet only
-  counts as written once its text has been saved. The file's name and the message are only tested.
-- **The meter doesn't replace anyone's work, or another plan's sheet.** It's proved that only the code
-  that saves sheets can change a file, and that it only replaces one whose mark it has accepted. That
-  the mark gives away every edit and every other plan rests on SHA-256, and is only tested. So is
-  leaving links, folders and pipes alone.
-- **An untouched sheet is never called someone's work.** It's proved that what a meter writes is
-  accepted for any later sheet with the same language and ending, and is at worst called another
-  plan's. Reading it back from the disk, and the message, are only tested.
+- **Lines.** A line is finished exactly when it meets the rules above, in every branch, and a copy of
+  the original always is. Finding and numbering a text's placeholders, branches, `#` and partnerless
+  braces is only tested, and so is telling what's blank.
+- **Scenes.** A scene or an ending is called playable exactly when a player can get there, and through
+  it, without meeting an unfinished line. The counts of playable, finished and total lines and scenes
+  are exact, and the share behind a percentage or a bar is only full when nothing is left.
+- **The ranking.** It has each unfinished scene once, with its unfinished lines and exactly what
+  finishing it alone would open. No scene is ranked below one that opens less.
+- **Plans.** Each ending is listed once, in order, and has "no way in" exactly when no translation
+  would make it playable. Finishing a plan's steps makes its ending playable, and no fewer lines
+  would. Each step opens what it says. What's proved of endings relies on the check of the routes,
+  below.
+- **Old figures.** Figures follow from the last good map and translation that have been measured. A
+  file that can't be read leaves them as they were and makes them old, until both files can be read
+  again. One language's file never changes another's figures.
+- **Sheets.** The meter gathers just a plan's steps and lines for its sheet, and only counts the sheet
+  as written once its text has been saved. Only the code that saves sheets can change a file, and it
+  only replaces one whose mark it has accepted. It accepts what a meter wrote for the same language and
+  ending, and never judges an untouched sheet to be someone's work.
 
 ## What's only tested
-- **Placeholders** are compared with a slow model, on every short text of braces, of brackets, and of
-  a percent placeholder's parts, and on every length with every letter. So are the verdicts on
-  generated lines in each style, with stray braces and with branches three deep. Other generated
-  lines lose or gain one placeholder or brace.
-- **What the panel says to mend** is tested on generated lines for braces, and on examples for
-  positions, branches and labels. Reading the map's style is tested on examples.
-- **Reading the files, the distances and the screen** are compared with a slow model that tries
-  every way through generated stories of seven scenes. That covers the percentages, each language's
-  bar, the nearest gap, the ranking, the counts of damaged and copied lines, and unknown ids.
-- **Endings and plans** are compared with the same model, on the screen too: the Endings column, the
-  list, and each step with its lines. Ties between routes are also tried on generated layers of
-  scenes. That the arrows reach every step, and the map's list of endings, are tested on examples.
-- **Sheets** are compared with the same model's, by pressing `w` on each ending. Their names, line
-  breaks, OLD marks and messages are tested on examples, and so is that they change no figure.
-- **That a sheet is whole** is tested with a failing disk, crashes and power cuts, and with three
-  meters writing at once. **That nobody's work is replaced** is tested with a change at every
-  place in a sheet, and with generated edits, between changes to the map and the translation. Also
-  with restarts, links, a pipe, and a save while the new sheet is being written. That another
-  plan's sheet stays is tested on every pair of 40 plans with look-alike names.
-- **That no save is missed** is tested by running the whole program on a simulated machine, through
-  generated mixes of saves, half saves, renames and deletions. After each rest of 3 s or more, the
-  languages' shares, endings and OLD marks have to agree with the files.
-- **When a language is dropped** is tested in the same way, with the meter held up and the file or
-  the folder moved away. Telling the map from the languages is tried with each kind of link,
-  and with chains of them.
-- **That the ranking and the OLD mark stay on the screen** is tested with generated messages at many
-  sizes, and which scene or ending is selected with generated keys and saves. So is that an ending
-  shows with its first step, at 80 by 24.
-- **That the first part of a file can't be read,** that a choice's label is one of its scene's lines,
-  what's blank, what goes in the history, and how the charts are drawn, are tested on examples.
-- **The built program** is run by six scripts. One has 20,000 scenes and 200,000 lines, in a shape
-  that's slow to rank, which takes a second or two for each language. More choices would take longer.
-  Another has branches 3,000 deep, which take about 3 s. That grows with the square of the depth.
-  A third has 5,000 endings with 10,000 steps each, which are measured in about half a second. Only
-  the selected ending's steps are worked out, which takes a few milliseconds for each key. A fourth
-  writes and then replaces a sheet of 20,000 steps, in about a quarter of a second each time.
-  A fifth has real links to the map, and to a translation and a sheet outside the folder.
+`stet test --scripts` runs the tests. The proofs leave out the following, so these rest on tests alone.
+- Reading the files, finding the endings and the scenes' distances, choosing between equally cheap
+  routes, and what the screen and the sheets say are compared with slow models on generated stories.
+- Noticing every save, and telling that a file is half saved, are tested by running the whole program
+  on a simulated machine. The keys, the selection and the layout are tested with generated keys and
+  sizes.
+- That a sheet is for the selected plan, and survives a failing disk or a power cut, is only tested.
+  So are reading it back from the disk, leaving links, folders and pipes alone, and that its mark
+  gives away every edit and every other plan, which rests on SHA-256.
+- Scripts run the built program on a real terminal and disk, with stories of up to 20,000 scenes.
 
 ## What's checked as it runs
-Every choice leads to a scene that the map has. No count has more that's playable than finished, or
-more that's finished than there is. Every branching placeholder has an `other` branch.
-
-The runtime refuses any change to a file outside the folder of translations, by the limits in
-package.stet.
-
-Each time the routes are found, the meter checks that no choice leads to a scene that was missed, or
-leads to one more cheaply than its route. It would panic rather than show such a plan. That this
-never happens is only tested.
+Each time that the routes are found, the meter checks that none was missed and none could be cheaper.
+It would panic rather than show a plan that fails this check, and that this never happens is only
+tested. It also checks that every choice leads to a scene, and that no count has more playable than
+finished, or more finished than there is. The runtime refuses any change to a file outside the folder
+of translations.
