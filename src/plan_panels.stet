@@ -70,6 +70,7 @@ fn plan(language: Str, figures: Figures, ending: Ending) {
 // The list has an item for each line, so that only those in sight are drawn however long a step is.
 fn step_list(steps: [PlannedGap]) {
   var first_items = List<Size>(), count: Size = 0
+  first_items.reserve(steps.size)
   for step in steps {
     first_items.push(count)
     count += step.gap.lines.size

@@ -89,6 +89,7 @@ pub fn Planner.steps_to(self, goal: Size) -> List<Step> {
   proof no_effort_is_less(@ways, @routes, @to_do, goal)
   route = route_to(@ways, goal)
   var steps = List<Step>(), is_waiting = copy @is_waiting
+  steps.reserve(route.size)
   for passed, scene in route {
     // What a step opens is no longer waiting, so no line is counted twice.
     invariant @routes.marks_waiting(is_waiting, @after(steps))
