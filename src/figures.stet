@@ -35,8 +35,14 @@ pub type Figures {
 pub data PlannedGap { gap: read Gap, opens_lines: Size }
 
 pub fn Figures.of(story: Story, translation: Translation) -> Figures {
-  claim are_line_tallies(result.lines, result.by_distance, story, translation)
-  claim result.scenes.counts_scenes_in(story, translation)
+  claim are_line_tallies(
+    result.lines,
+    result.by_distance,
+    story,
+    finished_flags(story, translation),
+    finished_in_each(story, translation),
+  )
+  claim result.scenes.counts_scenes_in(story, finished_flags(story, translation))
 
   // The ranking has each unfinished scene once, with its own lines and what it would really open.
   claim lists_each_once(result.gaps, finished_flags(story, translation)), is_most_first(result.gaps)
@@ -60,7 +66,7 @@ pub fn Figures.of(story: Story, translation: Translation) -> Figures {
   }
 
   survey = Survey.of(story, translation)
-  (lines, by_distance) = tally_lines(story, survey, proof_only(translation))
+  (lines, by_distance) = tally_lines(story, survey)
   planner = Planner.of(story, survey)
   gaps = ranking.rank(story, survey)
 
@@ -73,7 +79,7 @@ pub fn Figures.of(story: Story, translation: Translation) -> Figures {
 
   Figures {
     lines,
-    scenes: tally_scenes(story, survey, proof_only(translation)),
+    scenes: tally_scenes(story, survey),
     by_distance,
     damaged_lines: survey.unfinished.sum(each => each.count(line => line.flaw is :placeholders(_))),
     copied_lines: count_copies(story, translation),

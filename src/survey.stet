@@ -14,7 +14,14 @@ pub data Survey {
 }
 
 pub fn Survey.of(story: Story, translation: Translation) -> Survey {
-  claim result.is_true_to(story, translation)
+  claim result.fits(story)
+  claim result.is_finished == finished_flags(story, translation)
+  claim result.playable.all_distinct(number => number)
+  claim every number, scene in story.scenes {
+    lists_unfinished(result.unfinished[number], scene, translation, story.style)
+      and result.unfinished[number].size
+        == scene.lines.size - count_finished(scene, translation, story.style)
+  }
 
   // A player who keeps to the playable scenes never meets an unfinished line.
   claim every number in result.playable {
@@ -25,18 +32,6 @@ pub fn Survey.of(story: Story, translation: Translation) -> Survey {
   is_finished = unfinished.map(lines => lines.is_empty())
   playable = story.routes.playable(is_finished)
   Survey { unfinished, is_finished, playable }
-}
-
-// It's the survey of this translation of this story.
-pub spec fn Survey.is_true_to(self, story: Story, translation: Translation) -> Bool {
-  @fits(story)
-    and @is_finished == finished_flags(story, translation)
-    and @playable.all_distinct(number => number)
-    and every number, scene in story.scenes {
-      lists_unfinished(@unfinished[number], scene, translation, story.style)
-        and @unfinished[number].size
-          == scene.lines.size - count_finished(scene, translation, story.style)
-    }
 }
 
 // The survey's parts agree with each other, and with the story.

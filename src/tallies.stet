@@ -1,8 +1,7 @@
 // Counts the lines and the scenes that are playable, that are finished, and in all.
 import ./counting { sum_of_members }
 import ./story { Story }
-import ./survey { Survey, finished_in, is_playable, is_scene_finished }
-import ./translation { Translation }
+import ./survey { Survey }
 
 // Whatever is playable is finished too.
 pub data Tally { playable: Size = 0, finished: Size = 0, total: Size = 0 }
@@ -16,14 +15,14 @@ pub fn Tally.plus(self, other: Tally) -> Tally {
   }
 }
 
-pub fn tally_scenes(story: Story, survey: Survey, translation: ProofOnly<Translation>) -> Tally {
-  proved require survey.is_true_to(story, translation)
-  claim result.counts_scenes_in(story, translation)
+pub fn tally_scenes(story: Story, survey: Survey) -> Tally {
+  proved require survey.fits(story) and survey.playable.all_distinct(number => number)
+  claim result.counts_scenes_in(story, survey.is_finished)
 
   proof sum_of_members(
     survey.playable,
     story.scenes.size,
-    number => is_playable(story, translation, number),
+    number => story.routes.can_play(number, survey.is_finished),
     _ => 1,
   )
   Tally {
@@ -34,20 +33,29 @@ pub fn tally_scenes(story: Story, survey: Survey, translation: ProofOnly<Transla
 }
 
 // Returns the tally of all the lines, and that of the lines at each distance from the start.
-pub fn tally_lines(
-  story: Story,
-  survey: Survey,
-  translation: ProofOnly<Translation>,
-) -> (Tally, List<Tally>) {
-  proved require survey.is_true_to(story, translation)
-  claim are_line_tallies(result.0, result.1, story, translation)
+pub fn tally_lines(story: Story, survey: Survey) -> (Tally, List<Tally>) {
+  proved require survey.fits(story)
+  claim are_line_tallies(
+    result.0,
+    result.1,
+    story,
+    survey.is_finished,
+    survey.finished_counts(story),
+  )
 
+  spec is_finished = survey.is_finished
+  spec counts = survey.finished_counts(story)
   playable_flags = survey.playable_flags()
   var lines = Tally {}, by_distance = List<Tally>()
   for number, scene in story.scenes {
-    invariant lines.counts_lines_in(range_list(0, number), story, translation)
+    invariant lines.counts_lines_in(range_list(0, number), story, is_finished, counts)
     invariant every distance, sum in by_distance {
-      sum.counts_lines_in(at_distance(story, range_list(0, number), distance), story, translation)
+      sum.counts_lines_in(
+        at_distance(story, range_list(0, number), distance),
+        story,
+        is_finished,
+        counts,
+      )
     }
 
     // There's a tally for each distance that has been met.
@@ -62,8 +70,8 @@ pub fn tally_lines(
       total: scene.lines.size,
     }
 
-    prove tally.playable == playable_in(story, translation, number)
-    prove tally.finished == finished_in(story, translation, number)
+    prove tally.playable == playable_in(story, is_finished, number)
+    prove tally.finished == counts[number]
     proof one_more_at_distance(story, number)
     lines = lines.plus(tally)
     if story.distances[number] is some(distance) {
@@ -79,22 +87,25 @@ pub fn tally_lines(
   (lines, by_distance)
 }
 
-pub spec fn Tally.counts_scenes_in(self, story: Story, translation: Translation) -> Bool {
+pub spec fn Tally.counts_scenes_in(self, story: Story, is_finished: [Bool]) -> Bool {
   @total == story.scenes.size
-    and @finished == story.scenes.count(scene => is_scene_finished(scene, translation, story.style))
-    and @playable == story.numbers().count(number => is_playable(story, translation, number))
+    and @finished == is_finished.count(flag => flag)
+    and @playable == story.numbers().count(number => story.routes.can_play(number, is_finished))
 }
 
-// Each tally is exact, and those by distance go as far as the story does.
+// Each tally is exact, and those by distance go as far as the story does. `finished_counts` has the
+// number of finished lines in each scene.
 pub spec fn are_line_tallies(
   lines: Tally,
   by_distance: [Tally],
   story: Story,
-  translation: Translation,
+  is_finished: [Bool],
+  finished_counts: [Int],
 ) -> Bool {
-  lines.counts_lines_in(story.numbers(), story, translation)
+  lines.counts_lines_in(story.numbers(), story, is_finished, finished_counts)
     and (every distance, tally in by_distance {
-      tally.counts_lines_in(at_distance(story, story.numbers(), distance), story, translation)
+      numbers = at_distance(story, story.numbers(), distance)
+      tally.counts_lines_in(numbers, story, is_finished, finished_counts)
     })
     and every found in story.distances {
       if found is some(distance) { distance < by_distance.size }
@@ -106,16 +117,17 @@ spec fn Tally.counts_lines_in(
   self,
   numbers: [Int],
   story: Story,
-  translation: Translation,
+  is_finished: [Bool],
+  finished_counts: [Int],
 ) -> Bool {
   @total == numbers.sum(number => story.size_of(number))
-    and @finished == numbers.sum(number => finished_in(story, translation, number))
-    and @playable == numbers.sum(number => playable_in(story, translation, number))
+    and @finished == numbers.sum(number => finished_counts.get(number) else 0)
+    and @playable == numbers.sum(number => playable_in(story, is_finished, number))
 }
 
-spec fn playable_in(story: Story, translation: Translation, number: Int) -> Int {
+spec fn playable_in(story: Story, is_finished: [Bool], number: Int) -> Int {
   opaque
-  if is_playable(story, translation, number) { story.size_of(number) } else { 0 }
+  if story.routes.can_play(number, is_finished) { story.size_of(number) } else { 0 }
 }
 
 spec fn at_distance(story: Story, numbers: [Int], distance: Int) -> [Int] {
